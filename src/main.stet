@@ -1,0 +1,44 @@
+// duplicates BIRTHS
+//
+// Reads a register of births, and says how many entries it has.
+import cli
+import io
+import system
+import ./register { Register }
+
+// Groups likely duplicate birth entries for a clerk to review.
+data Options {
+  births: cli.File,  // the register, as CSV
+}
+
+Options is cli.Cli { births as "BIRTHS" }
+
+const bad_input: u8 = 1
+const unreadable: u8 = 2
+const unfinished: u8 = 3
+
+type Failure { exit_code: u8, message: LogLine }
+
+fn read_file(file: cli.File) -> Text {
+  io.read_text(file.path()) catch e { fail Failure { exit_code: unreadable, message: "{e}" } }
+}
+
+fn run(options: Options) {
+  text = read_file(options.births)
+  births = Register.parse(text) catch e {
+    fail Failure {
+      exit_code: bad_input,
+      message: "{options.births}: {system.unquoted_line("{e}")}",
+    }
+  }
+
+  io.with_stdout(add => add("Entries: {births.entries.size}\n")) catch e {
+    fail Failure { exit_code: unfinished, message: "the report is incomplete: {e}" }
+  }
+}
+
+fn main() -> u8 {
+  options = cli.read<Options>("duplicates") catch e { return cli.report(e) }
+  run(options) catch e { return io.report(e.exit_code, "duplicates: {e.message}") }
+  0
+}

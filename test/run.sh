@@ -1,0 +1,11 @@
+#!/bin/sh
+# Runs the built program, $PROGRAM, on a copy of the sample.
+set -eu
+
+sample=$(dirname "$0")/../sample
+cp "$sample/births.csv" .
+"$PROGRAM" births.csv > report
+grep -q '^Entries: 12$' report
+
+# The original is unchanged.
+cmp births.csv "$sample/births.csv"
