@@ -1,9 +1,10 @@
 // duplicates BIRTHS
 //
-// Reads a register of births, and says how many entries it has.
+// Reads a register of births, and says how many groups the old module makes of it.
 import cli
 import io
 import system
+import ./old_finder
 import ./register { Register }
 
 // Groups likely duplicate birth entries for a clerk to review.
@@ -32,7 +33,12 @@ fn run(options: Options) {
     }
   }
 
-  io.with_stdout(add => add("Entries: {births.entries.size}\n")) catch e {
+  old_answer = old_finder.find(births.entries) catch _ {
+    fail Failure { exit_code: unfinished, message: "the old module gave no usable answer" }
+  }
+
+  summary = "Entries: {births.entries.size}\nOld groups: {Set.of(old_answer.labels).size}\n"
+  io.with_stdout(add => add(summary)) catch e {
     fail Failure { exit_code: unfinished, message: "the report is incomplete: {e}" }
   }
 }

@@ -13,7 +13,7 @@ fn refusal(exit_code: u8, message: Str) -> CommandResult {
 
 test "the sample's report" with scenarios {
   with_sample(() => {
-    expect run_command("births.csv") == CommandResult { stdout: "Entries: 12\n" }
+    expect run_command("births.csv") == CommandResult { stdout: "Entries: 12\nOld groups: 5\n" }
   })
 }
 

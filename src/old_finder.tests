@@ -1,0 +1,92 @@
+// These tests call the real Go code, unless they set its answer.
+
+fn anna() -> Entry {
+  Entry {
+    id: "B1",
+    given_name: "Anna Lisa",
+    family_name: "Berg",
+    sex: "F",
+    birth_date: "2019-03-14",
+    birthplace: "Northam",
+    mother: "Eva Lind",
+    father: "Olof Berg",
+  }
+}
+
+fn named(given_name: Str) -> Entry { Entry { ..anna(), given_name } }
+
+fn score(other: Entry) -> Int {
+  result = score_all([anna(), other])[0].score
+  expect score_all([other, anna()])[0].score == result
+  result
+}
+
+test "case, punctuation and spaces don't matter" { expect score(named(" ANNA-lisa.")) == 100 }
+
+test "one slip of the pen costs a fifth of a field's points" {
+  expect score(named(each("Ana Lisa", "Hanna Lisa", "Änna Lisa", "Anna Lias", "Anna Lis"))) == 95
+  expect score(Entry { ..anna(), birth_date: each("2019-03-15", "2019-14-03") }) == 96
+}
+
+test "a shortened name costs two fifths" { expect score(named(each("A.", "Anna"))) == 90 }
+
+test "a twin loses all of the given name's points" {
+  expect score(named(each("Clara", "Alma Lisa", "Ann"))) == 75
+  expect score(Entry { ..named("Erik"), sex: "M" }) == 65
+}
+
+test "a cousin of the same name and day loses the parents' points" {
+  expect score(Entry { ..anna(), mother: "Siv Holm", father: "Nils Berg" }) == 75
+}
+
+test "a blank name costs more than a blank detail" {
+  expect score(named("")) == 85
+  expect score(Entry { ..anna(), sex: "", birthplace: "", mother: "", father: "" }) == 92
+}
+
+test "the old module joins a whole chain, though its ends aren't linked" {
+  cousin = Entry { ..anna(), mother: "Siv Holm", father: "Nils Berg" }
+  stranger = Entry { ..cousin, given_name: "Mei", family_name: "Tanaka", mother: "Yui Sato" }
+  expect find([named("Clara"), stranger, cousin, anna()]) == OldAnswer {
+    links: [Pair { first: 0, second: 3, score: 75 }, Pair { first: 2, second: 3, score: 75 }],
+    labels: [0, 1, 0, 0],
+  }
+}
+
+test "a duplicate is found with slips in any two of the fields that are looked up" {
+  var other = anna()
+  for field in [each(0..4), each(0..4)] {
+    match field {
+      0 => other.given_name = "Ana Lisa"
+      1 => other.family_name = "Bergh"
+      2 => other.birth_date = "2019-03-15"
+      else => other.mother = "Eva Lund"
+    }
+  }
+
+  expect find([anna(), other]).labels == [0, 0]
+}
+
+test "no entries have no links" {
+  expect find([]) == OldAnswer { links: [], labels: [] }
+  expect score_all([]).is_empty()
+}
+
+test "an answer that doesn't fit the entries is refused" {
+  OldFinder.find.answer_next(
+    :ok(
+      each(
+        OldAnswer { links: [], labels: [0] },
+        OldAnswer { links: [], labels: [0, 2] },
+        OldAnswer { links: [Pair { first: 0, second: 2, score: 90 }], labels: [0, 0] },
+        OldAnswer { links: [Pair { first: 0, second: 1, score: 90 }], labels: [0, 1] },
+      )
+    )
+  )
+  expect find([anna(), anna()]) fails WrongAnswer {}
+}
+
+test "scores that don't fit the entries are refused" {
+  OldFinder.score_all.answer_next(:ok(each([], [Pair { first: 0, second: 2, score: 90 }])))
+  expect score_all([anna(), anna()]) fails WrongAnswer {}
+}
