@@ -1,11 +1,13 @@
 // duplicates BIRTHS
 //
-// Reads a register of births, and says how many groups the old module makes of it.
+// Reads a register of births, and prints the groups that the old module makes of it.
 import cli
 import io
 import system
+import ./grouping { Grouping }
 import ./old_finder
 import ./register { Register }
+import ./report
 
 // Groups likely duplicate birth entries for a clerk to review.
 data Options {
@@ -37,8 +39,7 @@ fn run(options: Options) {
     fail Failure { exit_code: unfinished, message: "the old module gave no usable answer" }
   }
 
-  summary = "Entries: {births.entries.size}\nOld groups: {Set.of(old_answer.labels).size}\n"
-  io.with_stdout(add => add(summary)) catch e {
+  io.with_stdout(add => add(report.text(births.entries, Grouping.of(old_answer.labels)))) catch e {
     fail Failure { exit_code: unfinished, message: "the report is incomplete: {e}" }
   }
 }

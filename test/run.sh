@@ -5,7 +5,7 @@ set -eu
 sample=$(dirname "$0")/../sample
 cp "$sample/births.csv" .
 "$PROGRAM" births.csv > report
-grep -q '^Old groups: 5$' report
+diff "$sample/report.txt" report
 
 # The original is unchanged.
 cmp births.csv "$sample/births.csv"

@@ -1,0 +1,54 @@
+// A division of entries into groups. Groups are numbered in the order of their first entries.
+
+pub type Grouping { pub readonly group_of: List<Size>, pub readonly groups: List<List<Size>> }
+  // **Every entry appears in exactly one group.** It's listed once in its own group, and no group
+  // lists anything but its own entries.
+  claim every entry, group in @group_of {
+    group < @groups.size and @groups[group].count_of(entry) == 1
+  }
+  claim every group, members in @groups {
+    every entry in members { entry < @group_of.size and @group_of[entry] == group }
+  }
+
+// Puts entries that have the same label in the same group.
+pub fn Grouping.of(labels: [Size]) -> Grouping {
+  claim result.group_of.size == labels.size
+  claim every a in 0..labels.size {
+    every b in 0..labels.size { result.joins(a, b) == (labels[a] == labels[b]) }
+  }
+
+  var group_of = List<Size>(), groups = List<List<Size>>(), numbers = Map<Size, Size>()
+  for entry, label in labels {
+    invariant group_of.size == entry
+    invariant every _, number in numbers { number < groups.size }
+    invariant every a, number in group_of { numbers.get(labels[a]) == number }
+    invariant every a, a_number in numbers {
+      every b, b_number in numbers { a == b or a_number != b_number }
+    }
+
+    invariant every number, members in groups {
+      every a in members { a < entry and group_of[a] == number }
+    }
+
+    invariant every a, number in group_of {
+      number < groups.size and groups[number].count_of(a) == 1
+    }
+
+    group = numbers.get(label) else groups.size
+    if group == groups.size {
+      numbers[label] = group
+      groups.push([])
+    }
+
+    groups[group].push(entry)
+    group_of.push(group)
+  }
+
+  Grouping { group_of, groups }
+}
+
+pub fn Grouping.joins(self, a: Size, b: Size) -> Bool {
+  require a < @group_of.size, b < @group_of.size
+
+  @group_of[a] == @group_of[b]
+}
