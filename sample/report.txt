@@ -1,4 +1,5 @@
 Entries: 12
+Contradicted evidence: 40
 
 == Groups to review: 4 ==
 

@@ -1,6 +1,53 @@
-// What's known about which entries are the same person.
+// What's known about which entries are the same person, and how well a grouping agrees with it.
+import graph
+import ./grouping { Grouping }
 
 pub type Score = Int where 0 <= it <= 100
 
+// A score above this is evidence that two entries are one person, and one below it that they're
+// two. It's more than twins get, who differ only in their given names.
+pub const break_even = 85
+
 // Two entries, by their positions, and how alike the old module finds them.
 pub data Pair { first: Size, second: Size, score: Score } where first < second
+
+// This is positive for evidence for, and negative for evidence against.
+pub fn Pair.weight(self) -> Int { @score - break_even }
+
+pub data Evidence { entry_count: Size, pairs: List<Pair> }
+  where every pair in pairs { pair.second < entry_count }
+
+// The evidence against the pairs that are joined, and the evidence for those that aren't.
+pub spec fn contradicted(pairs: [Pair], grouping: Grouping) -> Int {
+  pairs.sum(pair => if grouping.group_of.get(pair.first) == grouping.group_of.get(pair.second) {
+    max(break_even - pair.score, 0)
+  } else {
+    max(pair.score - break_even, 0)
+  })
+}
+
+pub fn Evidence.cost(self, grouping: Grouping) -> Int {
+  require grouping.group_of.size == @entry_count
+  claim result == contradicted(@pairs, grouping)
+
+  var total = 0
+  for at, pair in @pairs {
+    invariant total == contradicted(@pairs[..at], grouping)
+
+    is_joined = grouping.joins(pair.first, pair.second)
+    if is_joined != (pair.weight() > 0) { total += pair.weight().abs() }
+  }
+
+  total
+}
+
+// A clump is a set of entries that chains of evidence for connect. Joining two clumps can only
+// contradict more evidence, so each can be divided into groups without a look at the others.
+pub fn clumps(entry_count: Size, pairs: [Pair]) -> Grouping {
+  var sets = graph.UnionFind.new()
+  for pair in pairs {
+    if pair.weight() > 0 { _ = sets.union(pair.first, pair.second) }
+  }
+
+  Grouping.of(sets.labels(entry_count))
+}

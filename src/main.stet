@@ -4,6 +4,7 @@
 import cli
 import io
 import system
+import ./evidence { Evidence }
 import ./grouping { Grouping }
 import ./old_finder
 import ./register { Register }
@@ -26,6 +27,13 @@ fn read_file(file: cli.File) -> Text {
   io.read_text(file.path()) catch e { fail Failure { exit_code: unreadable, message: "{e}" } }
 }
 
+fn review(births: Register) -> Text {
+  answer = old_finder.find(births.entries)
+  pairs = old_finder.pairs_to_weigh(births.entries, answer.links)
+  evidence = Evidence { entry_count: births.entries.size, pairs }
+  report.text(births.entries, evidence, Grouping.of(answer.labels))
+}
+
 fn run(options: Options) {
   text = read_file(options.births)
   births = Register.parse(text) catch e {
@@ -35,11 +43,11 @@ fn run(options: Options) {
     }
   }
 
-  old_answer = old_finder.find(births.entries) catch _ {
+  output = review(births) catch _ {
     fail Failure { exit_code: unfinished, message: "the old module gave no usable answer" }
   }
 
-  io.with_stdout(add => add(report.text(births.entries, Grouping.of(old_answer.labels)))) catch e {
+  io.with_stdout(add => add(output)) catch e {
     fail Failure { exit_code: unfinished, message: "the report is incomplete: {e}" }
   }
 }

@@ -1,6 +1,6 @@
 // Calls the old Go module, oldfinder/, through old_finder.go. Nothing is proved about Go code, so
 // each answer is checked here before it's used as positions.
-import ./evidence { Pair }
+import ./evidence { Pair, clumps }
 import ./register { Entry }
 
 pub data OldAnswer {
@@ -27,10 +27,26 @@ pub fn find(entries: [Entry]) -> OldAnswer {
 }
 
 // Scores every pair of these entries, however little alike they are.
-pub fn score_all(entries: [Entry]) -> List<Pair> {
+fn score_all(entries: [Entry]) -> List<Pair> {
   :ok(pairs) = OldFinder.score_all(entries) else fail NoAnswer {}
   fits = pairs.size == entries.size * (entries.size - 1) / 2
     and pairs.all(pair => pair.second < entries.size)
   if not fits { fail WrongAnswer {} }
+  pairs
+}
+
+// Returns the pairs to weigh: the old links, and every pair that could end up in one group. The old
+// module only reports resemblances, so the strongest evidence against has to be asked for. That's
+// done for each clump and not each old group, since a chain of weak links can be thousands long.
+pub fn pairs_to_weigh(entries: [Entry], links: [Pair]) -> List<Pair> {
+  strong = clumps(entries.size, links)
+  var pairs = links.filter(link => not strong.joins(link.first, link.second))
+  for members in strong.groups {
+    if members.size == 1 { continue }
+    for pair in score_all(members.map(member => entries[member])) {
+      pairs.push(Pair { ..pair, first: members[pair.first], second: members[pair.second] })
+    }
+  }
+
   pairs
 }

@@ -67,6 +67,15 @@ test "a duplicate is found with slips in any two of the fields that are looked u
   expect find([anna(), other]).labels == [0, 0]
 }
 
+test "every pair in a clump is weighed once, even one that the old module doesn't link" {
+  son = Entry { ..named("Ana Lias"), sex: "M", birthplace: "Easton" }
+  between = Entry { ..named("Ana Lisa"), sex: "", birthplace: "" }
+  entries = [Entry { ..anna(), father: "Nils Holm", sex: "X" }, anna(), between, son]
+  links = find(entries).links
+  expect pairs_to_weigh(entries, links).map(pair => (pair.first, pair.second, pair.score))
+    == [(0, 1, 80), (0, 2, 82), (1, 2, 92), (1, 3, 60), (2, 3, 92)]
+}
+
 test "no entries have no links" {
   expect find([]) == OldAnswer { links: [], labels: [] }
   expect score_all([]).is_empty()

@@ -1,16 +1,18 @@
 // Writes the report for the clerk.
 import unicode
+import ./evidence { Evidence }
 import ./grouping { Grouping }
 import ./register { Entry }
 
 // A long list is aligned a page at a time, so that one very wide cell doesn't pad every row.
 const page_rows = 50
 
-pub fn text(entries: [Entry], grouping: Grouping) -> Text {
+pub fn text(entries: [Entry], evidence: Evidence, grouping: Grouping) -> Text {
   to_review = grouping.groups.filter(members => members.size > 1)
   alone = grouping.groups.filter(members => members.size == 1).map(members => members[0])
 
   var report = "Entries: {entries.size}\n"
+  report.add("Contradicted evidence: {evidence.cost(grouping)}\n")
   report.add("\n== Groups to review: {to_review.size} ==\n")
   for index, members in to_review {
     report.add("\nGroup {index + 1}\n{entry_table(entries, members)}")
