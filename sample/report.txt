@@ -1,17 +1,15 @@
 Entries: 12
-Contradicted evidence: 40
+Contradicted evidence: 0
 
 == Groups to review: 4 ==
 
 Group 1
-  B01  Anna   Berg   F  2019-03-04  Northam  Eva Lind  Olof Berg
-  B02  Clara  Berg   F  2019-03-04  Northam  Eva Lind  Olof Berg
-  B03  Anna   Bergh  F  2019-03-04  Northam  Eva Lind  Olof Berg
+  B01  Anna  Berg   F  2019-03-04  Northam  Eva Lind  Olof Berg
+  B03  Anna  Bergh  F  2019-03-04  Northam  Eva Lind  Olof Berg
 
 Group 2
-  B04  Tomas   Novak  M  2020-07-15  Easton  Irena Kral   Pavel Novak
-  B05  Tomas   Novak  M  2020-07-15  Easton  Hana Sykora  Milan Novak
-  B06  Thomas  Novak  M  2020-07-15  Easton  Irena Kral   -
+  B04  Tomas   Novak  M  2020-07-15  Easton  Irena Kral  Pavel Novak
+  B06  Thomas  Novak  M  2020-07-15  Easton  Irena Kral  -
 
 Group 3
   B07  Jan  Okafor  M  2021-11-02  Westby  Ada Eze  Chidi Okafor
@@ -22,6 +20,8 @@ Group 4
   B10  Mei  Tanaka  F  2018-05-09  Southey  Yui Sato  Ken Tanaka
   B11  MEI  Tanaka  F  2018-09-05  Southey  Yui Sato  Ken Tanaka
 
-== Entries in a group of their own: 1 ==
+== Entries in a group of their own: 3 ==
 
-  B12  Luis  Ortega  M  2022-01-30  Northam  Rosa Vidal  Hugo Ortega
+  B02  Clara  Berg    F  2019-03-04  Northam  Eva Lind     Olof Berg
+  B05  Tomas  Novak   M  2020-07-15  Easton   Hana Sykora  Milan Novak
+  B12  Luis   Ortega  M  2022-01-30  Northam  Rosa Vidal   Hugo Ortega

@@ -1,6 +1,6 @@
 // duplicates BIRTHS
 //
-// Reads a register of births, and prints the groups that the old module makes of it.
+// Reads a register of births, and prints groups of likely duplicates for a clerk to review.
 import cli
 import io
 import system
@@ -8,6 +8,7 @@ import ./evidence { Evidence }
 import ./grouping { Grouping }
 import ./old_finder
 import ./register { Register }
+import ./regroup { regroup }
 import ./report
 
 // Groups likely duplicate birth entries for a clerk to review.
@@ -31,7 +32,7 @@ fn review(births: Register) -> Text {
   answer = old_finder.find(births.entries)
   pairs = old_finder.pairs_to_weigh(births.entries, answer.links)
   evidence = Evidence { entry_count: births.entries.size, pairs }
-  report.text(births.entries, evidence, Grouping.of(answer.labels))
+  report.text(births.entries, evidence, regroup(evidence, Grouping.of(answer.labels)))
 }
 
 fn run(options: Options) {
