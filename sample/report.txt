@@ -1,5 +1,5 @@
 Entries: 12
-Contradicted evidence: 0
+Contradicted evidence: 15
 
 == Groups to review: 4 ==
 
@@ -13,15 +13,15 @@ Group 2
 
 Group 3
   B07  Jan  Okafor  M  2021-11-02  Westby  Ada Eze  Chidi Okafor
-  B08  Jon  Okafor  M  2021-11-02  Westby  Ada Eze  Chidi Okafor
   B09  J.   Okafor  M  2021-11-02  Westby  Ada Eze  Chidi Okafor
 
 Group 4
   B10  Mei  Tanaka  F  2018-05-09  Southey  Yui Sato  Ken Tanaka
   B11  MEI  Tanaka  F  2018-09-05  Southey  Yui Sato  Ken Tanaka
 
-== Entries in a group of their own: 3 ==
+== Entries in a group of their own: 4 ==
 
   B02  Clara  Berg    F  2019-03-04  Northam  Eva Lind     Olof Berg
   B05  Tomas  Novak   M  2020-07-15  Easton   Hana Sykora  Milan Novak
+  B08  Jon    Okafor  M  2021-11-02  Westby   Ada Eze      Chidi Okafor
   B12  Luis   Ortega  M  2022-01-30  Northam  Rosa Vidal   Hugo Ortega

@@ -1,5 +1,6 @@
 // Correlation clustering of one clump. Its entries are numbered from 0, and a division of it is a
 // label for each entry, which is less than the clump's size.
+import ./evidence { max_score }
 
 // The evidence between each two entries, which is positive if it's for joining them.
 pub type Clump { weights: List<List<Int>> }
@@ -8,12 +9,16 @@ pub fn Clump.new(size: Size) -> Clump { Clump { weights: List.filled(size, List.
 
 pub fn Clump.size(self) -> Size { @weights.size }
 
-pub fn Clump.add_weight(edit self, a: Size, b: Size, weight: Int) {
+pub fn Clump.set_weight(edit self, a: Size, b: Size, weight: Int) {
   require a != b
 
-  @weights[a][b] += weight
-  @weights[b][a] += weight
+  @weights[a][b] = weight
+  @weights[b][a] = weight
 }
+
+// Keeps two entries apart, by outweighing all the evidence that could hold either in a group. So
+// the search, which ends only when no move helps, can't end with them together.
+pub fn Clump.forbid(edit self, a: Size, b: Size) { @set_weight(a, b, -max_score * @size()) }
 
 // The evidence that's contradicted between an entry with this label and the entries before it.
 fn Clump.cost_of_entry(self, earlier: [Size], label: Size) -> Int {

@@ -2,7 +2,7 @@ import ./grouping { Grouping }
 
 fn clump_of(size: Size, weights: [(Size, Size, Int)]) -> Clump {
   var clump = Clump.new(size)
-  for (a, b, weight) in weights { clump.add_weight(a, b, weight) }
+  for (a, b, weight) in weights { clump.set_weight(a, b, weight) }
   clump
 }
 
@@ -41,7 +41,7 @@ fn dense_clump(size: Size, weights: [Weight]) -> Clump {
   var clump = Clump.new(size), next = 0
   for b in 0..size {
     for a in 0..b {
-      clump.add_weight(a, b, weights[next])
+      clump.set_weight(a, b, weights[next])
       next += 1
     }
   }

@@ -2,7 +2,9 @@
 import graph
 import ./grouping { Grouping }
 
-pub type Score = Int where 0 <= it <= 100
+pub const max_score = 100
+
+pub type Score = Int where 0 <= it <= max_score
 
 // A score above this is evidence that two entries are one person, and one below it that they're
 // two. It's more than twins get, who differ only in their given names.
@@ -14,8 +16,26 @@ pub data Pair { first: Size, second: Size, score: Score } where first < second
 // This is positive for evidence for, and negative for evidence against.
 pub fn Pair.weight(self) -> Int { @score - break_even }
 
-pub data Evidence { entry_count: Size, pairs: List<Pair> }
-  where every pair in pairs { pair.second < entry_count }
+// Two entries that a clerk has marked as different people.
+pub data Mark { first: Size, second: Size } where first < second
+
+pub data Evidence { entry_count: Size, pairs: List<Pair>, marks: List<Mark> = [] }
+  where every pair in pairs { pair.second < entry_count },
+    every mark in marks { mark.second < entry_count }
+
+// A grouping is valid if no group lists both entries of a mark.
+pub spec fn is_valid(marks: [Mark], grouping: Grouping) -> Bool {
+  every members in grouping.groups {
+    every mark in marks { not (members.has(mark.first) and members.has(mark.second)) }
+  }
+}
+
+pub fn Evidence.allows(self, grouping: Grouping) -> Bool {
+  require grouping.group_of.size == @entry_count
+  claim result == is_valid(@marks, grouping)
+
+  @marks.all(mark => not grouping.joins(mark.first, mark.second))
+}
 
 // The evidence against the pairs that are joined, and the evidence for those that aren't.
 pub spec fn contradicted(pairs: [Pair], grouping: Grouping) -> Int {

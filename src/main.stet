@@ -1,10 +1,10 @@
-// duplicates BIRTHS
+// duplicates BIRTHS [--different MARKS]...
 //
 // Reads a register of births, and prints groups of likely duplicates for a clerk to review.
 import cli
 import io
 import system
-import ./evidence { Evidence }
+import ./evidence { Evidence, Mark }
 import ./grouping { Grouping }
 import ./old_finder
 import ./register { Register }
@@ -13,10 +13,11 @@ import ./report
 
 // Groups likely duplicate birth entries for a clerk to review.
 data Options {
-  births: cli.File,  // the register, as CSV
+  births: cli.File,           // the register, as CSV
+  different: List<cli.File>,  // pairs of ids that are different people, as CSV
 }
 
-Options is cli.Cli { births as "BIRTHS" }
+Options is cli.Cli { births as "BIRTHS", different as "--different MARKS" }
 
 const bad_input: u8 = 1
 const unreadable: u8 = 2
@@ -28,23 +29,31 @@ fn read_file(file: cli.File) -> Text {
   io.read_text(file.path()) catch e { fail Failure { exit_code: unreadable, message: "{e}" } }
 }
 
-fn review(births: Register) -> Text {
+fn mistake_in(file: cli.File, reason: Str) -> Failure {
+  Failure { exit_code: bad_input, message: "{file}: {system.unquoted_line(reason)}" }
+}
+
+fn read_register(file: cli.File) -> Register {
+  text = read_file(file)
+  Register.parse(text) catch e { fail mistake_in(file, "{e}") }
+}
+
+fn read_marks(file: cli.File, births: Register) -> List<Mark> {
+  text = read_file(file)
+  births.parse_marks(text) catch e { fail mistake_in(file, "{e}") }
+}
+
+fn review(births: Register, marks: [Mark]) -> Text {
   answer = old_finder.find(births.entries)
   pairs = old_finder.pairs_to_weigh(births.entries, answer.links)
-  evidence = Evidence { entry_count: births.entries.size, pairs }
+  evidence = Evidence { entry_count: births.entries.size, pairs, marks }
   report.text(births.entries, evidence, regroup(evidence, Grouping.of(answer.labels)))
 }
 
 fn run(options: Options) {
-  text = read_file(options.births)
-  births = Register.parse(text) catch e {
-    fail Failure {
-      exit_code: bad_input,
-      message: "{options.births}: {system.unquoted_line("{e}")}",
-    }
-  }
-
-  output = review(births) catch _ {
+  births = read_register(options.births)
+  marks = options.different.flat_map(file => read_marks(file, births))
+  output = review(births, marks) catch _ {
     fail Failure { exit_code: unfinished, message: "the old module gave no usable answer" }
   }
 

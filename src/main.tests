@@ -2,10 +2,16 @@
 import server/scenarios { CommandResult, run_command, write_file }
 
 const births: Str = embed "../sample/births.csv"
+const different: Str = embed "../sample/different.csv"
 const sample_report: Str = embed "../sample/report.txt"
 
 fn with_sample(scene: fn()) {
-  scenarios.run(main, autostart: false, files: [("births.csv", births)], scene)
+  scenarios.run(
+    main,
+    autostart: false,
+    files: [("births.csv", births), ("different.csv", different)],
+    scene,
+  )
 }
 
 fn refusal(exit_code: u8, message: Str) -> CommandResult {
@@ -14,7 +20,8 @@ fn refusal(exit_code: u8, message: Str) -> CommandResult {
 
 test "the sample's report" with scenarios {
   with_sample(() => {
-    expect run_command("births.csv") == CommandResult { stdout: sample_report }
+    expect run_command("births.csv --different different.csv")
+      == CommandResult { stdout: sample_report }
   })
 }
 
@@ -35,5 +42,24 @@ test "a cell can't forge a line of the report, or command the terminal" with sce
     write_file("forged.csv", "{births}\"B13\nGroup 9\",\x1b[2J,,,,,,\n")
     report = run_command("forged.csv").stdout
     expect report.contains("B13\u{fffd}Group 9  \u{fffd}[2J")
+  })
+}
+
+test "the marks in every file are obeyed" with scenarios {
+  with_sample(() => {
+    write_file("more.csv", "first,second\nB11,B10\n")
+    report = run_command("births.csv --different different.csv --different more.csv").stdout
+    (_, alone) = report.cut_text("of their own")
+    expect ["B08", "B10", "B11"].all(id => (alone else "").contains(id))
+  })
+}
+
+test "marks that can't be used are refused, and nothing is printed" with scenarios {
+  with_sample(() => {
+    write_file("typo.csv", "first,second\nB07,B8\n")
+    expect run_command("births.csv --different typo.csv")
+      == refusal(1, "typo.csv: line 2: no entry has the id B8")
+    expect run_command("births.csv --different none.csv")
+      == refusal(2, `"none.csv": no such file or folder`)
   })
 }

@@ -1,5 +1,7 @@
-// Reads the register of births. Everywhere else, an entry is known by its position in the register.
+// Reads the register of births and the clerks' marks. Everywhere else, an entry is known by its
+// position in the register.
 import csv
+import ./evidence { Mark }
 
 // Every cell is kept as it was written, since even an impossible date may be a duplicate's slip.
 pub data Entry {
@@ -21,6 +23,8 @@ pub type Mistake =
   | missing_column(name: Text)
   | blank_id(line: Size)
   | repeated_id(line: Size, id: Text)
+  | unknown_id(line: Size, id: Text)
+  | marked_against_itself(line: Size, id: Text)
 
 pub Mistake is Shown {
   fn text(self) -> LogLine {
@@ -28,6 +32,8 @@ pub Mistake is Shown {
       :missing_column(name) => "the header has no column named {name}"
       :blank_id(line) => "line {line}: the id is blank"
       :repeated_id(line, id) => "line {line}: an earlier entry has the id {id}"
+      :unknown_id(line, id) => "line {line}: no entry has the id {id}"
+      :marked_against_itself(line, id) => "line {line}: {id} is marked as different from itself"
     }
   }
 }
@@ -54,4 +60,23 @@ pub fn Register.parse(text: Str) -> Register {
   }
 
   Register { entries, positions }
+}
+
+data MarkRow { first: Text, second: Text }
+
+MarkRow is csv.Csv
+
+// A mark that can't be obeyed is refused and not skipped, since that could merge two people.
+pub fn Register.parse_marks(self, text: Str) -> List<Mark> {
+  var marks = List<Mark>()
+  var reader = open_table(text, csv.column_names<MarkRow>())
+  while reader.next() {
+    row = reader.decode<MarkRow>()
+    a = @positions.get(row.first) else fail Mistake.unknown_id(reader.line, row.first)
+    b = @positions.get(row.second) else fail Mistake.unknown_id(reader.line, row.second)
+    if a == b { fail Mistake.marked_against_itself(reader.line, row.first) }
+    marks.push(Mark { first: min(a, b), second: max(a, b) })
+  }
+
+  marks
 }

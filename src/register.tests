@@ -37,3 +37,25 @@ test "every entry needs an id of its own" {
 test "a short row is refused" {
   expect Register.parse("{header}B1,Anna\n") fails csv.ParseError { line: 2, .. }
 }
+
+fn marks_in(text: Str) -> List<Mark> {
+  Register.parse("{header}B1,,,,,,,\nB2,,,,,,,\nB3,,,,,,,\n").parse_marks(text)
+}
+
+test "a mark names its entries in either order" {
+  expect marks_in("first,second,why\nB1,B2,twins\nB3,B2,cousins\n")
+    == [Mark { first: 0, second: 1 }, Mark { first: 1, second: 2 }]
+  expect marks_in("first,second\n").is_empty()
+}
+
+test "a mark isn't lost by being taken for the header" {
+  expect marks_in("B1,B2\n") fails Mistake.missing_column("first")
+}
+
+test "a mark has to name two entries of the register" {
+  expect marks_in(each("first,second\nB1,B9\n", "first,second\nB9,B1\n")) fails Mistake.unknown_id(
+    2,
+    "B9",
+  )
+  expect marks_in("first,second\nB1,B2\nB2,B2\n") fails Mistake.marked_against_itself(3, "B2")
+}

@@ -1,20 +1,56 @@
 // Makes the new grouping. The search proposes one, and a small proved function decides.
 import ./clump { Clump }
-import ./evidence { Evidence, clumps, contradicted }
+import ./evidence { Evidence, clumps, contradicted, is_valid }
 import ./grouping { Grouping }
 
 pub fn regroup(evidence: Evidence, old_grouping: Grouping) -> Grouping {
   require old_grouping.group_of.size == evidence.entry_count
   claim result.group_of.size == evidence.entry_count
 
-  // **The contradicted evidence never outweighs that of the old grouping.**
-  claim contradicted(evidence.pairs, result) <= contradicted(evidence.pairs, old_grouping)
+  // **Entries marked as different people never share a group.**
+  claim is_valid(evidence.marks, result)
+
+  // **The contradicted evidence never outweighs that of a valid old grouping.**
+  claim if is_valid(evidence.marks, old_grouping) {
+    contradicted(evidence.pairs, result) <= contradicted(evidence.pairs, old_grouping)
+  }
+
+  // One broken mark doesn't excuse a bad result for the rest of the register.
+  claim contradicted(evidence.pairs, result)
+    <= contradicted(evidence.pairs, made_valid(evidence, old_grouping))
 
   choose(evidence, search(evidence), old_grouping)
 }
 
 fn choose(evidence: Evidence, proposed: Grouping, old_grouping: Grouping) -> Grouping {
-  if evidence.cost(proposed) <= evidence.cost(old_grouping) { proposed } else { old_grouping }
+  valid_new = made_valid(evidence, proposed)
+  valid_old = made_valid(evidence, old_grouping)
+  if evidence.cost(valid_new) <= evidence.cost(valid_old) { valid_new } else { valid_old }
+}
+
+// Wherever a grouping breaks a mark, this puts the later entry in a group of its own.
+fn made_valid(evidence: Evidence, grouping: Grouping) -> Grouping {
+  require grouping.group_of.size == evidence.entry_count
+  claim result.group_of.size == evidence.entry_count
+  claim is_valid(evidence.marks, result)
+  claim if is_valid(evidence.marks, grouping) { identical(result, grouping) }
+
+  if evidence.allows(grouping) { return grouping }
+  var labels = copy grouping.group_of
+  for at, mark in evidence.marks {
+    invariant labels.size == evidence.entry_count
+    invariant every entry, label in labels {
+      label == grouping.group_of[entry] or label == grouping.groups.size + entry
+    }
+
+    invariant every done in evidence.marks[..at] { labels[done.first] != labels[done.second] }
+
+    if labels[mark.first] == labels[mark.second] {
+      labels[mark.second] = grouping.groups.size + mark.second
+    }
+  }
+
+  Grouping.of(labels)
 }
 
 // Divides each clump by itself.
@@ -29,7 +65,12 @@ fn search(evidence: Evidence) -> Grouping {
   for pair in evidence.pairs {
     if not connected.joins(pair.first, pair.second) { continue }
     edit clump = weighed[connected.group_of[pair.first]]
-    clump.add_weight(places[pair.first], places[pair.second], pair.weight())
+    clump.set_weight(places[pair.first], places[pair.second], pair.weight())
+  }
+
+  for mark in evidence.marks {
+    if not connected.joins(mark.first, mark.second) { continue }
+    weighed[connected.group_of[mark.first]].forbid(places[mark.first], places[mark.second])
   }
 
   // A clump's labels stand for its own members, so no two clumps share one.

@@ -1,4 +1,4 @@
-import ./evidence { Pair }
+import ./evidence { Mark, Pair }
 
 type NearScore = Int where 60 <= it <= 100
 
@@ -42,4 +42,38 @@ test "a proposal that's worse than the old grouping is turned down" {
 test "the search never does worse than keeping everything together" (scores: [NearScore; 21]) {
   evidence = evidence_of(7, scores)
   expect evidence.cost(search(evidence)) <= evidence.cost(all_together(7))
+}
+
+test "marked twins aren't joined through a third entry that's just like both" {
+  evidence = Evidence { ..evidence_of(3, [95, 100, 99]), marks: [Mark { first: 0, second: 1 }] }
+  expect regrouped(evidence) == [[0, 2], [1]]
+}
+
+test "a mark holds against any amount of evidence" {
+  identical_entries = evidence_of(60, List.filled(60 * 59 / 2, NearScore(100)))
+  evidence = Evidence { ..identical_entries, marks: [Mark { first: 3, second: 40 }] }
+  grouping = search(evidence)
+  expect evidence.allows(grouping) and grouping.groups.size == 2
+  expect evidence.cost(grouping) == 59 * 15
+}
+
+test "a proposal that breaks a mark is mended" {
+  evidence = Evidence { ..evidence_of(3, [95, 100, 99]), marks: [Mark { first: 0, second: 1 }] }
+  expect choose(evidence, all_together(3), Grouping.of([0, 1, 2])).groups == [[0, 2], [1]]
+}
+
+type Position = Int where 0 <= it < 7
+
+fn with_marks(evidence: Evidence, marked: [(Position, Position)]) -> Evidence {
+  marks =
+    marked.filter(((a, b)) => a != b).map(((a, b)) => Mark { first: min(a, b), second: max(a, b) })
+  Evidence { ..evidence, marks }
+}
+
+test "the search obeys every mark by itself" (
+  scores: [NearScore; 21],
+  marked: List<(Position, Position)>,
+) {
+  evidence = with_marks(evidence_of(7, scores), marked)
+  expect evidence.allows(search(evidence))
 }

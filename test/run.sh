@@ -3,9 +3,10 @@
 set -eu
 
 sample=$(dirname "$0")/../sample
-cp "$sample/births.csv" .
-"$PROGRAM" births.csv > report
+cp "$sample/births.csv" "$sample/different.csv" .
+"$PROGRAM" births.csv --different different.csv > report
 diff "$sample/report.txt" report
 
-# The original is unchanged.
+# The originals are unchanged.
 cmp births.csv "$sample/births.csv"
+cmp different.csv "$sample/different.csv"

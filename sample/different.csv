@@ -1,0 +1,2 @@
+first,second
+B07,B08
