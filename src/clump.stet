@@ -39,9 +39,42 @@ fn Clump.rank(self, labels: [Size]) -> (Int, Int) {
   (cost, -Set.of(labels).size)
 }
 
+// A clump of up to this many entries gets the best division there is. The work grows faster than
+// exponentially, so a larger one gets the best that moves, splits and merges can reach.
+const max_exact_size = 12
+
+pub fn Clump.divide(self) -> List<Size> {
+  labels = @local_search()
+  if @size() > max_exact_size { return labels }
+  var best = Best { rank: @rank(labels), labels }, start = List<Size>()
+  @try_all(edit start, 0, 0, edit best)
+  best.labels
+}
+
+type Best { rank: (Int, Int), labels: List<Size> }
+
+// Tries every way to go on from the labels of the first entries, unless none could beat the best.
+// Those labels have this cost among themselves, and are the numbers below `group_count`.
+fn Clump.try_all(self, edit labels: List<Size>, cost: Int, group_count: Size, edit best: Best) {
+  remaining = @size() - labels.size
+  best_possible = (cost, -(group_count + remaining))
+  if best_possible >= best.rank { return }
+  if remaining == 0 {
+    best = Best { rank: best_possible, labels }
+    return
+  }
+
+  for label in 0..=group_count {
+    added = @cost_of_entry(labels, label)
+    labels.push(label)
+    @try_all(edit labels, cost + added, max(group_count, label + 1), edit best)
+    _ = labels.pop()
+  }
+}
+
 // Searches from both ends: with all the entries apart, and with all of them together, as the old
 // module has them. No step adds to the cost, so the result is at least as good as either.
-pub fn Clump.divide(self) -> List<Size> {
+fn Clump.local_search(self) -> List<Size> {
   from_apart = @improved(List.filled_by(@size(), entry => Size(entry)))
   from_together = @improved(List.filled(@size(), Size(0)))
   if @rank(from_together) < @rank(from_apart) { from_together } else { from_apart }

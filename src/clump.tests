@@ -66,9 +66,11 @@ test "every step that changes a label improves the rank" (
   expect labels == before or clump.rank(labels) < clump.rank(before)
 }
 
-test "when the search ends, no entry would be better in another group" (weights: [Weight; 21]) {
+test "when the local search ends, no entry would be better in another group" (
+  weights: [Weight; 21],
+) {
   clump = dense_clump(7, weights)
-  labels = clump.divide()
+  labels = clump.local_search()
   for entry in 0..7 {
     for label in 0..7 {
       var moved = copy labels
@@ -76,4 +78,28 @@ test "when the search ends, no entry would be better in another group" (weights:
       expect clump.rank(moved).0 >= clump.rank(labels).0
     }
   }
+}
+
+test "the local search never leaves a forbidden pair together" (
+  weights: [Weight; 21],
+  forbidden: List<(Label, Label)>,
+) {
+  pairs = forbidden.filter(((a, b)) => a != b)
+  var clump = dense_clump(7, weights)
+  for (a, b) in pairs { clump.forbid(a, b) }
+  labels = clump.local_search()
+  expect pairs.all(((a, b)) => labels[a] != labels[b])
+}
+
+test "a clump that's too large to try every division of is still sorted into its people" {
+  // Entries are of five people in turn, and the evidence misleads for one pair in seven.
+  var clump = Clump.new(40)
+  for b in 0..40 {
+    for a in 0..b {
+      weight = if a % 5 == b % 5 { 10 } else { -10 }
+      clump.set_weight(a, b, if (a + b) % 7 == 0 { -weight } else { weight })
+    }
+  }
+
+  expect groups(clump.divide()) == groups(List.filled_by(40, entry => Size(entry % 5)))
 }

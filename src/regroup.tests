@@ -1,3 +1,4 @@
+import random
 import ./evidence { Mark, Pair }
 
 type NearScore = Int where 60 <= it <= 100
@@ -76,4 +77,47 @@ test "the search obeys every mark by itself" (
 ) {
   evidence = with_marks(evidence_of(7, scores), marked)
   expect evidence.allows(search(evidence))
+}
+
+// The model: every way to divide this many entries, as a label for each.
+fn all_divisions(entry_count: Size) -> List<List<Size>> {
+  if entry_count == 0 { return [[]] }
+  var divisions = List<List<Size>>()
+  for earlier in all_divisions(entry_count - 1) {
+    for label in 0..=Set.of(earlier).size { divisions.push(earlier + [Size(label)]) }
+  }
+
+  divisions
+}
+
+expect all_divisions(7).size == 877  // the seventh Bell number
+
+fn model_cost(evidence: Evidence, labels: [Size]) -> Int {
+  joined = evidence.pairs.filter(pair => labels[pair.first] == labels[pair.second])
+  parted = evidence.pairs.filter(pair => labels[pair.first] != labels[pair.second])
+  joined.sum(pair => max(85 - pair.score, 0)) + parted.sum(pair => max(pair.score - 85, 0))
+}
+
+// Expects the least cost of any valid division, and the most groups that that cost allows.
+fn expect_best(evidence: Evidence) {
+  best = all_divisions(evidence.entry_count)
+    .filter(labels => evidence.marks.all(mark => labels[mark.first] != labels[mark.second]))
+    .map(labels => (model_cost(evidence, labels), -Set.of(labels).size))
+    .min()
+  grouping = regroup(evidence, all_together(evidence.entry_count))
+  expect best == (model_cost(evidence, grouping.group_of), -grouping.groups.size)
+}
+
+test "a few entries get the best of all valid groupings" (
+  scores: [NearScore; 21],
+  marked: List<(Position, Position)>,
+) {
+  expect_best(with_marks(evidence_of(7, scores), marked))
+}
+
+test "they get it even when the evidence is finely balanced" {
+  var rng = random.new(1)
+  for _ in 0..150 {
+    expect_best(evidence_of(7, List.filled_by(21, _ => NearScore(73 + rng.below(28)))))
+  }
 }
