@@ -1,5 +1,5 @@
 Entries: 12
-Contradicted evidence: 15
+Contradicted evidence: 15 (40 in the old grouping, which breaks 1 mark)
 
 == Groups to review: 4 ==
 
@@ -18,6 +18,23 @@ Group 3
 Group 4
   B10  Mei  Tanaka  F  2018-05-09  Southey  Yui Sato  Ken Tanaka
   B11  MEI  Tanaka  F  2018-09-05  Southey  Yui Sato  Ken Tanaka
+
+== Old mergers: 4 ==
+
+Split: [B01, B03] [B02]
+  B02  B03  score 72  cut: not alike enough
+  B01  B02  score 75  cut: not alike enough
+
+Split: [B04, B06] [B05]
+  B04  B05  score 75  cut: not alike enough
+  B05  B06  score 78  cut: not alike enough
+
+Split: [B07, B09] [B08]
+  B08  B09  score 90  cut: outweighed by other scores or a mark
+  B07  B08  score 95  cut: marked as different people
+
+Kept: [B10, B11]
+  no weak links
 
 == Entries in a group of their own: 4 ==
 

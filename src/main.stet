@@ -1,6 +1,7 @@
 // duplicates BIRTHS [--different MARKS]...
 //
-// Reads a register of births, and prints groups of likely duplicates for a clerk to review.
+// Reads a register of births, and prints groups of likely duplicates for a clerk to review, and the
+// weak links behind each of the old module's mergers.
 import cli
 import io
 import system
@@ -9,7 +10,7 @@ import ./grouping { Grouping }
 import ./old_finder
 import ./register { Register }
 import ./regroup { regroup }
-import ./report
+import ./report { Report }
 
 // Groups likely duplicate birth entries for a clerk to review.
 data Options {
@@ -47,7 +48,15 @@ fn review(births: Register, marks: [Mark]) -> Text {
   answer = old_finder.find(births.entries)
   pairs = old_finder.pairs_to_weigh(births.entries, answer.links)
   evidence = Evidence { entry_count: births.entries.size, pairs, marks }
-  report.text(births.entries, evidence, regroup(evidence, Grouping.of(answer.labels)))
+  old_grouping = Grouping.of(answer.labels)
+  new_grouping = regroup(evidence, old_grouping)
+  Report {
+    entries: births.entries,
+    evidence,
+    old_links: answer.links,
+    old_grouping,
+    new_grouping,
+  }.text()
 }
 
 fn run(options: Options) {

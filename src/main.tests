@@ -63,3 +63,20 @@ test "marks that can't be used are refused, and nothing is printed" with scenari
       == refusal(2, `"none.csv": no such file or folder`)
   })
 }
+
+const header = "id,given_name,family_name,sex,birth_date,birthplace,mother,father\n"
+
+test "a weak link inside a group that's kept is shown too" with scenarios {
+  with_sample(() => {
+    write_file(
+      "slips.csv",
+      header
+        + "A,Ana,Bergh,F,2019-03-04,Northam,Eva Lind,Olof Berg\n"
+        + "B,Anna,Berg,F,2019-03-04,Northam,Eva Lind,Olof Berg\n"
+        + "C,Anna,Berg,F,2019-03-04,Easton,Eva Lund,Olof Berg\n",
+    )
+    expect run_command("slips.csv").stdout.contains(
+      "Kept: [A, B, C]\n  A  C  score 84  weak, but other links hold the group together\n"
+    )
+  })
+}

@@ -1,35 +1,85 @@
 // Writes the report for the clerk.
+import printf
 import unicode
-import ./evidence { Evidence }
+import ./evidence { Evidence, Mark, Pair }
 import ./grouping { Grouping }
 import ./register { Entry }
+import ./weak_links
 
-// A long list is aligned a page at a time, so that one very wide cell doesn't pad every row.
-const page_rows = 50
-
-pub fn text(entries: [Entry], evidence: Evidence, grouping: Grouping) -> Text {
-  to_review = grouping.groups.filter(members => members.size > 1)
-  alone = grouping.groups.filter(members => members.size == 1).map(members => members[0])
-
-  var report = "Entries: {entries.size}\n"
-  report.add("Contradicted evidence: {evidence.cost(grouping)}\n")
-  report.add("\n== Groups to review: {to_review.size} ==\n")
-  for index, members in to_review {
-    report.add("\nGroup {index + 1}\n{entry_table(entries, members)}")
-  }
-
-  report.add("\n== Entries in a group of their own: {alone.size} ==\n")
-  if not alone.is_empty() { report.add("\n{entry_table(entries, alone)}") }
-  report
+pub data Report {
+  entries: [Entry],
+  evidence: Evidence,
+  old_links: List<Pair>,
+  old_grouping: Grouping,
+  new_grouping: Grouping,
 }
 
-fn entry_table(entries: [Entry], members: [Size]) -> Text {
-  var lines = ""
-  for page in members.chunks(page_rows) {
-    lines.add(indented_table(page.map(member => cells(entries[member]))))
+pub fn Report.text(self) -> Text {
+  @summary() + @groups_to_review() + @old_mergers() + @lone_entries()
+}
+
+fn Report.summary(self) -> Text {
+  broken = Set.of(@evidence.marks).count(mark => @old_grouping.joins(mark.first, mark.second))
+  remark = if broken == 0 { "" } else { ", which breaks {broken.with_noun("mark", "marks")}" }
+  "Entries: {@entries.size}\n"
+    + "Contradicted evidence: {@evidence.cost(@new_grouping)}"
+    + " ({@evidence.cost(@old_grouping)} in the old grouping{remark})\n"
+}
+
+fn Report.groups_to_review(self) -> Text {
+  groups = @new_grouping.groups.filter(members => members.size > 1)
+  var text = "\n== Groups to review: {groups.size} ==\n"
+  for index, members in groups { text.add("\nGroup {index + 1}\n{@entry_table(members)}") }
+  text
+}
+
+fn Report.lone_entries(self) -> Text {
+  alone = @new_grouping.groups.filter(members => members.size == 1).map(members => members[0])
+  var text = "\n== Entries in a group of their own: {alone.size} ==\n"
+  if not alone.is_empty() { text.add("\n{@entry_table(alone)}") }
+  text
+}
+
+fn Report.old_mergers(self) -> Text {
+  marks = Set.of(@evidence.marks)
+  weak = weak_links.by_old_group(@old_links, @old_grouping, @new_grouping)
+  var text = "\n== Old mergers: {@old_grouping.groups.count(members => members.size > 1)} ==\n"
+  for group, members in @old_grouping.groups {
+    if members.size == 1 { continue }
+    parts = members.group_by(member => @new_grouping.group_of[member]).values()
+    outcome = if parts.size == 1 { "Kept" } else { "Split" }
+    text.add("\n{outcome}: {parts.map(part => @id_list(part)).join(" ")}\n")
+
+    links = weak[group].sorted_by(link => (link.score, link.first, link.second))
+    if links.is_empty() { text.add("  no weak links\n") }
+    text.add(indented_table(links, link => @link_cells(link, marks)))
   }
 
-  lines
+  text
+}
+
+fn Report.id_list(self, members: [Size]) -> Text {
+  "[{members.map(member => printf.replace_control_chars(@entries[member].id)).join(", ")}]"
+}
+
+fn Report.link_cells(self, link: Pair, marks: Set<Mark>) -> List<Text> {
+  outcome = link_outcome(
+    @new_grouping.joins(link.first, link.second),
+    marks.has(Mark { first: link.first, second: link.second }),
+    link.weight() > 0,
+  )
+  [@entries[link.first].id, @entries[link.second].id, "score {link.score}", outcome]
+}
+
+table link_outcome(is_kept: Bool, is_marked: Bool, is_evidence_for: Bool) -> Str {
+  true  | _     | _     => "weak, but other links hold the group together"
+  false | true  | _     => "cut: marked as different people"
+  false | false | true  => "cut: outweighed by other scores or a mark"
+  false | false | false => "cut: not alike enough"
+}
+
+fn Report.entry_table(self, members: [Size]) -> Text {
+  indented_table(members, member => cells(@entries[member]))
 }
 
 fn cells(entry: Entry) -> List<Text> {
@@ -46,7 +96,15 @@ fn cells(entry: Entry) -> List<Text> {
   written.map(cell => if cell.is_blank() { "-" } else { cell })
 }
 
+// A long table is aligned a page at a time, so that one very wide cell doesn't pad every row.
+const page_rows = 50
+
 // format_table replaces control characters, so no cell can forge a line or command the terminal.
-fn indented_table(rows: [List<Text>]) -> Text {
-  unicode.format_table(rows, []).lines().map(line => "  {line}\n").join("")
+fn indented_table<T>(rows: [T], cells_of: fn(T) -> List<Text>) -> Text {
+  var text = ""
+  for page in rows.chunks(page_rows) {
+    for line in unicode.format_table(page.map(cells_of), []).lines() { text.add("  {line}\n") }
+  }
+
+  text
 }
