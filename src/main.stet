@@ -72,6 +72,9 @@ fn run(options: Options) {
 }
 
 fn main() -> u8 {
+  // **No original is changed.** The Go code is granted no files at all.
+  claim never uses files except [files.read]
+
   options = cli.read<Options>("duplicates") catch e { return cli.report(e) }
   run(options) catch e { return io.report(e.exit_code, "duplicates: {e.message}") }
   0

@@ -1,5 +1,6 @@
 // These tests run the real main on a simulated machine.
 import server/scenarios { CommandResult, run_command, write_file }
+import ./old_finder { OldAnswer, OldFinder }
 
 const births: Str = embed "../sample/births.csv"
 const different: Str = embed "../sample/different.csv"
@@ -78,5 +79,81 @@ test "a weak link inside a group that's kept is shown too" with scenarios {
     expect run_command("slips.csv").stdout.contains(
       "Kept: [A, B, C]\n  A  C  score 84  weak, but other links hold the group together\n"
     )
+  })
+}
+
+test "an empty register has an empty report" with scenarios {
+  with_sample(() => {
+    write_file("empty.csv", header)
+    expect run_command("empty.csv").stdout.lines().filter(line => line != "") == [
+      "Entries: 0",
+      "Contradicted evidence: 0 (0 in the old grouping)",
+      "== Groups to review: 0 ==",
+      "== Old mergers: 0 ==",
+      "== Entries in a group of their own: 0 ==",
+    ]
+  })
+}
+
+test "nothing is printed if the old module's answer is wrong" with scenarios {
+  OldFinder.find.answer_next(:ok(OldAnswer { links: [], labels: [] }))
+  with_sample(() => {
+    expect run_command("births.csv") == refusal(3, "the old module gave no usable answer")
+  })
+}
+
+// With so few values, generated entries are often duplicates, twins or cousins of each other.
+table GivenName | text: Str {
+  jan           | "Jan"
+  jon           | "Jon"
+  initial       | "J."
+  erik          | "Erik"
+  blank         | ""
+}
+
+table Parents | text: Str {
+  own         | "Ada Eze,Chidi Okafor"
+  mother      | "Ada Eze,"
+  cousins     | "Ngozi Obi,Emeka Okafor"
+}
+
+type Births = List<(GivenName, Parents, Bool)> where it.size <= 20
+
+// The ids in each group that a report prints, including the groups of one.
+fn printed_groups(report: Str) -> List<List<Text>> {
+  var groups = List<List<Text>>(), section = ""
+  for line in report.lines() {
+    if line.starts_with("==") { section = line }
+    if line.starts_with("Group ") { groups.push([]) }
+    if not line.starts_with("  ") or section.contains("Old mergers") { continue }
+    if section.contains("of their own") { groups.push([]) }
+    groups[groups.size - 1].push(line.trim().cut(' ').0)
+  }
+
+  groups
+}
+
+test "the printed report has each entry once, and keeps marked entries apart" (
+  rows: Births,
+  marked: List<(u8, u8)>,
+) with scenarios {
+  ids = List.filled_by(rows.size, index => "E{index}")
+  var register: Text = header
+  for index, (name, parents, is_later) in rows {
+    day = if is_later { 3 } else { 2 }
+    register.add("{ids[index]},{name.text},Okafor,M,2021-11-0{day},Westby,{parents.text}\n")
+  }
+
+  marks = marked
+    .filter(_ => not ids.is_empty())
+    .map(((a, b)) => (copy ids[a % ids.size], copy ids[b % ids.size]))
+    .filter(((a, b)) => a != b)
+
+  with_sample(() => {
+    write_file("made_up.csv", register)
+    write_file("marks.csv", "first,second\n" + marks.map(((a, b)) => "{a},{b}\n").join(""))
+    groups = printed_groups(run_command("made_up.csv --different marks.csv").stdout)
+    expect groups.flat_map(group => group).sorted() == ids.sorted()
+    expect marks.all(((a, b)) => not groups.any(group => group.has(a) and group.has(b)))
   })
 }
