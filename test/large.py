@@ -1,0 +1,133 @@
+#!/usr/bin/env python3
+"""Runs the built program, $PROGRAM, on large made-up registers whose true people are known.
+
+An argument sets the number of families.
+"""
+import csv
+import datetime
+import os
+import random
+import re
+import subprocess
+import sys
+
+COLUMNS = "id given_name family_name sex birth_date birthplace mother father".split()
+rng = random.Random(1)
+
+
+def made_up_names(count):
+    def name():
+        return "".join(rng.choice("bdfghklmnprstv") + rng.choice("aeiou") for _ in range(3))
+
+    return [name().title() for _ in range(count)]
+
+
+GIVEN, FAMILY, PLACES = made_up_names(300), made_up_names(2000), made_up_names(30)
+
+
+def child_of(family_name):
+    date = datetime.date(2015, 1, 1) + datetime.timedelta(rng.randrange(3650))
+    mother = f"{rng.choice(GIVEN)} {rng.choice(FAMILY)}"
+    father = f"{rng.choice(GIVEN)} {family_name}"
+    return [rng.choice(GIVEN), family_name, rng.choice("FM"), str(date), rng.choice(PLACES), mother, father]
+
+
+def family():
+    """A child, who may have a twin, and a cousin of the same name who was born the same day."""
+    child = child_of(rng.choice(FAMILY))
+    children = [child]
+    if rng.random() < 0.05:
+        children.append([rng.choice(GIVEN)] + child[1:])
+    if rng.random() < 0.05:
+        children.append(child[:5] + child_of(child[1])[5:])
+    return children
+
+
+def with_slip(cells):
+    field = rng.choice([0, 1, 3, 4, 5, 6])
+    at = rng.randrange(len(cells[field]))
+    return cells[:field] + [cells[field][:at] + cells[field][at + 1:]] + cells[field + 1:]
+
+
+def save(name, header, rows):
+    with open(name, "w", newline="") as file:
+        csv.writer(file).writerows([header] + rows)
+
+
+def run(rows, marks):
+    """Returns the report and its groups, which have to hold each entry once and obey the marks."""
+    save("births.csv", COLUMNS, rows)
+    save("marks.csv", ["first", "second"], marks)
+    command = [os.environ["PROGRAM"], "births.csv", "--different", "marks.csv"]
+    report = subprocess.run(command, check=True, stdout=subprocess.PIPE, text=True).stdout
+
+    def ids(text):
+        return re.findall(r"^  (\S+)", text, re.M)
+
+    _, to_review, _, alone = re.split(r"^==.*", report, flags=re.M)
+    groups = [ids(group) for group in to_review.split("\nGroup ")[1:]] + [[id] for id in ids(alone)]
+    assert sorted(id for group in groups for id in group) == sorted(row[0] for row in rows)
+    group_of = {id: number for number, group in enumerate(groups) for id in group}
+    assert all(group_of[a] != group_of[b] for a, b in marks)
+    return report, groups
+
+
+def look_like_twins(a, b):
+    """Whether two copies' given names, which each lost a letter, are more than one slip apart."""
+    unlike = [(x, y) for x, y in zip(a[0], b[0]) if x != y]
+    is_swap = any(a[0][:at] + a[0][at + 1] + a[0][at] + a[0][at + 2:] == b[0] for at in range(len(a[0]) - 1))
+    return len(a[0]) == len(b[0]) and len(unlike) > 1 and not is_swap
+
+
+def finds_the_true_people(family_count):
+    rows, marks, people, ties = [], [], [], []
+    for number in range(family_count):
+        children = family()
+        for index, child in enumerate(children):
+            versions = [child] + [with_slip(child) for _ in range(rng.choice([0] * 8 + [1, 2]))]
+            people.append([f"{number}-{index}-{version}" for version in range(len(versions))])
+            rows += [[id] + cells for id, cells in zip(people[-1], versions)]
+            if len(versions) == 3 and look_like_twins(versions[1], versions[2]):
+                ties.append(people[-1])
+        # No score can tell apart twins whose names are nearly the same, so a clerk marks those.
+        twins = len(children) > 1 and children[0][1:] == children[1][1:]
+        if twins and sum(a != b for a, b in zip(children[0][0], children[1][0])) <= 2:
+            first, second = people[-len(children):][:2]
+            marks += [[a, b] for a in first for b in second]
+
+    rng.shuffle(rows)
+    report, groups = run(rows, marks)
+
+    # Copies that look like twins score 75, and each scores 95 with the original. That's a tie, so
+    # one of the two is left out of the group.
+    alone = {group[0] for group in groups if len(group) == 1}
+    for person in ties:
+        people.append([person.pop(1 if person[1] in alone else 2)])
+    assert sorted(map(sorted, groups)) == sorted(people)
+    assert "\nSplit: " in report
+
+
+def takes_apart_one_long_chain(length):
+    """Twins and cousins alternate, so that the old module makes them all one group."""
+    rows, child = [], child_of("Berg")
+    for number in range(length):
+        unlike = f"{number}x{number}"
+        if number % 2:
+            child = [unlike] + child[1:]
+        else:
+            child = child[:5] + [unlike, unlike]
+        rows.append([f"C{number}"] + child)
+
+    report, groups = run(rows, [])
+    assert "== Old mergers: 1 ==" in report and len(groups) == length
+
+
+def divides_one_large_clump(size):
+    child = child_of("Berg")
+    _, groups = run([[f"S{number}"] + child for number in range(size)], [["S0", "S1"]])
+    assert sorted(map(len, groups)) == [1, size - 1]
+
+
+finds_the_true_people(int(sys.argv[1]) if len(sys.argv) > 1 else 70_000)
+takes_apart_one_long_chain(3000)
+divides_one_large_clump(1000)
