@@ -7,6 +7,9 @@
   85 out of 100. At the old module's own threshold, a lone pair of twins would still be joined.
 - **What is a "valid" old grouping?** We take it to be one that joins no two entries that are marked
   as different people. If it does join them, the marks win, whatever evidence that contradicts.
+- **Should a tie join or part?** We part, since merging two people is the greater harm. It has a
+  cost: if an entry has two copies that misspell its given name in different places, they score as
+  twins do, and one is left out. The report shows that as a cut link with a high score.
 
 ## Rules that must always hold
 1. Every entry appears in exactly one group.
@@ -14,3 +17,18 @@
 3. Entries marked as different people never share a group, even through a third entry.
 4. The new groups never contradict more evidence than a valid old grouping does.
 5. When an old merger is split, the clerk sees every link that was cut.
+
+## Other rules
+- A weak link is an old link that scores 85 or less, or that the new groups cut. Every old merger is
+  listed, even one that's kept, with its weakest links first.
+- A new group is always part of one old group, so a duplicate that the old module missed stays
+  missed. It only scores entries that share a birth date, or two of given name, family name and
+  mother.
+- An entry that is equally like two marked twins goes with one of them. Which one depends on the
+  register's order, and the same files always give the same report.
+- Groups and their entries are printed in the register's order. A blank cell is shown as `-`, and a
+  control character as U+FFFD.
+- Ids are compared exactly. A blank or repeated id, a missing column, or a mark that names an
+  unknown id or the same id twice, stops the run before anything is printed.
+- No other cell is checked, so an impossible date is compared as it's written. Extra columns are
+  ignored.

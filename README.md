@@ -1,2 +1,62 @@
 # Duplicates Without Merging Twins
-Groups likely duplicate birth entries for a clerk to review. SPEC.md says what it's for.
+Groups likely duplicate birth entries for a clerk to review. An old Go module scores pairs of
+entries, and joins every chain of similar ones, which lumps twins and cousins together. This command
+keeps its scores, but weighs them as evidence for and against, and chooses groups that contradict as
+little evidence as it can. It also shows the weak links behind each old merger.
+
+## Running it
+Building needs Stet, Go 1.23 or later, and a C compiler. Keep main.foreign beside the program.
+
+    stet build
+    tmp/main sample/births.csv --different sample/different.csv
+
+That prints [sample/report.txt](sample/report.txt), which has the groups to review, then each old
+merger, and then the entries that are in a group of their own. Here's one of its old mergers:
+
+    Split: [B01, B03] [B02]
+      B02  B03  score 72  cut: not alike enough
+      B01  B02  score 75  cut: not alike enough
+
+- **The register** is UTF-8 CSV with the columns `id`, `given_name`, `family_name`, `sex`,
+  `birth_date` (YYYY-MM-DD), `birthplace`, `mother` and `father`. Any cell but the id may be blank.
+- **`--different`** names a CSV with the columns `first` and `second`. Each row is a *mark*: the ids
+  of two entries that are different people. It's optional, and can be repeated. Twins whose names
+  are nearly the same, such as Jan and Jon, look like a slip of the pen, so they need a mark.
+- **The exit code** is 1 for a mistake in a file, 2 for a wrong option or a file that can't be read
+  as text, and 3 if the old module gives no usable answer or the report can't be written.
+
+## How it decides
+The old module, in oldfinder/, scores a pair from 0 to 100, and links it at 65 or more. It's a
+stand-in, since the office's own wasn't supplied, and only src/old_finder.go calls it.
+
+Each point above 85 is evidence that two entries are one person, and each point below is evidence
+against. A grouping *contradicts* the evidence against the pairs that it joins, and the evidence for
+those that it parts. The pairs that count are the old links, and every pair within a *clump*, which
+is a set of entries that links above 85 connect.
+
+Each clump is divided by moving entries, and splitting and merging groups, until no step helps. A
+clump of up to 12 entries is then searched in full, so it gets the best division there is. A larger
+one may not.
+
+A made-up register of 100,000 entries takes about 2 seconds. A million take about 100 seconds and
+700 MB, with most of that time in the old module. A clump costs by the square of its size: 5,000
+identical entries take 6 seconds and 900 MB.
+
+## What's proved
+These hold whatever scores the Go code gives, on every run that finishes.
+- Every entry is in exactly one group.
+- No group holds two entries that are marked as different people.
+- If the old grouping breaks no mark, the new one contradicts no more evidence than it does.
+- Every old link that the new groups cut is among its old group's weak links.
+
+The search itself isn't proved. Its answer goes through proved code on every run, which parts any
+marked pair, and goes back to the old grouping, with its marked pairs parted, if that's better.
+
+No original is changed: the compiler checks that the command only reads files, and the Go code runs
+in a sandbox that is granted none.
+
+## What's only tested
+Reading the files, the Go code, choosing the pairs that count, and printing the report are only
+tested. So is the search, including that it finds the best division of a small clump, which is
+compared with a model that tries every grouping of seven entries. The sizes and ranges in the Go
+code's answers are checked at run time.
