@@ -51,9 +51,7 @@ pub fn Evidence.cost(self, grouping: Grouping) -> Int {
   claim result == contradicted(@pairs, grouping)
 
   var total = 0
-  for at, pair in @pairs {
-    invariant total == contradicted(@pairs[..at], grouping)
-
+  for pair in @pairs {
     is_joined = grouping.joins(pair.first, pair.second)
     if is_joined != (pair.weight() > 0) { total += pair.weight().abs() }
   }

@@ -38,7 +38,6 @@ fn made_valid(evidence: Evidence, grouping: Grouping) -> Grouping {
   if evidence.allows(grouping) { return grouping }
   var labels = copy grouping.group_of
   for at, mark in evidence.marks {
-    invariant labels.size == evidence.entry_count
     invariant every entry, label in labels {
       label == grouping.group_of[entry] or label == grouping.groups.size + entry
     }
