@@ -30,6 +30,10 @@ test "a register that can't be used is refused, and nothing is printed" with sce
   with_sample(() => {
     write_file("twice.csv", "{births}B01,,,,,,,\n")
     write_file("short.csv", "{births}B13,Ida\n")
+    write_file("blank.csv", "{births},Ida,,,,,,\n")
+    expect run_command("blank.csv") == refusal(1, "blank.csv: line 14: the id is blank")
+    expect run_command("different.csv")
+      == refusal(1, "different.csv: the header has no column named id")
     expect run_command("twice.csv")
       == refusal(1, `twice.csv: line 14: an earlier entry has the id B01`)
     expect run_command("short.csv")
@@ -58,6 +62,9 @@ test "the marks in every file are obeyed" with scenarios {
 test "marks that can't be used are refused, and nothing is printed" with scenarios {
   with_sample(() => {
     write_file("typo.csv", "first,second\nB07,B8\n")
+    write_file("same.csv", "first,second\nB07,B07\n")
+    expect run_command("births.csv --different same.csv")
+      == refusal(1, "same.csv: line 2: B07 is marked as different from itself")
     expect run_command("births.csv --different typo.csv")
       == refusal(1, "typo.csv: line 2: no entry has the id B8")
     expect run_command("births.csv --different none.csv")
