@@ -1,5 +1,5 @@
 // What's known about which entries are the same person, and how well a grouping agrees with it.
-import graph
+import ./chains { chained, is_chained }
 import ./grouping { Grouping }
 
 pub const max_score = 100
@@ -62,10 +62,9 @@ pub fn Evidence.cost(self, grouping: Grouping) -> Int {
 // A clump is a set of entries that chains of evidence for connect. Joining two clumps can only
 // contradict more evidence, so each can be divided into groups without a look at the others.
 pub fn clumps(entry_count: Size, pairs: [Pair]) -> Grouping {
-  var sets = graph.UnionFind.new()
-  for pair in pairs {
-    if pair.weight() > 0 { _ = sets.union(pair.first, pair.second) }
-  }
+  require every pair in pairs { pair.second < entry_count }
+  claim result.group_of.size == entry_count
+  claim is_chained(result, pairs, break_even + 1)
 
-  Grouping.of(sets.labels(entry_count))
+  chained(entry_count, pairs, break_even + 1)
 }

@@ -52,3 +52,12 @@ pub fn Grouping.joins(self, a: Size, b: Size) -> Bool {
 
   @group_of[a] == @group_of[b]
 }
+
+// Whether each group of `inner` is part of one group of `outer`.
+pub spec fn is_within(inner: Grouping, outer: Grouping) -> Bool {
+  inner.group_of.size == outer.group_of.size and every a in 0..inner.group_of.size {
+    every b in 0..inner.group_of.size {
+      if inner.group_of[a] == inner.group_of[b] { outer.group_of[a] == outer.group_of[b] }
+    }
+  }
+}

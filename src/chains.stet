@@ -1,0 +1,107 @@
+// Finds which entries are joined by chains of pairs. This is a union-find of our own, since the
+// library's makes no claims.
+import ./evidence { Pair, Score }
+import ./grouping { Grouping, is_within }
+
+// Whether a grouping joins the entries of every pair that has at least this score.
+pub spec fn joins_all(grouping: Grouping, pairs: [Pair], min_score: Score) -> Bool {
+  every pair in pairs {
+    pair.score < min_score
+      or grouping.group_of.get(pair.first) == grouping.group_of.get(pair.second)
+  }
+}
+
+// Whether two entries share a group just when a chain of such pairs joins them. That's so if the
+// grouping joins all the pairs, and joins nothing that another way to do so keeps apart.
+pub spec fn is_chained(grouping: Grouping, pairs: [Pair], min_score: Score) -> Bool {
+  joins_all(grouping, pairs, min_score) and every other: Grouping {
+    if other.group_of.size == grouping.group_of.size and joins_all(other, pairs, min_score) {
+      is_within(grouping, other)
+    }
+  }
+}
+
+pub fn chained(entry_count: Size, pairs: [Pair], min_score: Score) -> Grouping {
+  require every pair in pairs { pair.second < entry_count }
+  claim result.group_of.size == entry_count
+  claim is_chained(result, pairs, min_score)
+
+  var forest = Forest.new(entry_count)
+  for at, pair in pairs {
+    invariant forest.parents.size == entry_count
+    invariant every done in pairs[..at] {
+      done.score < min_score or forest.roots[done.first] == forest.roots[done.second]
+    }
+
+    invariant every other: Grouping {
+      if other.group_of.size == entry_count and joins_all(other, pairs, min_score) {
+        every entry in 0..entry_count {
+          other.group_of[forest.roots[entry]] == other.group_of[entry]
+        }
+      }
+    }
+
+    if pair.score >= min_score { forest.join(pair.first, pair.second) }
+  }
+
+  var labels = List<Size>()
+  for entry in 0..entry_count {
+    invariant forest.parents.size == entry_count and labels.size == entry
+    invariant every done, label in labels { label == forest.roots[done] }
+
+    parent = forest.parents[entry]
+    labels.push(if parent == entry { entry } else { labels[parent] })
+  }
+
+  Grouping.of(labels)
+}
+
+// Each entry points to an earlier one of its set, except for the first, which is the set's root.
+type Forest { parents: List<Size>, roots: ProofOnly<List<Size>> }
+  claim @roots.size == @parents.size
+  claim every entry, parent in @parents {
+    parent <= entry
+      and @roots[entry] <= entry
+      and @roots[parent] == @roots[entry]
+      and (parent < entry or @roots[entry] == entry)
+  }
+
+fn Forest.new(size: Size) -> Forest {
+  parents = List.filled_by(size, entry => Size(entry))
+  Forest { roots: proof_only(parents), parents }
+}
+
+// This also shortens the path that it follows.
+fn Forest.root(edit self, entry: Size) -> Size {
+  require entry < @parents.size
+  claim @roots == old @roots
+  claim result == @roots[entry] and @parents[result] == result
+  claim every other, parent in old @parents { parent != other or @parents[other] == other }
+
+  var at = entry
+  while @parents[at] != at {
+    invariant at <= entry and @roots[at] == @roots[entry]
+
+    @parents[at] = @parents[@parents[at]]
+    at = @parents[at]
+  }
+
+  at
+}
+
+fn Forest.join(edit self, a: Size, b: Size) {
+  require a < @parents.size, b < @parents.size
+  spec before = old @roots
+  claim @roots.size == before.size
+  claim every entry, root in before {
+    @roots[entry]
+      == if root == max(before[a], before[b]) { min(before[a], before[b]) } else { root }
+  }
+
+  first = @root(a)
+  second = @root(b)
+  earlier = min(first, second)
+  later = max(first, second)
+  @parents[later] = earlier
+  @roots = proof_only(@roots.map(root => if root == later { earlier } else { root }))
+}
