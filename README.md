@@ -50,7 +50,7 @@ These hold whatever scores the Go code gives, on every run that finishes.
 - Every old link that the new groups cut is among its old group's weak links.
 
 The search itself isn't proved. Its answer goes through proved code on every run, which parts any
-marked pair, and goes back to the old grouping, with its marked pairs parted, if that's better.
+marked pair, and gives a clump its old grouping, with its marked pairs parted, if that's better.
 
 No original is changed: the compiler checks that the command only reads files, and the Go code runs
 in a sandbox that is granted none.

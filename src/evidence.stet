@@ -1,6 +1,8 @@
 // What's known about which entries are the same person, and how well a grouping agrees with it.
-import ./chains { chained, is_chained }
-import ./grouping { Grouping }
+part proofs/evidence
+
+import ./chains { chained, is_chained, joins_all }
+import ./grouping { Grouping, is_within }
 
 pub const max_score = 100
 
@@ -39,11 +41,48 @@ pub fn Evidence.allows(self, grouping: Grouping) -> Bool {
 
 // The evidence against the pairs that are joined, and the evidence for those that aren't.
 pub spec fn contradicted(pairs: [Pair], grouping: Grouping) -> Int {
-  pairs.sum(pair => if grouping.group_of.get(pair.first) == grouping.group_of.get(pair.second) {
+  pairs.sum(pair => contradicted_of(pair, grouping))
+}
+
+spec fn contradicted_of(pair: Pair, grouping: Grouping) -> Int {
+  if grouping.group_of.get(pair.first) == grouping.group_of.get(pair.second) {
     max(break_even - pair.score, 0)
   } else {
     max(pair.score - break_even, 0)
-  })
+  }
+}
+
+// The part of that which is between the entries of one clump.
+pub spec fn contradicted_in(
+  pairs: [Pair],
+  connected: Grouping,
+  clump: Int,
+  grouping: Grouping,
+) -> Int {
+  pairs.sum(pair => if is_in(pair, connected, clump) { contradicted_of(pair, grouping) } else { 0 })
+}
+
+pub spec fn no_clump_is_worse(
+  pairs: [Pair],
+  connected: Grouping,
+  grouping: Grouping,
+  other: Grouping,
+) -> Bool {
+  every clump in 0..connected.groups.size {
+    contradicted_in(pairs, connected, clump, grouping)
+      <= contradicted_in(pairs, connected, clump, other)
+  }
+}
+
+spec fn is_in(pair: Pair, connected: Grouping, clump: Int) -> Bool {
+  connected.group_of.get(pair.first) is some(a)
+    and connected.group_of.get(pair.second) is some(b)
+    and a == clump
+    and b == clump
+}
+
+fn Pair.cost(self, grouping: Grouping) -> Int {
+  if grouping.joins(@first, @second) != (@weight() > 0) { @weight().abs() } else { 0 }
 }
 
 pub fn Evidence.cost(self, grouping: Grouping) -> Int {
@@ -51,12 +90,28 @@ pub fn Evidence.cost(self, grouping: Grouping) -> Int {
   claim result == contradicted(@pairs, grouping)
 
   var total = 0
-  for pair in @pairs {
-    is_joined = grouping.joins(pair.first, pair.second)
-    if is_joined != (pair.weight() > 0) { total += pair.weight().abs() }
+  for pair in @pairs { total += pair.cost(grouping) }
+  total
+}
+
+pub fn Evidence.cost_by_clump(self, connected: Grouping, grouping: Grouping) -> List<Int> {
+  require connected.group_of.size == @entry_count, grouping.group_of.size == @entry_count
+  claim result.size == connected.groups.size
+  claim every clump, cost in result { cost == contradicted_in(@pairs, connected, clump, grouping) }
+
+  var costs = List.filled(connected.groups.size, 0)
+  for at, pair in @pairs {
+    invariant costs.size == connected.groups.size
+    invariant every clump, cost in costs {
+      cost == contradicted_in(@pairs[..at], connected, clump, grouping)
+    }
+
+    if connected.joins(pair.first, pair.second) {
+      costs[connected.group_of[pair.first]] += pair.cost(grouping)
+    }
   }
 
-  total
+  costs
 }
 
 // A clump is a set of entries that chains of evidence for connect. Joining two clumps can only

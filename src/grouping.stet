@@ -11,13 +11,13 @@ pub type Grouping { pub readonly group_of: List<Size>, pub readonly groups: List
   }
 
 // Puts entries that have the same label in the same group.
-pub fn Grouping.of(labels: [Size]) -> Grouping {
+pub fn Grouping.of<Label: Key + Copy + Plain>(labels: [Label]) -> Grouping {
   claim result.group_of.size == labels.size
   claim every a in 0..labels.size {
     every b in 0..labels.size { result.joins(a, b) == (labels[a] == labels[b]) }
   }
 
-  var group_of = List<Size>(), groups = List<List<Size>>(), numbers = Map<Size, Size>()
+  var group_of = List<Size>(), groups = List<List<Size>>(), numbers = Map<Label, Size>()
   for entry, label in labels {
     invariant group_of.size == entry
     invariant every _, number in numbers { number < groups.size }

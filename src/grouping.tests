@@ -4,4 +4,4 @@ test "groups and their entries are in the register's order" {
   expect grouping.group_of == [0, 1, 0, 2, 1]
 }
 
-expect Grouping.of([]).groups.is_empty()
+expect Grouping.of(List<Size>()).groups.is_empty()

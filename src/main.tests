@@ -89,6 +89,24 @@ test "a weak link inside a group that's kept is shown too" with scenarios {
   })
 }
 
+test "a large clump that the search divides badly doesn't merge twins elsewhere" with scenarios {
+  var register: Text = header
+  for number in 0..13 {
+    birthplace = if number == 0 or number == 8 { "" } else { "Westby" }
+    register.add("J{number},Jan,Okafor,M,2021-11-02,{birthplace},Ada Eze,Chidi Okafor\n")
+  }
+
+  register.add("T1,Anna,Berg,F,2019-03-04,Northam,Eva Lind,Olof Berg\n")
+  register.add("T2,Clara,Berg,F,2019-03-04,Northam,Eva Lind,Olof Berg\n")
+  with_sample(() => {
+    write_file("large.csv", register)
+    write_file("marks.csv", "first,second\nJ0,J3\nJ3,J5\n")
+    report = run_command("large.csv --different marks.csv").stdout
+    expect report.contains("Split: [T1] [T2]\n")
+    expect report.contains("Split: [J0, J1, J2, J4, J5, J6, J7, J8, J9, J10, J11, J12] [J3]\n")
+  })
+}
+
 test "an empty register has an empty report" with scenarios {
   with_sample(() => {
     write_file("empty.csv", header)

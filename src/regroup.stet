@@ -1,7 +1,10 @@
 // Makes the new grouping. The search proposes one, and a small proved function decides.
 import ./clump { Clump }
-import ./evidence { Evidence, clumps, contradicted, is_valid }
-import ./grouping { Grouping }
+import ./evidence {
+  Evidence, better_in_every_clump, clumps, contradicted, contradicted_in, is_valid,
+  no_clump_is_worse,
+}
+import ./grouping { Grouping, is_within }
 
 pub fn regroup(evidence: Evidence, old_grouping: Grouping) -> Grouping {
   require old_grouping.group_of.size == evidence.entry_count
@@ -19,13 +22,58 @@ pub fn regroup(evidence: Evidence, old_grouping: Grouping) -> Grouping {
   claim contradicted(evidence.pairs, result)
     <= contradicted(evidence.pairs, made_valid(evidence, old_grouping))
 
+  // **Entries only share a group if a chain of evidence for connects them.** So twins who have no
+  // other entry are never merged, whatever is in the rest of the register.
+  claim is_within(result, clumps(evidence.entry_count, evidence.pairs))
+
   choose(evidence, search(evidence), old_grouping)
 }
 
+// Chooses for each clump by itself, so that a poor proposal for one doesn't cost the others theirs.
 fn choose(evidence: Evidence, proposed: Grouping, old_grouping: Grouping) -> Grouping {
+  require proposed.group_of.size == evidence.entry_count
+  require old_grouping.group_of.size == evidence.entry_count
+  claim result.group_of.size == evidence.entry_count
+  claim is_valid(evidence.marks, result)
+  claim is_within(result, clumps(evidence.entry_count, evidence.pairs))
+  claim if is_valid(evidence.marks, old_grouping) {
+    contradicted(evidence.pairs, result) <= contradicted(evidence.pairs, old_grouping)
+  }
+
+  claim contradicted(evidence.pairs, result)
+    <= contradicted(evidence.pairs, made_valid(evidence, old_grouping))
+
+  // Every clump gets a division that's at least as good as the one proposed for it.
+  claim no_clump_is_worse(
+    evidence.pairs,
+    clumps(evidence.entry_count, evidence.pairs),
+    result,
+    made_valid(evidence, proposed),
+  )
+
   valid_new = made_valid(evidence, proposed)
   valid_old = made_valid(evidence, old_grouping)
-  if evidence.cost(valid_new) <= evidence.cost(valid_old) { valid_new } else { valid_old }
+  connected = clumps(evidence.entry_count, evidence.pairs)
+  new_costs = evidence.cost_by_clump(connected, valid_new)
+  old_costs = evidence.cost_by_clump(connected, valid_old)
+  labels = List.filled_by(evidence.entry_count, entry => {
+    clump = connected.group_of[entry]
+    better = if new_costs[clump] <= old_costs[clump] { valid_new } else { valid_old }
+    (clump, better.group_of[entry])
+  })
+
+  chosen = Grouping.of(labels)
+  prove every clump in 0..connected.groups.size {
+    contradicted_in(evidence.pairs, connected, clump, chosen)
+      == min(new_costs[clump], old_costs[clump])
+  } by {
+    spec better = if new_costs[clump] <= old_costs[clump] { valid_new } else { valid_old }
+    prove contradicted_in(evidence.pairs, connected, clump, chosen)
+      == contradicted_in(evidence.pairs, connected, clump, better)
+  }
+
+  proof better_in_every_clump(evidence, connected, chosen, valid_old)
+  chosen
 }
 
 // Wherever a grouping breaks a mark, this puts the later entry in a group of its own.

@@ -40,6 +40,12 @@ test "a proposal that's worse than the old grouping is turned down" {
   expect choose(evidence, Grouping.of([0, 1]), all_together(2)).groups == [[0, 1]]
 }
 
+test "a proposal is turned down only in the clumps where it's worse" {
+  evidence = evidence_of(4, [100, 70, 70, 70, 70, 86])
+  expect choose(evidence, Grouping.of([0, 1, 2, 2]), Grouping.of([0, 0, 2, 3])).groups
+    == [[0, 1], [2, 3]]
+}
+
 test "the search never does worse than keeping everything together" (scores: [NearScore; 21]) {
   evidence = evidence_of(7, scores)
   expect evidence.cost(search(evidence)) <= evidence.cost(all_together(7))

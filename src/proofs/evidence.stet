@@ -1,0 +1,67 @@
+part of evidence
+
+// A grouping that stays inside the clumps, and is no worse than another in any of them, is no worse
+// in all.
+pub proof fn better_in_every_clump(
+  evidence: Evidence,
+  connected: Grouping,
+  better: Grouping,
+  other: Grouping,
+) {
+  require connected.group_of.size == evidence.entry_count
+  require joins_all(connected, evidence.pairs, break_even + 1), is_within(better, connected)
+  require no_clump_is_worse(evidence.pairs, connected, better, other)
+  claim contradicted(evidence.pairs, better) <= contradicted(evidence.pairs, other)
+
+  spec count = connected.groups.size
+  better_in_first_clumps(evidence.pairs, connected, count, better, other)
+  prove contradicted(evidence.pairs, better)
+    == contradicted_below(evidence.pairs, connected, count, better)
+  prove contradicted(evidence.pairs, other)
+    >= contradicted_below(evidence.pairs, connected, count, other)
+}
+
+// The contradicted evidence within the first `count` clumps.
+spec fn contradicted_below(
+  pairs: [Pair],
+  connected: Grouping,
+  count: Int,
+  grouping: Grouping,
+) -> Int {
+  pairs.sum(
+    pair => if connected.group_of.get(pair.first) is some(clump)
+        and clump < count
+        and is_in(pair, connected, clump) {
+      contradicted_of(pair, grouping)
+    } else {
+      0
+    }
+  )
+}
+
+proof fn better_in_first_clumps(
+  pairs: [Pair],
+  connected: Grouping,
+  count: Int,
+  better: Grouping,
+  other: Grouping,
+) {
+  require count >= 0
+  require every clump in 0..count {
+    contradicted_in(pairs, connected, clump, better)
+      <= contradicted_in(pairs, connected, clump, other)
+  }
+
+  claim contradicted_below(pairs, connected, count, better)
+    <= contradicted_below(pairs, connected, count, other)
+
+  if count > 0 {
+    better_in_first_clumps(pairs, connected, count - 1, better, other)
+    prove contradicted_below(pairs, connected, count, better)
+      == contradicted_below(pairs, connected, count - 1, better)
+        + contradicted_in(pairs, connected, count - 1, better)
+    prove contradicted_below(pairs, connected, count, other)
+      == contradicted_below(pairs, connected, count - 1, other)
+        + contradicted_in(pairs, connected, count - 1, other)
+  }
+}
