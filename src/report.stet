@@ -50,7 +50,7 @@ fn Report.old_mergers(self) -> Text {
     outcome = if parts.size == 1 { "Kept" } else { "Split" }
     text.add("\n{outcome}: {parts.map(part => @id_list(part)).join(" ")}\n")
 
-    links = weak[group].sorted_by(link => (link.score, link.first, link.second))
+    links = weak[group]
     if links.is_empty() { text.add("  no weak links\n") }
     text.add(indented_table(links, link => @link_cells(link, marks)))
   }
