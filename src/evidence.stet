@@ -18,6 +18,18 @@ pub data Pair { first: Size, second: Size, score: Score } where first < second
 // This is positive for evidence for, and negative for evidence against.
 pub fn Pair.weight(self) -> Int { @score - break_even }
 
+// Whether no two pairs are of the same two entries.
+pub spec fn has_no_repeats(pairs: [Pair]) -> Bool {
+  every i, a in pairs {
+    every j, b in pairs { i == j or a.first != b.first or a.second != b.second }
+  }
+}
+
+// Whether these two entries have a score, with the earlier one first.
+pub spec fn has_pair(pairs: [Pair], first: Int, second: Int) -> Bool {
+  any pair in pairs { pair.first == first and pair.second == second }
+}
+
 // Two entries that a clerk has marked as different people.
 pub data Mark { first: Size, second: Size } where first < second
 

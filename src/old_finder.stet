@@ -1,6 +1,8 @@
 // Calls the old Go module, oldfinder/, through old_finder.go. Nothing is proved about Go code, so
 // each answer is checked here before it's used as positions.
-import ./evidence { Pair, clumps }
+import ./chains { chained, is_chained }
+import ./evidence { Pair, clumps, has_no_repeats, has_pair }
+import ./grouping { Grouping }
 import ./register { Entry }
 
 pub data OldAnswer {
@@ -17,21 +19,84 @@ pub data WrongAnswer {}
 
 // Returns the old module's own grouping, and the links that it made it from.
 pub fn find(entries: [Entry]) -> OldAnswer {
+  claim if succeeds { result.labels.size == entries.size }
+  claim if succeeds {
+    every link in result.links { link.second < entries.size }
+  }
+
+  // **No link is given twice, and an old group is just what a chain of links joins.**
+  claim if succeeds { has_no_repeats(result.links) }
+  claim if succeeds { is_chained(Grouping.of(result.labels), result.links, 0) }
+
   :ok(answer) = OldFinder.find(entries) else fail NoAnswer {}
-  fits = answer.labels.size == entries.size
-    and answer.labels.all(label => label < entries.size)
-    and answer.links.all(link => link.second < entries.size)
-    and answer.links.all(link => answer.labels[link.first] == answer.labels[link.second])
+  OldAnswer { links, labels } = take answer
+  fits = labels.size == entries.size
+    and labels.all(label => label < entries.size)
+    and links.all(link => link.second < entries.size)
+    and Grouping.of(labels).group_of == chained(entries.size, links, 0).group_of
   if not fits { fail WrongAnswer {} }
-  answer
+
+  ordered = in_order(links)
+  for at in 1..ordered.size {
+    invariant every i in 0..at {
+      every j in i + 1..at { order(ordered[i]) < order(ordered[j]) }
+    }
+
+    if order(ordered[at - 1]) == order(ordered[at]) { fail WrongAnswer {} }
+  }
+
+  OldAnswer { links: ordered, labels }
 }
 
 // Scores every pair of these entries, however little alike they are.
 fn score_all(entries: [Entry]) -> List<Pair> {
-  :ok(pairs) = OldFinder.score_all(entries) else fail NoAnswer {}
-  fits = pairs.size == entries.size * (entries.size - 1) / 2
-    and pairs.all(pair => pair.second < entries.size)
-  if not fits { fail WrongAnswer {} }
+  claim if succeeds {
+    has_no_repeats(result) and every pair in result { pair.second < entries.size }
+  }
+
+  claim if succeeds {
+    every second in 0..entries.size {
+      every first in 0..second { has_pair(result, first, second) }
+    }
+  }
+
+  :ok(answer) = OldFinder.score_all(entries) else fail NoAnswer {}
+  pairs = in_order(answer)
+  var first = 0, second = 1  // the pair that has to come next
+  for at, pair in pairs {
+    invariant 0 <= first < second
+    invariant has_no_repeats(pairs[..at])
+    invariant every done in pairs[..at] {
+      done.second < entries.size and order(done) < (second, first)
+    }
+
+    invariant every b in 0..=second {
+      every a in 0..b {
+        if b < second or a < first { has_pair(pairs, a, b) }
+      }
+    }
+
+    if pair.first != first or pair.second != second or second >= entries.size {
+      fail WrongAnswer {}
+    }
+
+    first += 1
+    if first == second {
+      first = 0
+      second += 1
+    }
+  }
+
+  if second < entries.size { fail WrongAnswer {} }
+  pairs
+}
+
+// The old module may give pairs in any order. They're checked in this one: (0, 1), (0, 2), (1, 2),
+// (0, 3) and so on.
+fn order(pair: Pair) -> (Int, Int) { (pair.second, pair.first) }
+
+fn in_order(take pairs: List<Pair>) -> List<Pair> {
+  pairs.sort_by(pair => order(pair))
   pairs
 }
 

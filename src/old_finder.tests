@@ -1,4 +1,5 @@
 // These tests call the real Go code, unless they set its answer.
+import ./evidence { Score }
 
 fn anna() -> Entry {
   Entry {
@@ -98,4 +99,48 @@ test "an answer that doesn't fit the entries is refused" {
 test "scores that don't fit the entries are refused" {
   OldFinder.score_all.answer_next(:ok(each([], [Pair { first: 0, second: 2, score: 90 }])))
   expect score_all([anna(), anna()]) fails WrongAnswer {}
+}
+
+fn pair(first: Size, second: Size, score: Score = 90) -> Pair { Pair { first, second, score } }
+
+fn find_given(links: [Pair], labels: [Size]) -> OldAnswer {
+  OldFinder.find.answer_next(:ok(OldAnswer { links, labels }))
+  find(List.filled(labels.size, anna()))
+}
+
+test "a link that's given twice is refused, even with another score" {
+  links = [pair(0, 1), pair(1, 2), pair(0, 1, each(90, 70))]
+  expect find_given(links, [0, 0, 0]) fails WrongAnswer {}
+}
+
+test "an old group that no chain of links joins is refused" {
+  expect find_given([], [0, 0]) fails WrongAnswer {}
+  expect find_given([pair(0, 1), pair(2, 3)], [0, 0, 0, 0]) fails WrongAnswer {}
+
+  // These are enough links for a chain of four, but they go round in a circle.
+  expect find_given([pair(0, 1), pair(0, 2), pair(1, 2)], [0, 0, 0, 0]) fails WrongAnswer {}
+}
+
+test "links are accepted in any order" {
+  expect find_given([pair(2, 3), pair(0, 3), pair(0, 2)], [0, 1, 0, 0]).links
+    == [pair(0, 2), pair(0, 3), pair(2, 3)]
+}
+
+test "scores are accepted just when every pair has one, in any order" {
+  choices = [pair(0, 1), pair(0, 2), pair(1, 2), pair(0, 3)]
+  given = List.filled_by(each(0..5), _ => choices[each(0..4)])
+  OldFinder.score_all.answer_next(:ok(given))
+  entries = [anna(), anna(), anna()]
+  if given.size == 3 and choices[..3].all(choice => given.has(choice)) {
+    expect score_all(entries) == choices[..3]
+  } else {
+    expect score_all(entries) fails WrongAnswer {}
+  }
+}
+
+test "a call that breaks gives no answer" {
+  OldFinder.find.answer_next(:malformed)
+  expect find([anna()]) fails NoAnswer {}
+  OldFinder.score_all.answer_next(:malformed)
+  expect score_all([anna()]) fails NoAnswer {}
 }
