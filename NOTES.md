@@ -33,4 +33,5 @@
 - No other cell is checked, so an impossible date is compared as it's written. Extra columns are
   ignored.
 - An answer from the old module stops the run if it gives a pair twice, leaves out a score that was
-  asked for, or has groups that aren't just the chains of its links. Its pairs may be in any order.
+  asked for, changes a link's score, or has groups that aren't just the chains of its links. Its
+  pairs may be in any order.

@@ -135,3 +135,18 @@ pub fn clumps(entry_count: Size, pairs: [Pair]) -> Grouping {
 
   chained(entry_count, pairs, break_even + 1)
 }
+
+// Whether these are the old links and every pair within a clump, each once, and nothing else.
+pub spec fn are_pairs_that_count(pairs: [Pair], links: [Pair], connected: Grouping) -> Bool {
+  clump_of = connected.group_of
+  has_no_repeats(pairs)
+    and every link in links { pairs.has(link) }
+    and every second in 0..clump_of.size {
+      every first in 0..second {
+        clump_of[first] != clump_of[second] or has_pair(pairs, first, second)
+      }
+    }
+    and every pair in pairs {
+      links.has(pair) or clump_of.get(pair.first) == clump_of.get(pair.second)
+    }
+}

@@ -9,6 +9,12 @@ pub type Grouping { pub readonly group_of: List<Size>, pub readonly groups: List
   claim every group, members in @groups {
     every entry in members { entry < @group_of.size and @group_of[entry] == group }
   }
+  // A group's entries are in the register's order.
+  claim every members in @groups {
+    every j, later in members {
+      every i in 0..j { members[i] < later }
+    }
+  }
 
 // Puts entries that have the same label in the same group.
 pub fn Grouping.of<Label: Key + Copy + Plain>(labels: [Label]) -> Grouping {
@@ -28,6 +34,12 @@ pub fn Grouping.of<Label: Key + Copy + Plain>(labels: [Label]) -> Grouping {
 
     invariant every number, members in groups {
       every a in members { a < entry and group_of[a] == number }
+    }
+
+    invariant every members in groups {
+      every j, later in members {
+        every i in 0..j { members[i] < later }
+      }
     }
 
     invariant every a, number in group_of {

@@ -1,7 +1,7 @@
 // Calls the old Go module, oldfinder/, through old_finder.go. Nothing is proved about Go code, so
 // each answer is checked here before it's used as positions.
 import ./chains { chained, is_chained }
-import ./evidence { Pair, clumps, has_no_repeats, has_pair }
+import ./evidence { Pair, are_pairs_that_count, clumps, has_no_repeats, has_pair }
 import ./grouping { Grouping }
 import ./register { Entry }
 
@@ -104,14 +104,81 @@ fn in_order(take pairs: List<Pair>) -> List<Pair> {
 // module only reports resemblances, so the strongest evidence against has to be asked for. That's
 // done for each clump and not each old group, since a chain of weak links can be thousands long.
 pub fn pairs_to_weigh(entries: [Entry], links: [Pair]) -> List<Pair> {
+  proved require has_no_repeats(links), every link in links { link.second < entries.size }
+  claim if succeeds {
+    every pair in result { pair.second < entries.size }
+  }
+
+  // **The pairs that count are the old links and every pair in a clump, each once.**
+  claim if succeeds {
+    are_pairs_that_count(result, links, clumps(entries.size, links))
+  }
+
   strong = clumps(entries.size, links)
   var pairs = links.filter(link => not strong.joins(link.first, link.second))
-  for members in strong.groups {
-    if members.size == 1 { continue }
-    for pair in score_all(members.map(member => entries[member])) {
-      pairs.push(Pair { ..pair, first: members[pair.first], second: members[pair.second] })
+  for clump, members in strong.groups {
+    invariant has_no_repeats(pairs)
+    invariant every pair in pairs {
+      pair.second < entries.size
+        and if strong.joins(pair.first, pair.second) {
+          strong.group_of[pair.first] < clump
+        } else {
+          links.has(pair)
+        }
+    }
+
+    invariant every second in 0..entries.size {
+      every first in 0..second {
+        if strong.joins(first, second) and strong.group_of[first] < clump {
+          has_pair(pairs, first, second)
+        }
+      }
+    }
+
+    if members.size > 1 { pairs.append(score_clump(entries, members)) }
+  }
+
+  // A link in a clump has now been scored twice, and the report shows the first score.
+  ordered = in_order(pairs)
+  if not has_all(ordered, links) { fail WrongAnswer {} }
+  ordered
+}
+
+// Scores every pair of the entries at these positions.
+fn score_clump(entries: [Entry], members: [Size]) -> List<Pair> {
+  proved require every j, later in members {
+    later < entries.size and every i in 0..j { members[i] < later }
+  }
+
+  claim if succeeds { has_no_repeats(result) }
+  claim if succeeds {
+    every pair in result { members.has(pair.first) and members.has(pair.second) }
+  }
+
+  claim if succeeds {
+    every second in members {
+      every first in members {
+        if first < second { has_pair(result, first, second) }
+      }
     }
   }
 
-  pairs
+  scored = score_all(members.map(member => entries[member]))
+  scored.map(pair => Pair { ..pair, first: members[pair.first], second: members[pair.second] })
+}
+
+// Both lists have to be in order, or a link may be missed.
+fn has_all(pairs: [Pair], links: [Pair]) -> Bool {
+  claim if result {
+    every link in links { pairs.has(link) }
+  }
+
+  var found = 0
+  for pair in pairs {
+    invariant 0 <= found <= links.size and every link in links[..found] { pairs.has(link) }
+
+    if links.get(found) == pair { found += 1 }
+  }
+
+  found == links.size
 }

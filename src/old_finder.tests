@@ -144,3 +144,9 @@ test "a call that breaks gives no answer" {
   OldFinder.score_all.answer_next(:malformed)
   expect score_all([anna()]) fails NoAnswer {}
 }
+
+test "a link that gets another score when its clump is scored is refused" {
+  OldFinder.score_all.answer_next(:ok([pair(0, 1), pair(0, 2, each(69, 86)), pair(1, 2)]))
+  links = [pair(0, 1), pair(0, 2, 70), pair(1, 2)]
+  expect pairs_to_weigh([anna(), anna(), anna()], links) fails WrongAnswer {}
+}
