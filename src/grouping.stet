@@ -65,6 +65,12 @@ pub fn Grouping.joins(self, a: Size, b: Size) -> Bool {
   @group_of[a] == @group_of[b]
 }
 
+// Claims use `joins` too, so this ties it to the groups that are printed.
+pub proof fn joins_just_what_is_listed(grouping: Grouping, a: Size, b: Size) {
+  require a < grouping.group_of.size, b < grouping.group_of.size
+  claim grouping.joins(a, b) == any members in grouping.groups { members.has(a) and members.has(b) }
+}
+
 // Whether each group of `inner` is part of one group of `outer`.
 pub spec fn is_within(inner: Grouping, outer: Grouping) -> Bool {
   inner.group_of.size == outer.group_of.size and every a in 0..inner.group_of.size {

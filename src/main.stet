@@ -5,7 +5,7 @@
 import cli
 import io
 import system
-import ./evidence { Evidence, Mark }
+import ./evidence { Evidence, Mark, within_old_groups }
 import ./grouping { Grouping }
 import ./old_finder
 import ./register { Register }
@@ -50,6 +50,7 @@ fn review(births: Register, marks: [Mark]) -> Text {
   evidence = Evidence { entry_count: births.entries.size, pairs, marks }
   old_grouping = Grouping.of(answer.labels)
   new_grouping = regroup(evidence, old_grouping)
+  proof within_old_groups(evidence, answer.links, old_grouping, new_grouping)
   Report {
     entries: births.entries,
     evidence,

@@ -1,8 +1,11 @@
 // Writes the report for the clerk.
 import printf
 import unicode
-import ./evidence { Evidence, Mark, Pair }
-import ./grouping { Grouping }
+import ./chains { is_chained }
+import ./evidence {
+  Evidence, Mark, Pair, are_pairs_that_count, clumps, contradicted, has_no_repeats, is_valid,
+}
+import ./grouping { Grouping, is_within }
 import ./register { Entry }
 import ./weak_links
 
@@ -14,7 +17,29 @@ pub data Report {
   new_grouping: Grouping,
 }
 
+// The rules are stated here, where the report is written, so that they hold however it was made.
 pub fn Report.text(self) -> Text {
+  proved require @evidence.entry_count == @entries.size
+  proved require @old_grouping.group_of.size == @entries.size,
+    @new_grouping.group_of.size == @entries.size
+  proved require every link in @old_links { link.second < @entries.size }
+  proved require has_no_repeats(@old_links), is_chained(@old_grouping, @old_links, 0)
+  proved require is_valid(@evidence.marks, @new_grouping)
+
+  // The totals are of the pairs that count.
+  proved require are_pairs_that_count(
+    @evidence.pairs,
+    @old_links,
+    clumps(@entries.size, @old_links),
+  )
+  proved require if is_valid(@evidence.marks, @old_grouping) {
+    contradicted(@evidence.pairs, @new_grouping) <= contradicted(@evidence.pairs, @old_grouping)
+  }
+
+  // **A new group is always part of one old group,** so a "Kept" or "Split" line shows it whole.
+  proved require is_within(@new_grouping, @old_grouping)
+  proved require is_within(@new_grouping, clumps(@entries.size, @old_links))
+
   @summary() + @groups_to_review() + @old_mergers() + @lone_entries()
 }
 

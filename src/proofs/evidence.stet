@@ -65,3 +65,32 @@ proof fn better_in_first_clumps(
         + contradicted_in(pairs, connected, count - 1, other)
   }
 }
+
+// Scoring every pair of a clump can't connect it to another, and the old groups join every link. So
+// a grouping that stays inside the clumps of the evidence stays inside the old groups.
+pub proof fn within_old_groups(
+  evidence: Evidence,
+  links: [Pair],
+  old_grouping: Grouping,
+  grouping: Grouping,
+) {
+  require old_grouping.group_of.size == evidence.entry_count, is_chained(old_grouping, links, 0)
+  require every link in links { link.second < evidence.entry_count }
+  require are_pairs_that_count(evidence.pairs, links, clumps(evidence.entry_count, links))
+  require is_within(grouping, clumps(evidence.entry_count, evidence.pairs))
+  claim is_within(grouping, clumps(evidence.entry_count, links))
+  claim is_within(grouping, old_grouping)
+
+  spec connected = clumps(evidence.entry_count, links)
+  prove every pair in evidence.pairs {
+    if links.has(pair) {
+      pair.score <= break_even
+        or connected.group_of.get(pair.first) == connected.group_of.get(pair.second)
+    }
+  }
+
+  prove joins_all(connected, evidence.pairs, break_even + 1)
+  prove is_within(clumps(evidence.entry_count, evidence.pairs), connected)
+  prove joins_all(old_grouping, links, break_even + 1)
+  prove is_within(connected, old_grouping)
+}
