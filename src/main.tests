@@ -1,6 +1,10 @@
 // These tests run the real main on a simulated machine.
+import random
 import server/scenarios { CommandResult, run_command, write_file }
+import ./evidence { Pair }
+import ./model { World, all_pairs, chain_labels }
 import ./old_finder { OldAnswer, OldFinder }
+import ./register { Entry }
 
 const births: Str = embed "../sample/births.csv"
 const different: Str = embed "../sample/different.csv"
@@ -181,4 +185,123 @@ test "the printed report has each entry once, and keeps marked entries apart" (
     expect groups.flat_map(group => group).sorted() == ids.sorted()
     expect marks.all(((a, b)) => not groups.any(group => group.has(a) and group.has(b)))
   })
+}
+
+fn one_of<T: Copy>(edit rng: random.Rng, choices: [T]) -> T { choices[rng.below(choices.size)] }
+
+// Some marks may be repeated.
+fn drawn_marks(edit rng: random.Rng, size: Size) -> List<(Int, Int)> {
+  if size < 2 { return [] }
+  pairs = all_pairs(size)
+  List.filled_by(one_of(edit rng, [0, 0, 1, 3, 8]), _ => one_of(edit rng, pairs))
+}
+
+fn register_text(rows: [List<Text>]) -> Text {
+  header + rows.map(row => "{row.join(",")}\n").join("")
+}
+
+// Each entry is a copy of an earlier one, with a few cells changed.
+fn drawn_rows(edit rng: random.Rng, size: Size) -> List<List<Text>> {
+  choices: List<List<Text>> = [
+    ["Jan", "Jon", "J.", "Erik", ""],
+    ["Okafor", "Okafer", "Berg", ""],
+    ["M", "F", ""],
+    ["2021-11-02", "2021-11-03", "2021-02-11", "2019-05-30", ""],
+    ["Westby", "Easton", ""],
+    ["Ada Eze", "Ada Ezi", "Ngozi Obi", ""],
+    ["Chidi Okafor", "Emeka Okafor", ""],
+  ]
+  var rows = List<List<Text>>()
+  for entry in 0..size {
+    var cells = if entry == 0 {
+      choices.map(cell => cell[0])
+    } else {
+      copy rows[rng.below(entry)][1..]
+    }
+
+    for _ in 0..rng.below(4) {
+      field = rng.below(cells.size)
+      cells[field] = one_of(edit rng, choices[field])
+    }
+
+    rows.push(["E{entry}"] + cells)
+  }
+
+  rows
+}
+
+// Whether two rows share a birth date, or two of given name, family name and mother.
+fn are_scored(a: [Text], b: [Text]) -> Bool {
+  shared = List.filled_by(a.size, column => a[column] != "" and a[column] == b[column])
+  shared[4] or [1, 2, 6].count(column => shared[column]) >= 2
+}
+
+// Takes only the scores from the Go code, so its links and its groups are checked as well.
+fn drawn_register(edit rng: random.Rng) -> World {
+  rows = drawn_rows(edit rng, rng.below(25))
+  answer = OldFinder.score_all(Register.parse(register_text(rows)).entries)
+  :ok(pairs) = answer else panic("the Go code answers")
+  var scores = List.filled(rows.size, List.filled(rows.size, 0))
+  for pair in pairs { scores[pair.first][pair.second] = pair.score }
+  links =
+    all_pairs(rows.size).filter(((a, b)) => scores[a][b] >= 65 and are_scored(rows[a], rows[b]))
+  World { marks: drawn_marks(edit rng, rows.size), rows, scores, links }
+}
+
+test "the whole report agrees with the model, on drawn registers" (seed: u64) with scenarios {
+  var rng = random.new(seed)
+  world = drawn_register(edit rng)
+  marks = world.marks.map(((a, b)) => one_of(edit rng, ["E{a},E{b}\n", "E{b},E{a}\n"]))
+  with_sample(() => {
+    write_file("made_up.csv", register_text(world.rows))
+    write_file("marks.csv", "first,second\n" + marks.join(""))
+    result = run_command("made_up.csv --different marks.csv")
+    expect result.exit_code == 0
+    world.expect_report(result.stdout)
+    expect run_command("made_up.csv --different marks.csv") == result
+  })
+}
+
+// The office's own module may score and link in any way, and give its pairs in any order.
+fn drawn_scores(edit rng: random.Rng) -> World {
+  size = rng.below(25)
+  var scores = List.filled(size, List.filled(size, 0)), links = List<(Int, Int)>()
+  links_per_entry = 1 + rng.below(5)
+  for (a, b) in all_pairs(size) {
+    scores[a][b] = one_of(edit rng, [0, 64, 75, 84, 85, 85, 86, 86, 90, 95, 100, 100])
+    if rng.below(size) < links_per_entry { links.push((a, b)) }
+  }
+
+  rng.shuffle(edit links)
+  rows = List.filled_by(size, entry => ["E{entry}"] + List.filled(7, Text("")))
+  World { rows, scores, links, marks: drawn_marks(edit rng, size) }
+}
+
+type FakeFinder { world: World }
+
+FakeFinder is OldFinder {
+  fn find(self, entries: [Entry]) -> OldFinder.find {
+    links = @world.links.map(((a, b)) => Pair { first: a, second: b, score: @world.scores[a][b] })
+    :ok(OldAnswer {
+      links,
+      labels: chain_labels(entries.size, @world.links).map(label => Size(label)),
+    })
+  }
+
+  fn score_all(self, entries: [Entry]) -> OldFinder.score_all {
+    at = entries.map(entry => entry.id.trim_prefix("E").to_int() else panic("ids are numbered"))
+    pairs = all_pairs(entries.size).reversed()
+    :ok(pairs.map(((a, b)) => Pair { first: a, second: b, score: @world.scores[at[a]][at[b]] }))
+  }
+}
+
+test "the whole report agrees with the model, whatever the old module scores and links" (
+  seed: u64,
+) {
+  var rng = random.new(seed)
+  world = drawn_scores(edit rng)
+  marks = world.marks.map(((first, second)) => Mark { first, second })
+  with OldFinder = FakeFinder { world } {
+    world.expect_report(review(Register.parse(register_text(world.rows)), marks))
+  }
 }

@@ -1,0 +1,140 @@
+// A slow, plain model of the report, written from README.md and NOTES.md. It shares no code and no
+// constant with the program. The entry at position 3 has the id E3.
+
+pub data World {
+  rows: List<List<Text>>,   // each entry's cells, with its id first
+  scores: List<List<Int>>,  // between each two entries
+  links: List<(Int, Int)>,  // each with its earlier entry first, as the marks have
+  marks: List<(Int, Int)>,
+}
+
+pub fn all_pairs(size: Int) -> List<(Int, Int)> {
+  var pairs = List<(Int, Int)>()
+  for b in 0..size {
+    for a in 0..b { pairs.push((a, b)) }
+  }
+
+  pairs
+}
+
+// For each entry, the first entry that a chain of these links joins it to.
+pub fn chain_labels(size: Size, links: [(Int, Int)]) -> List<Int> {
+  var labels = List.filled_by(size, entry => Int(entry))
+  while links.first_where(((a, b)) => labels[a] != labels[b]) is some((a, b)) {
+    lower = min(labels[a], labels[b])
+    labels[a] = lower
+    labels[b] = lower
+  }
+
+  labels
+}
+
+fn groups_of(labels: [Int]) -> List<List<Int>> {
+  List.filled_by(labels.size, entry => Int(entry)).group_by(entry => labels[entry]).values()
+}
+
+fn World.old_labels(self) -> List<Int> { chain_labels(@rows.size, @links) }
+
+fn World.clump_labels(self) -> List<Int> {
+  chain_labels(@rows.size, @links.filter(((a, b)) => @scores[a][b] > 85))
+}
+
+fn World.contradicted(self, labels: [Int]) -> Int {
+  clumps = @clump_labels()
+  all_pairs(@rows.size)
+    .filter(((a, b)) => clumps[a] == clumps[b] or @links.has((a, b)))
+    .sum(
+      ((a, b)) => max(
+        if labels[a] == labels[b] { 85 - @scores[a][b] } else { @scores[a][b] - 85 },
+        0,
+      )
+    )
+}
+
+fn World.marks_broken(self, labels: [Int]) -> Int {
+  all_pairs(@rows.size).count(((a, b)) => labels[a] == labels[b] and @marks.has((a, b)))
+}
+
+fn World.entry_line(self, entry: Int) -> Text {
+  @rows[entry].map(cell => if cell == "" { "-" } else { cell }).join(" ")
+}
+
+fn World.merger_lines(self, members: [Int], labels: [Int]) -> List<Text> {
+  parts = groups_of(labels).filter(group => group.any(entry => members.has(entry)))
+  listed = parts.map(part => "[{part.map(entry => "E{entry}").join(", ")}]").join(" ")
+  var lines: List<Text> = [if parts == [members] { "Kept: {listed}" } else { "Split: {listed}" }]
+
+  for (score, a, b) in @links.map(((a, b)) => (@scores[a][b], a, b)).sorted() {
+    if not members.has(a) or (labels[a] == labels[b] and score > 85) { continue }
+    outcome = if labels[a] == labels[b] {
+      "weak, but other links hold the group together"
+    } else if @marks.has((a, b)) {
+      "cut: marked as different people"
+    } else if score > 85 {
+      "cut: outweighed by other scores or a mark"
+    } else {
+      "cut: not alike enough"
+    }
+
+    lines.push("E{a} E{b} score {score} {outcome}")
+  }
+
+  if lines.size == 1 { lines.push("no weak links") }
+  lines
+}
+
+// The report for this new grouping, without its blank lines and padding.
+fn World.report_lines(self, labels: [Int]) -> List<Text> {
+  old_labels = @old_labels()
+  remark: Text = match @marks_broken(old_labels) {
+    0 => ""
+    1 => ", which breaks 1 mark"
+    broken => ", which breaks {broken} marks"
+  }
+
+  var lines: List<Text> = [
+    "Entries: {@rows.size}",
+    "Contradicted evidence: {@contradicted(labels)}"
+      + " ({@contradicted(old_labels)} in the old grouping{remark})",
+  ]
+
+  to_review = groups_of(labels).filter(members => members.size > 1)
+  lines.push("== Groups to review: {to_review.size} ==")
+  for index, members in to_review {
+    lines.push("Group {index + 1}")
+    lines += members.map(entry => @entry_line(entry))
+  }
+
+  mergers = groups_of(old_labels).filter(members => members.size > 1)
+  lines.push("== Old mergers: {mergers.size} ==")
+  lines += mergers.flat_map(members => @merger_lines(members, labels))
+
+  alone = groups_of(labels).filter(members => members.size == 1)
+  lines.push("== Entries in a group of their own: {alone.size} ==")
+  lines + alone.map(members => @entry_line(members[0]))
+}
+
+// Reads only which entries are under each "Group" line, since several groupings may be as good.
+fn printed_labels(size: Size, lines: [Text]) -> List<Int> {
+  var labels = List.filled_by(size, entry => Int(entry)), group = size
+  for line in lines {
+    if line.starts_with("== Old mergers") { break }
+    if line.starts_with("Group ") { group += 1 }
+    if line.cut(' ').0.trim_prefix("E").to_int() is some(entry) { labels[entry] = group }
+  }
+
+  labels
+}
+
+// Expects the printed groups to keep the rules, and every other word to be what follows from them.
+pub fn World.expect_report(self, report: Str) {
+  lines = report.lines().filter(line => line != "").map(line => line.words().list().join(" "))
+  labels = printed_labels(@rows.size, lines)
+  expect lines == @report_lines(labels)
+
+  expect @marks_broken(labels) == 0
+  clumps = @clump_labels()
+  expect all_pairs(@rows.size).all(((a, b)) => labels[a] != labels[b] or clumps[a] == clumps[b])
+  old_labels = @old_labels()
+  expect @marks_broken(old_labels) > 0 or @contradicted(labels) <= @contradicted(old_labels)
+}
