@@ -1,5 +1,7 @@
 // Correlation clustering of one clump. Its entries are numbered from 0, and a division of it is a
 // label for each entry, which is less than the clump's size.
+part proofs/clump
+
 import ./evidence { max_score }
 
 // The evidence between each two entries, which is positive if it's for joining them.
@@ -20,8 +22,42 @@ pub fn Clump.set_weight(edit self, a: Size, b: Size, weight: Int) {
 // the search, which ends only when no move helps, can't end with them together.
 pub fn Clump.forbid(edit self, a: Size, b: Size) { @set_weight(a, b, -max_score * @size()) }
 
+// The evidence that's contradicted among the entries that have these labels.
+pub spec fn Clump.contradicted(self, labels: [Size]) -> Int {
+  last = labels.last() else return 0
+  earlier = labels[..labels.size - 1]
+  @contradicted(earlier) + @contradicted_by(earlier, last)
+}
+
+spec fn Clump.contradicted_by(self, earlier: [Size], label: Size) -> Int {
+  range_list(0, earlier.size).sum(other => {
+    weight = @weight(earlier.size, other)
+    if earlier[other] == label { max(-weight, 0) } else { max(weight, 0) }
+  })
+}
+
+spec fn Clump.weight(self, a: Int, b: Int) -> Int {
+  row = @weights.get(a) else return 0
+  row.get(b) else 0
+}
+
+pub spec fn count_groups(labels: [Size]) -> Int {
+  last = labels.last() else return 0
+  earlier = labels[..labels.size - 1]
+  count_groups(earlier) + if earlier.has(last) { 0 } else { 1 }
+}
+
+// Whether a division contradicts less evidence than another, or as much and with no fewer groups.
+pub spec fn Clump.is_as_good(self, labels: [Size], other: [Size]) -> Bool {
+  @contradicted(labels) < @contradicted(other)
+    or (@contradicted(labels) == @contradicted(other)
+      and count_groups(labels) >= count_groups(other))
+}
+
 // The evidence that's contradicted between an entry with this label and the entries before it.
 fn Clump.cost_of_entry(self, earlier: [Size], label: Size) -> Int {
+  claim result == @contradicted_by(earlier, label)
+
   var cost = 0
   for other, other_label in earlier {
     weight = @weights[earlier.size][other]
@@ -34,9 +70,18 @@ fn Clump.cost_of_entry(self, earlier: [Size], label: Size) -> Int {
 // Lower is better. Of two divisions that contradict as much, the one with more groups wins, since
 // it's worse to merge two people than to leave a duplicate.
 fn Clump.rank(self, labels: [Size]) -> (Int, Int) {
-  var cost = 0
-  for entry, label in labels { cost += @cost_of_entry(labels[..entry], label) }
-  (cost, -Set.of(labels).size)
+  claim result.0 == @contradicted(labels) and result.1 == -count_groups(labels)
+
+  var cost = 0, used = Set<Size>()
+  for entry, label in labels {
+    invariant cost == @contradicted(labels[..entry]) and used.size == count_groups(labels[..entry])
+    invariant every any_label: Size { used.has(any_label) == labels[..entry].has(any_label) }
+
+    cost += @cost_of_entry(labels[..entry], label)
+    used.add(label)
+  }
+
+  (cost, -used.size)
 }
 
 // A clump of up to this many entries gets the best division there is. The work grows faster than
@@ -44,6 +89,15 @@ fn Clump.rank(self, labels: [Size]) -> (Int, Int) {
 const max_exact_size = 12
 
 pub fn Clump.divide(self) -> List<Size> {
+  claim result.size == @size()
+
+  // **A clump of up to 12 entries gets the best division there is.**
+  claim if @size() <= 12 {
+    every other: List<Size> {
+      if other.size == @size() { @is_as_good(result, other) }
+    }
+  }
+
   labels = @local_search()
   if @size() > max_exact_size { return labels }
   var best = Best { rank: @rank(labels), labels }, start = List<Size>()
@@ -56,6 +110,23 @@ type Best { rank: (Int, Int), labels: List<Size> }
 // Tries every way to go on from the labels of the first entries, unless none could beat the best.
 // Those labels have this cost among themselves, and are the numbers below `group_count`.
 fn Clump.try_all(self, edit labels: List<Size>, cost: Int, group_count: Size, edit best: Best) {
+  proved require labels.size <= @size() and cost == @contradicted(labels)
+  proved require group_count == count_groups(labels), are_numbered_below(labels, group_count)
+  proved require @is_ranked(best)
+  claim labels == old labels
+  claim @is_ranked(best) and @is_as_good(best.labels, (old best).labels)
+  claim every other: List<Size> {
+    if other.size == @size() and starts_like(other, labels) { @is_as_good(best.labels, other) }
+  }
+
+  prove every other: List<Size> {
+    if other.size == @size() and starts_like(other, labels) {
+      @contradicted(other) >= cost and count_groups(other) <= group_count + other.size - labels.size
+    }
+  } by {
+    rest_is_bounded(self, other, labels)
+  }
+
   remaining = @size() - labels.size
   best_possible = (cost, -(group_count + remaining))
   if best_possible >= best.rank { return }
@@ -64,12 +135,36 @@ fn Clump.try_all(self, edit labels: List<Size>, cost: Int, group_count: Size, ed
     return
   }
 
-  for label in 0..=group_count {
+  spec start = labels
+  for label in 0..group_count + 1 {
+    invariant labels == start
+    invariant @is_ranked(best) and @is_as_good(best.labels, (old best).labels)
+    invariant every other: List<Size> {
+      if other.size == @size()
+          and starts_like(other, start)
+          and next_label(other, start, group_count) < label {
+        @is_as_good(best.labels, other)
+      }
+    }
+
     added = @cost_of_entry(labels, label)
     labels.push(label)
+    prove labels[..labels.size - 1] == start
+    prove every other: List<Size> {
+      if other.size == @size()
+          and starts_like(other, start)
+          and next_label(other, start, group_count) == label {
+        starts_like(other, labels)
+      }
+    } by {
+      goes_on_alike(other, start, group_count, label)
+    }
+
     @try_all(edit labels, cost + added, max(group_count, label + 1), edit best)
     _ = labels.pop()
   }
+
+  prove every other: List<Size> { next_label(other, start, group_count) <= group_count }
 }
 
 // Searches from both ends: with all the entries apart, and with all of them together, as the old
@@ -82,6 +177,8 @@ fn Clump.local_search(self) -> List<Size> {
 
 // Takes steps until none helps. Each improves the rank, so this ends.
 fn Clump.improved(self, take labels: List<Size>) -> List<Size> {
+  claim result.size == (old labels).size
+
   loop {
     before = copy labels
     for label in 0..@size() { @split(edit labels, label) }
