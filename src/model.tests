@@ -55,6 +55,49 @@ fn World.marks_broken(self, labels: [Int]) -> Int {
   all_pairs(@rows.size).count(((a, b)) => labels[a] == labels[b] and @marks.has((a, b)))
 }
 
+// For these entries alone: the net evidence for the pairs that are joined, and the number of
+// groups. Whatever the joined pairs gain isn't contradicted, so higher is better.
+fn World.merit(self, members: [Int], labels: [Int]) -> (Int, Int) {
+  joined = all_pairs(@rows.size).filter(((a, b)) => members.has(a) and labels[a] == labels[b])
+  (joined.sum(((a, b)) => @scores[a][b] - 85), Set.of(members.map(entry => labels[entry])).size)
+}
+
+// The highest merit of a division that obeys the marks. There are too many divisions of 12 to list,
+// so this finds the best for each subset, as one group and the best for the rest. A subset is a
+// number with a bit for each member.
+pub fn World.best_merit(self, members: [Int]) -> (Int, Int) {
+  pairs = all_pairs(members.size)
+  as_one_group: List<Int?> = List.filled_by(1 << members.size, subset => {
+    var gain = 0
+    for (a, b) in pairs {
+      if ((subset >> a) & (subset >> b) & 1) == 0 { continue }
+      if @marks.has((members[a], members[b])) { return none }
+      gain += @scores[members[a]][members[b]] - 85
+    }
+
+    some(gain)
+  })
+
+  var best: List<(Int, Int)> = [(0, 0)]
+  for subset in 1..as_one_group.size {
+    var highest = (Int.min_value(), 0), group = subset
+    while group > (subset ^ group) {  // This tries each group that has the subset's last member.
+      if as_one_group[group] is some(gain) {
+        (rest_gain, rest_groups) = best[subset ^ group]
+        if (gain + rest_gain, rest_groups + 1) > highest {
+          highest = (gain + rest_gain, rest_groups + 1)
+        }
+      }
+
+      group = (group - 1) & subset
+    }
+
+    best.push(highest)
+  }
+
+  best[best.size - 1]
+}
+
 fn World.entry_line(self, entry: Int) -> Text {
   @rows[entry].map(cell => if cell == "" { "-" } else { cell }).join(" ")
 }
@@ -137,4 +180,7 @@ pub fn World.expect_report(self, report: Str) {
   expect all_pairs(@rows.size).all(((a, b)) => labels[a] != labels[b] or clumps[a] == clumps[b])
   old_labels = @old_labels()
   expect @marks_broken(old_labels) > 0 or @contradicted(labels) <= @contradicted(old_labels)
+  for members in groups_of(clumps) {
+    if members.size <= 12 { expect @merit(members, labels) == @best_merit(members) }
+  }
 }

@@ -1,5 +1,6 @@
 import random
 import ./evidence { Mark, Pair }
+import ./model { World }
 
 type NearScore = Int where 60 <= it <= 100
 
@@ -126,4 +127,46 @@ test "they get it even when the evidence is finely balanced" {
   for _ in 0..150 {
     expect_best(evidence_of(7, List.filled_by(21, _ => NearScore(73 + rng.below(28)))))
   }
+}
+
+// The same as expect_best, by a model that's quick enough for 12 entries.
+fn expect_best_by_subsets(evidence: Evidence) {
+  size = evidence.entry_count
+  var scores = List.filled(size, List.filled(size, 0))
+  for pair in evidence.pairs { scores[pair.first][pair.second] = pair.score }
+  marks = evidence.marks.map(mark => (Int(mark.first), Int(mark.second)))
+  (gain, group_count) = World { rows: [], scores, links: [], marks }.best_merit(
+    List.filled_by(size, entry => Int(entry))
+  )
+
+  grouping = regroup(evidence, all_together(size))
+  all_apart = List.filled_by(size, entry => Size(entry))
+  expect model_cost(evidence, grouping.group_of) == model_cost(evidence, all_apart) - gain
+  expect grouping.groups.size == group_count
+}
+
+// The scores are so finely balanced that moves, splits and merges often miss the best.
+fn balanced_evidence(edit rng: random.Rng, size: Size) -> Evidence {
+  spread = [1, 3, 15][rng.below(3)]
+  scores =
+    List.filled_by(size * (size - 1) / 2, _ => NearScore(85 - spread + rng.below(2 * spread + 1)))
+  marks = List.filled_by(rng.below(4), _ => {
+    second = 1 + rng.below(size - 1)
+    Mark { first: rng.below(second), second }
+  })
+
+  Evidence { ..evidence_of(size, scores), marks }
+}
+
+test "the two models agree" (seed: u64) {
+  var rng = random.new(seed)
+  evidence = balanced_evidence(edit rng, 6)
+  expect_best(evidence)
+  expect_best_by_subsets(evidence)
+}
+
+test "every size up to 12 gets the best of all valid groupings" {
+  size = each(2..=12)
+  var rng = random.new(u64(size))
+  for _ in 0..25 { expect_best_by_subsets(balanced_evidence(edit rng, size)) }
 }
