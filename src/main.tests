@@ -54,6 +54,23 @@ test "a cell can't forge a line of the report, or command the terminal" with sce
   })
 }
 
+test "nor can an id in an old merger's lines" with scenarios {
+  with_sample(() => {
+    twin = "Ana,Ortega,F,2022-01-30,Northam,Rosa Vidal,Hugo Ortega"
+    write_file("forged.csv", "{births}\"B13\nKept: \x1b\",{twin}\n")
+    id = "B13\u{fffd}Kept: \u{fffd}"
+    expect run_command("forged.csv").stdout
+      .contains("Split: [B12] [{id}]\n  B12  {id}  score 65  cut: not alike enough\n")
+  })
+}
+
+test "a cell of only spaces is shown as blank" with scenarios {
+  with_sample(() => {
+    write_file("spaces.csv", "{header}B1, ,Berg,,,,,  \n")
+    expect run_command("spaces.csv").stdout.ends_with("  B1  -  Berg  -  -  -  -  -\n")
+  })
+}
+
 test "the marks in every file are obeyed" with scenarios {
   with_sample(() => {
     write_file("more.csv", "first,second\nB11,B10\n")
@@ -126,6 +143,13 @@ test "an empty register has an empty report" with scenarios {
 
 test "nothing is printed if the old module's answer is wrong" with scenarios {
   OldFinder.find.answer_next(:ok(OldAnswer { links: [], labels: [] }))
+  with_sample(() => {
+    expect run_command("births.csv") == refusal(3, "the old module gave no usable answer")
+  })
+}
+
+test "nothing is printed if it fails to score a clump" with scenarios {
+  OldFinder.score_all.answer_next(each(:ok([]), :malformed))
   with_sample(() => {
     expect run_command("births.csv") == refusal(3, "the old module gave no usable answer")
   })

@@ -18,6 +18,11 @@ pub data Entry {
 pub Entry is csv.Csv
 
 pub type Register { pub readonly entries: List<Entry>, positions: Map<Text, Size> }
+  // An id leads to the one entry that has exactly that id, so a mark can't land on another.
+  claim every id, position in @positions {
+    position < @entries.size and @entries[position].id == id
+  }
+  claim every position, entry in @entries { @positions.get(entry.id) == position }
 
 pub type Mistake =
   | missing_column(name: Text)

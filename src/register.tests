@@ -59,3 +59,19 @@ test "a mark has to name two entries of the register" {
   )
   expect marks_in("first,second\nB1,B2\nB2,B2\n") fails Mistake.marked_against_itself(3, "B2")
 }
+
+test "ids are compared exactly" {
+  register = Register.parse("{header}B1,,,,,,,\nb1,,,,,,,\nB1 ,,,,,,,\n B1,,,,,,,\n")
+  expect register.parse_marks("first,second\nB1 ,b1\nb1, B1\n")
+    == [Mark { first: 1, second: 2 }, Mark { first: 1, second: 3 }]
+}
+
+test "a file that could hide a mark is refused" {
+  text = each(
+    "first,second,why\nB1,B2,\"twins\nB2,B3,twins\n",
+    "first,second,why\rB1,B2,twins\r",
+    "first,second,second\nB1,B2,B3\n",
+    "first,second\nB1,B2,B3\n",
+  )
+  expect marks_in(text) fails csv.ParseError { .. }
+}
