@@ -1,3 +1,4 @@
+import random
 import ./grouping { Grouping }
 
 fn clump_of(size: Size, weights: [(Size, Size, Int)]) -> Clump {
@@ -102,4 +103,25 @@ test "a clump that's too large to try every division of is still sorted into its
   }
 
   expect groups(clump.divide()) == groups(List.filled_by(40, entry => Size(entry % 5)))
+}
+
+test "a large clump gets the better of the two searches, and no move or merge would help it" {
+  var rng = random.new(1)
+  for _ in 0..60 {
+    size = 13 + rng.below(8)
+    clump = dense_clump(size, List.filled_by(size * size, _ => Weight(rng.below(9) - 4)))
+    labels = clump.divide()
+    rank = clump.rank(labels)
+    expect rank <= clump.rank(clump.improved(List.filled(size, Size(0))))
+    expect rank <= clump.rank(clump.improved(List.filled_by(size, entry => Size(entry))))
+
+    for from in 0..size {
+      for to in 0..size {
+        var moved = copy labels
+        moved[from] = to
+        merged = labels.map(label => if label == from { Size(to) } else { label })
+        expect clump.rank(moved).0 >= rank.0 and clump.rank(merged).0 >= rank.0
+      }
+    }
+  }
 }
