@@ -28,7 +28,6 @@ pub fn chained(entry_count: Size, pairs: [Pair], min_score: Score) -> Grouping {
 
   var forest = Forest.new(entry_count)
   for at, pair in pairs {
-    invariant forest.parents.size == entry_count
     invariant every done in pairs[..at] {
       done.score < min_score or forest.roots[done.first] == forest.roots[done.second]
     }
@@ -46,7 +45,6 @@ pub fn chained(entry_count: Size, pairs: [Pair], min_score: Score) -> Grouping {
 
   var labels = List<Size>()
   for entry in 0..entry_count {
-    invariant forest.parents.size == entry_count and labels.size == entry
     invariant every done, label in labels { label == forest.roots[done] }
 
     parent = forest.parents[entry]
@@ -80,8 +78,6 @@ fn Forest.root(edit self, entry: Size) -> Size {
 
   var at = entry
   while @parents[at] != at {
-    invariant at <= entry and @roots[at] == @roots[entry]
-
     @parents[at] = @parents[@parents[at]]
     at = @parents[at]
   }

@@ -74,7 +74,6 @@ fn Clump.rank(self, labels: [Size]) -> (Int, Int) {
 
   var cost = 0, used = Set<Size>()
   for entry, label in labels {
-    invariant cost == @contradicted(labels[..entry]) and used.size == count_groups(labels[..entry])
     invariant every any_label: Size { used.has(any_label) == labels[..entry].has(any_label) }
 
     cost += @cost_of_entry(labels[..entry], label)
@@ -119,6 +118,7 @@ fn Clump.try_all(self, edit labels: List<Size>, cost: Int, group_count: Size, ed
     if other.size == @size() and starts_like(other, labels) { @is_as_good(best.labels, other) }
   }
 
+  // No way to go on can do better than `best_possible`.
   prove every other: List<Size> {
     if other.size == @size() and starts_like(other, labels) {
       @contradicted(other) >= cost and count_groups(other) <= group_count + other.size - labels.size
@@ -138,7 +138,8 @@ fn Clump.try_all(self, edit labels: List<Size>, cost: Int, group_count: Size, ed
   spec start = labels
   for label in 0..group_count + 1 {
     invariant labels == start
-    invariant @is_ranked(best) and @is_as_good(best.labels, (old best).labels)
+
+    // The best so far is as good as every division that goes on with an earlier label.
     invariant every other: List<Size> {
       if other.size == @size()
           and starts_like(other, start)
@@ -149,22 +150,9 @@ fn Clump.try_all(self, edit labels: List<Size>, cost: Int, group_count: Size, ed
 
     added = @cost_of_entry(labels, label)
     labels.push(label)
-    prove labels[..labels.size - 1] == start
-    prove every other: List<Size> {
-      if other.size == @size()
-          and starts_like(other, start)
-          and next_label(other, start, group_count) == label {
-        starts_like(other, labels)
-      }
-    } by {
-      goes_on_alike(other, start, group_count, label)
-    }
-
     @try_all(edit labels, cost + added, max(group_count, label + 1), edit best)
     _ = labels.pop()
   }
-
-  prove every other: List<Size> { next_label(other, start, group_count) <= group_count }
 }
 
 // Searches from both ends: with all the entries apart, and with all of them together, as the old

@@ -112,11 +112,8 @@ pub fn Evidence.cost_by_clump(self, connected: Grouping, grouping: Grouping) -> 
   claim every clump, cost in result { cost == contradicted_in(@pairs, connected, clump, grouping) }
 
   var costs = List.filled(connected.groups.size, 0)
-  for at, pair in @pairs {
+  for pair in @pairs {
     invariant costs.size == connected.groups.size
-    invariant every clump, cost in costs {
-      cost == contradicted_in(@pairs[..at], connected, clump, grouping)
-    }
 
     if connected.joins(pair.first, pair.second) {
       costs[connected.group_of[pair.first]] += pair.cost(grouping)

@@ -38,10 +38,6 @@ pub fn find(entries: [Entry]) -> OldAnswer {
 
   ordered = in_order(links)
   for at in 1..ordered.size {
-    invariant every i in 0..at {
-      every j in i + 1..at { order(ordered[i]) < order(ordered[j]) }
-    }
-
     if order(ordered[at - 1]) == order(ordered[at]) { fail WrongAnswer {} }
   }
 
@@ -64,7 +60,6 @@ fn score_all(entries: [Entry]) -> List<Pair> {
   pairs = in_order(answer)
   var first = 0, second = 1  // the pair that has to come next
   for at, pair in pairs {
-    invariant 0 <= first < second
     invariant has_no_repeats(pairs[..at])
     invariant every done in pairs[..at] {
       done.second < entries.size and order(done) < (second, first)

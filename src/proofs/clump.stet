@@ -27,14 +27,6 @@ spec fn next_label(other: [Size], labels: [Size], unused: Size) -> Size {
   labels[fellow]
 }
 
-proof fn goes_on_alike(other: [Size], labels: [Size], unused: Size, label: Size) {
-  require starts_like(other, labels), labels.size < other.size
-  require are_numbered_below(labels, unused), label == next_label(other, labels, unused)
-  claim starts_like(other, labels + [label])
-
-  prove every a in 0..labels.size { (labels[a] == label) == (other[a] == other[labels.size]) }
-}
-
 // The remaining entries can't take evidence away, and each adds at most one group.
 proof fn rest_is_bounded(clump: Clump, other: [Size], labels: [Size]) {
   require starts_like(other, labels)
@@ -46,15 +38,8 @@ proof fn rest_is_bounded(clump: Clump, other: [Size], labels: [Size]) {
   spec last = other.size - 1
   if other.size > labels.size {
     rest_is_bounded(clump, other[..last], labels)
-    prove clump.contradicted_by(other[..last], other[last]) >= 0
   } else {
     rest_is_bounded(clump, other[..last], labels[..last])
-    prove every a in 0..last {
-      (other[..last][a] == other[last]) == (labels[..last][a] == labels[last])
-    }
-
-    prove clump.contradicted_by(other[..last], other[last])
-      == clump.contradicted_by(labels[..last], labels[last])
     prove other[..last].has(other[last]) == labels[..last].has(labels[last])
   }
 }

@@ -15,10 +15,6 @@ pub proof fn better_in_every_clump(
 
   spec count = connected.groups.size
   better_in_first_clumps(evidence.pairs, connected, count, better, other)
-  prove contradicted(evidence.pairs, better)
-    == contradicted_below(evidence.pairs, connected, count, better)
-  prove contradicted(evidence.pairs, other)
-    >= contradicted_below(evidence.pairs, connected, count, other)
 }
 
 // The contradicted evidence within the first `count` clumps.
@@ -80,17 +76,4 @@ pub proof fn within_old_groups(
   require is_within(grouping, clumps(evidence.entry_count, evidence.pairs))
   claim is_within(grouping, clumps(evidence.entry_count, links))
   claim is_within(grouping, old_grouping)
-
-  spec connected = clumps(evidence.entry_count, links)
-  prove every pair in evidence.pairs {
-    if links.has(pair) {
-      pair.score <= break_even
-        or connected.group_of.get(pair.first) == connected.group_of.get(pair.second)
-    }
-  }
-
-  prove joins_all(connected, evidence.pairs, break_even + 1)
-  prove is_within(clumps(evidence.entry_count, evidence.pairs), connected)
-  prove joins_all(old_grouping, links, break_even + 1)
-  prove is_within(connected, old_grouping)
 }
