@@ -94,6 +94,9 @@ fn Forest.join(edit self, a: Size, b: Size) {
       == if root == max(before[a], before[b]) { min(before[a], before[b]) } else { root }
   }
 
+  // Nearly every pair of a large clump ends here.
+  if @parents[a] == @parents[b] { return }
+
   first = @root(a)
   second = @root(b)
   earlier = min(first, second)
