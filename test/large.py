@@ -74,9 +74,10 @@ def run(rows, marks):
 
 def look_like_twins(a, b):
     """Whether two copies' given names, which each lost a letter, are more than one slip apart."""
-    unlike = [(x, y) for x, y in zip(a[0], b[0]) if x != y]
-    is_swap = any(a[0][:at] + a[0][at + 1] + a[0][at] + a[0][at + 2:] == b[0] for at in range(len(a[0]) - 1))
-    return len(a[0]) == len(b[0]) and len(unlike) > 1 and not is_swap
+    a, b = a[0].lower(), b[0].lower()
+    unlike = [(x, y) for x, y in zip(a, b) if x != y]
+    is_swap = any(a[:at] + a[at + 1] + a[at] + a[at + 2:] == b for at in range(len(a) - 1))
+    return len(a) == len(b) and len(unlike) > 1 and not is_swap
 
 
 def finds_the_true_people(family_count):
