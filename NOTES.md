@@ -17,13 +17,13 @@
 3. Entries marked as different people never share a group, even through a third entry.
 4. The new groups never contradict more evidence than a valid old grouping does.
 5. When an old merger is split, the clerk sees every link that was cut.
+6. A new group is always part of one clump, and so of one old group.
 
 ## Other rules
 - A weak link is an old link that scores 85 or less, or that the new groups cut. Every old merger is
   listed, even one that's kept, with its weakest links first.
-- A new group is always part of one old group, so a duplicate that the old module missed stays
-  missed. It only scores entries that share a birth date, or two of given name, family name and
-  mother.
+- A duplicate that the old module missed stays missed. It only scores entries that share a birth
+  date, or two of given name, family name and mother.
 - An entry that is equally like two marked twins goes with one of them. Which one depends on the
   register's order, and the same files always give the same report.
 - Groups and their entries are printed in the register's order. A blank cell is shown as `-`, and a
@@ -32,6 +32,4 @@
   unknown id or the same id twice, stops the run before anything is printed.
 - No other cell is checked, so an impossible date is compared as it's written. Extra columns are
   ignored.
-- An answer from the old module stops the run if it gives a pair twice, leaves out a score that was
-  asked for, changes a link's score, or has groups that aren't just the chains of its links. Its
-  pairs may be in any order.
+- The old module may give its pairs in any order.

@@ -36,27 +36,50 @@ is a set of entries that links above 85 connect.
 
 Each clump is divided by moving entries, and splitting and merging groups, until no step helps. A
 clump of up to 12 entries is then searched in full, so it gets the best division there is. A larger
-one may not.
+one may not, and it gets the old grouping, with its marked pairs parted, if that's better.
 
 A made-up register of 100,000 entries takes about 2 seconds. A million take about 100 seconds and
 700 MB, with most of that time in the old module. A clump costs by the square of its size: 5,000
 identical entries take 6 seconds and 900 MB.
 
 ## What's proved
-These hold whatever scores the Go code gives, on every run that finishes.
+These hold whatever scores and links the Go code gives, on every run that prints a report. They're
+proved of the groups, totals and lists that the report is written from, and not of its text.
 - Every entry is in exactly one group.
 - No group holds two entries that are marked as different people.
 - If the old grouping breaks no mark, the new one contradicts no more evidence than it does.
-- Every old link that the new groups cut is among its old group's weak links.
+- The pairs that count are the old links and every pair within a clump, each once, and no others.
+- A new group is part of one clump, and so of one old group. So twins are never merged unless a
+  chain of links above 85 connects them, whatever else is in the register.
+- An old group's weak links are just its links that are cut or that score 85 or less, each once and
+  with the weakest first.
+- Given the weights between up to 12 entries, the search finds a division that contradicts the
+  least, and has the most groups of any that do. Filling in those weights from the scores and the
+  marks, and turning the division back into groups, are only tested.
+- No two entries have the same id, and an id leads to its own entry.
 
-The search itself isn't proved. Its answer goes through proved code on every run, which parts any
-marked pair, and gives a clump its old grouping, with its marked pairs parted, if that's better.
+The search of a larger clump isn't proved. Every clump's division goes through proved code on every
+run, which parts any marked pair, and gives that clump its old grouping, with its marked pairs
+parted, if that's better.
 
 No original is changed: the compiler checks that the command only reads files, and the Go code runs
 in a sandbox that is granted none.
 
+## What's checked on every run
+Nothing is proved about the Go code, so the run stops with exit code 3 unless:
+- its scores and positions are in range, and no pair is given twice
+- its groups are just what chains of its links join
+- it scores every pair of a clump, and gives each link there the score that it gave before.
+
+It's proved that only such answers get through. That a good answer does is only tested.
+
 ## What's only tested
-Reading the files, the Go code, choosing the pairs that count, and printing the report are only
-tested. So is the search, including that it finds the best division of a small clump, which is
-compared with a model that tries every grouping of seven entries. The sizes and ranges in the Go
-code's answers are checked at run time.
+- Reading the files, including that every row becomes an entry or a mark.
+- The Go code, and that it's asked about the right entries.
+- The report's text, and the number 85 itself, which the claims take from the code. A plain model,
+  src/model.tests, works out both totals and every line from the printed groups. It's tried on drawn
+  registers of up to 24 entries with the real Go code, and on drawn scores and links with a fake.
+- That a clump of up to 12 entries ends up with the best division that obeys the marks. That's
+  compared with the model at every size from 2 to 12, and in each drawn report.
+- That no move or merge would improve the search's division of a larger clump, at 13 to 20 entries.
+- That a run finishes. test/large.py tries 100,000 entries, a chain of 3,000 and a clump of 1,000.
