@@ -71,10 +71,10 @@ Nothing is proved about the Go code, so the run stops with exit code 3 unless:
 - its groups are just what chains of its links join
 - it scores every pair of a clump, and gives each link there the score that it gave before.
 
-It's proved that only such answers get through. That a good answer does is only tested.
+The proofs above rely on these checks. That a good answer passes them is only tested.
 
 ## What's only tested
-- Reading the files, including that every row becomes an entry or a mark.
+- Reading the files, including that every row becomes an entry or a mark, and is passed on.
 - The Go code, and that it's asked about the right entries.
 - The report's text, and the number 85 itself, which the claims take from the code. A plain model,
   src/model.tests, works out both totals and every line from the printed groups. It's tried on drawn
