@@ -128,6 +128,22 @@ test "a large clump that the search divides badly doesn't merge twins elsewhere"
   })
 }
 
+test "an entry that's marked against three copies leaves a large group, and they stay"
+    with scenarios {
+  var register: Text = header
+  for number in 0..15 {
+    register.add("J{number},Jan,Okafor,M,2021-11-02,Westby,Ada Eze,Chidi\n")
+  }
+
+  with_sample(() => {
+    write_file("large.csv", register)
+    write_file("marks.csv", "first,second\nJ1,J2\nJ1,J3\nJ1,J5\n")
+    lines = run_command("large.csv --different marks.csv").stdout.lines()
+    expect lines[1] == "Contradicted evidence: 210 (0 in the old grouping, which breaks 3 marks)"
+    expect lines.has("Split: [J0, J2, J3, J4, J5, J6, J7, J8, J9, J10, J11, J12, J13, J14] [J1]")
+  })
+}
+
 test "an empty register has an empty report" with scenarios {
   with_sample(() => {
     write_file("empty.csv", header)
