@@ -1,6 +1,6 @@
 import random
 import ./evidence { Mark, Pair }
-import ./model { World }
+import ./model { World, all_pairs }
 
 type NearScore = Int where 60 <= it <= 100
 
@@ -129,8 +129,9 @@ test "they get it even when the evidence is finely balanced" {
   }
 }
 
-// The same as expect_best, by a model that's quick enough for 12 entries.
-fn expect_best_by_subsets(evidence: Evidence) {
+// The least cost of a valid division, and the most groups that that cost allows, by a model that's
+// quick enough for 14 entries.
+fn best_by_subsets(evidence: Evidence) -> (Int, Int) {
   size = evidence.entry_count
   var scores = List.filled(size, List.filled(size, 0))
   for pair in evidence.pairs { scores[pair.first][pair.second] = pair.score }
@@ -139,10 +140,21 @@ fn expect_best_by_subsets(evidence: Evidence) {
     List.filled_by(size, entry => Int(entry))
   )
 
-  grouping = regroup(evidence, all_together(size))
   all_apart = List.filled_by(size, entry => Size(entry))
-  expect model_cost(evidence, grouping.group_of) == model_cost(evidence, all_apart) - gain
-  expect grouping.groups.size == group_count
+  (model_cost(evidence, all_apart) - gain, group_count)
+}
+
+fn expect_best_by_subsets(evidence: Evidence) {
+  grouping = regroup(evidence, all_together(evidence.entry_count))
+  expect (model_cost(evidence, grouping.group_of), grouping.groups.size)
+    == best_by_subsets(evidence)
+}
+
+fn drawn_marks(edit rng: random.Rng, size: Size, count: Size) -> List<Mark> {
+  List.filled_by(count, _ => {
+    second = 1 + rng.below(size - 1)
+    Mark { first: rng.below(second), second }
+  })
 }
 
 // The scores are so finely balanced that moves, splits and merges often miss the best.
@@ -150,11 +162,8 @@ fn balanced_evidence(edit rng: random.Rng, size: Size) -> Evidence {
   spread = [1, 3, 15][rng.below(3)]
   scores =
     List.filled_by(size * (size - 1) / 2, _ => NearScore(85 - spread + rng.below(2 * spread + 1)))
-  marks = List.filled_by(rng.below(4), _ => {
-    second = 1 + rng.below(size - 1)
-    Mark { first: rng.below(second), second }
-  })
-
+  mark_count = rng.below(4)
+  marks = drawn_marks(edit rng, size, mark_count)
   Evidence { ..evidence_of(size, scores), marks }
 }
 
@@ -169,4 +178,57 @@ test "every size up to 12 gets the best of all valid groupings" {
   size = each(2..=12)
   var rng = random.new(u64(size))
   for _ in 0..25 { expect_best_by_subsets(balanced_evidence(edit rng, size)) }
+}
+
+// Copies of a few children whose names are nearly the same. Each copy has lost some points to slips
+// and blanks of its own, which may be none.
+fn copies(edit rng: random.Rng, size: Size, children: Size, max_loss: Size) -> Evidence {
+  drawn = List.filled_by(size, _ => (rng.below(children), rng.below(max_loss + 1)))
+  scores = all_pairs(size).map(((a, b)) => {
+    NearScore((if drawn[a].0 == drawn[b].0 { 100 } else { 95 }) - drawn[a].1 - drawn[b].1)
+  })
+
+  evidence_of(size, scores)
+}
+
+// The search of a larger clump can miss the best, so the seeds here are fixed.
+fn count_missed(children: Size, max_loss: Size) -> Int {
+  var rng = random.new(1), missed = 0
+  for round in 0..100 {
+    size = 13 + round % 2
+    marks = drawn_marks(edit rng, size, 1 + round % 8)
+    evidence = Evidence { ..copies(edit rng, size, children, max_loss), marks }
+    grouping = regroup(evidence, all_together(size))
+    if model_cost(evidence, grouping.group_of) != best_by_subsets(evidence).0 { missed += 1 }
+  }
+
+  missed
+}
+
+test "13 or 14 identical entries get the best grouping that their marks allow" {
+  expect count_missed(children: 1, max_loss: 0) == 0
+}
+
+test "as many copies of twins, with slips and marks, nearly always get it" {
+  expect count_missed(children: 2, max_loss: 5) <= 3
+}
+
+test "in a clump of any size, the few entries that the marks share are the ones that leave" {
+  size = each(13, 20, 50, 150)
+  var rng = random.new(u64(size))
+  for round in 0..12 {
+    var entries = List.filled_by(size, entry => Size(entry))
+    rng.shuffle(edit entries)
+    leaving = entries[..1 + round % 3]
+
+    // Each is marked against two entries of its own, so it's cheaper to part it than them.
+    var marks = List<Mark>()
+    for at, other in entries[leaving.size..3 * leaving.size] {
+      marks.push(Mark { first: min(leaving[at / 2], other), second: max(leaving[at / 2], other) })
+    }
+
+    evidence = Evidence { ..copies(edit rng, size, 1, 0), marks }
+    expected = Grouping.of(List.filled_by(size, entry => leaving.has(entry)))
+    expect regrouped(evidence) == expected.groups
+  }
 }
