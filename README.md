@@ -36,7 +36,9 @@ is a set of entries that links above 85 connect.
 
 Each clump is divided by moving entries, and splitting and merging groups, until no step helps. A
 clump of up to 12 entries is then searched in full, so it gets the best division there is. A larger
-one may not, and it gets the old grouping, with its marked pairs parted, if that's better.
+one may not. It gets a limited number of trials, each of which forces an entry into another group,
+lets the rest settle, and is kept if that helped. It gets the old grouping, with its marked pairs
+parted, if that's better still.
 
 A made-up register of 100,000 entries takes about 2 seconds. A million take about 100 seconds and
 700 MB, with most of that time in the old module. A clump costs by the square of its size: 5,000
@@ -81,5 +83,7 @@ The proofs above rely on these checks. That a good answer passes them is only te
   registers of up to 24 entries with the real Go code, and on drawn scores and links with a fake.
 - That a clump of up to 12 entries ends up with the best division that obeys the marks. That's
   compared with the model at every size from 2 to 12, and in each drawn report.
-- That no move or merge would improve the search's division of a larger clump, at 13 to 20 entries.
+- How good a larger clump's division is. No move or merge improves it at 13 to 20 entries. At 13 and
+  14, with marks, it's the best for every drawn clump of identical entries, and for at least 97 in
+  100 drawn clumps of twins' copies.
 - That a run finishes. test/large.py tries 100,000 entries, a chain of 3,000 and a clump of 1,000.

@@ -84,7 +84,7 @@ fn Clump.rank(self, labels: [Size]) -> (Int, Int) {
 }
 
 // A clump of up to this many entries gets the best division there is. The work grows faster than
-// exponentially, so a larger one gets the best that moves, splits and merges can reach.
+// exponentially, so a larger one gets the best that moves, splits, merges and trials can reach.
 const max_exact_size = 12
 
 pub fn Clump.divide(self) -> List<Size> {
@@ -98,7 +98,7 @@ pub fn Clump.divide(self) -> List<Size> {
   }
 
   labels = @local_search()
-  if @size() > max_exact_size { return labels }
+  if @size() > max_exact_size { return @after_trials(labels) }
   var best = Best { rank: @rank(labels), labels }, start = List<Size>()
   @try_all(edit start, 0, 0, edit best)
   best.labels
@@ -174,6 +174,61 @@ fn Clump.improved(self, take labels: List<Size>) -> List<Size> {
     for label in 0..@size() { @merge(edit labels, label) }
     if labels == before { return labels }
   }
+}
+
+// No single step lets an entry into a group that another entry keeps it out of, even where it'd be
+// better for that one to leave. So a trial forces an entry in, and is kept if it ends up better.
+fn Clump.after_trials(self, take labels: List<Size>) -> List<Size> {
+  claim result.size == (old labels).size
+
+  var rank = @rank(labels), waiting = @blocked_moves(labels)
+
+  // A trial costs by the square of the size, so a larger clump gets fewer.
+  for _ in 0..max(2000 / @size(), 4) {
+    blocked = waiting.pop() else break
+    trial = @improved(@forced(labels, blocked))
+    trial_rank = @rank(trial)
+    if trial_rank < rank {
+      labels = trial
+      rank = trial_rank
+      waiting = @blocked_moves(labels)
+    }
+  }
+
+  labels
+}
+
+// A move that has some evidence for it, if the evidence against it is left out.
+type BlockedMove { entry: Size, label: Size, evidence_for: Int }
+
+// Each entry's move with the most evidence for it, if it has any. The strongest of them is last.
+fn Clump.blocked_moves(self, labels: [Size]) -> List<BlockedMove> {
+  var moves = List<BlockedMove>()
+  for entry, weights in @weights {
+    var evidence_for = List.filled(@size(), 0)
+    for other, weight in weights {
+      if labels[other] != labels[entry] { evidence_for[labels[other]] += max(weight, 0) }
+    }
+
+    label = strongest(evidence_for)
+    if evidence_for[label] > 0 {
+      moves.push(BlockedMove { entry, label, evidence_for: evidence_for[label] })
+    }
+  }
+
+  moves.sorted_by(blocked => blocked.evidence_for)
+}
+
+// Makes the move, and lets every other entry answer it before this one can move back.
+fn Clump.forced(self, take labels: List<Size>, blocked: BlockedMove) -> List<Size> {
+  claim result.size == (old labels).size
+
+  labels[blocked.entry] = blocked.label
+  for entry in 0..@size() {
+    if entry != blocked.entry { @move(edit labels, entry) }
+  }
+
+  labels
 }
 
 fn members_of(labels: [Size], label: Size) -> List<Size> {

@@ -110,7 +110,7 @@ test "a weak link inside a group that's kept is shown too" with scenarios {
   })
 }
 
-test "a large clump that the search divides badly doesn't merge twins elsewhere" with scenarios {
+test "a large clump that's hard to divide doesn't merge twins elsewhere" with scenarios {
   var register: Text = header
   for number in 0..13 {
     birthplace = if number == 0 or number == 8 { "" } else { "Westby" }
