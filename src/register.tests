@@ -22,6 +22,11 @@ test "columns are found by name, and others are ignored" {
   expect Register.parse(text).entries == Register.parse("{header}B1,g,n,s,d,p,m,f\n").entries
 }
 
+test "two extra columns may have the same name" {
+  text = header.replace("\n", ",witness,witness\n") + "B1,g,n,s,d,p,m,f,Ida,Per\n"
+  expect Register.parse(text).entries == Register.parse("{header}B1,g,n,s,d,p,m,f\n").entries
+}
+
 test "a register may have no entries" { expect Register.parse(header).entries.is_empty() }
 
 test "every column has to be there" {
