@@ -1,3 +1,5 @@
+import random
+
 const header = "id,given_name,family_name,sex,birth_date,birthplace,mother,father\n"
 
 test "cells are kept as they were written" {
@@ -79,4 +81,41 @@ test "a file that could hide a mark is refused" {
     "first,second\nB1,B2,B3\n",
   )
   expect marks_in(text) fails csv.ParseError { .. }
+}
+
+// A header and one row, which have these cells and up to four extra columns, in a drawn order.
+fn with_extra_columns(edit rng: random.Rng, take cells: List<(Text, Text)>) -> Text {
+  names: List<Text> = ["note", "witness", "", "ID", " first"]
+  for _ in 0..rng.below(5) { cells.push((copy names[rng.below(names.size)], "B2")) }
+  rng.shuffle(edit cells)
+  "{cells.map(cell => cell.0).join(",")}\n{cells.map(cell => cell.1).join(",")}\n"
+}
+
+fn entry_cells() -> List<(Text, Text)> {
+  header.trim().split(',').map(name => (copy name, "the {name}"))
+}
+
+test "no extra column, nor the order of the columns, changes an entry or a mark" (seed: u64) {
+  var rng = random.new(seed)
+  expect Register.parse(with_extra_columns(edit rng, entry_cells())).entries == [
+    Entry {
+      id: "the id",
+      given_name: "the given_name",
+      family_name: "the family_name",
+      sex: "the sex",
+      birth_date: "the birth_date",
+      birthplace: "the birthplace",
+      mother: "the mother",
+      father: "the father",
+    },
+  ]
+  expect marks_in(with_extra_columns(edit rng, [("first", "B1"), ("second", "B3")]))
+    == [Mark { first: 0, second: 2 }]
+}
+
+test "a column that's read can't be there twice" (seed: u64) {
+  var rng = random.new(seed)
+  cells = entry_cells()
+  text = with_extra_columns(edit rng, cells + [copy cells[rng.below(cells.size)]])
+  expect Register.parse(text) fails csv.ParseError { line: 1, kind: :duplicate_column }
 }
