@@ -28,8 +28,8 @@
   register's order, and the same files always give the same report.
 - Groups and their entries are printed in the register's order. A blank cell is shown as `-`, and a
   control character as U+FFFD.
-- Ids are compared exactly. A blank or repeated id, a missing column, or a mark that names an
-  unknown id or the same id twice, stops the run before anything is printed.
+- Ids are compared exactly. A blank or repeated id, a needed column that's missing or repeated, or a
+  mark that names an unknown id or the same id twice, stops the run before anything is printed.
 - No other cell is checked, so an impossible date is compared as it's written. Extra columns are
   ignored.
 - The old module may give its pairs in any order.

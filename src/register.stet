@@ -43,23 +43,57 @@ pub Mistake is Shown {
   }
 }
 
+// The rows under a header. csv.named_reader would refuse two extra columns of the same name.
+type Table { reader: csv.Reader, header: List<Text> }
+
 // The header is checked first, so that a wrong file is refused even if it has no other row.
-fn open_table(text: Str, columns: [Text]) -> csv.Reader {
-  reader = csv.named_reader(text, ',')
+fn Table.open(text: Str, columns: [Text]) -> Table {
+  var reader = csv.reader(text, ',')
+  header: List<Text> = if reader.next() { copy reader.row } else { [] }
   for name in columns {
-    if not reader.names.has(name) { fail Mistake.missing_column(name) }
+    match header.count(heading => heading == name) {
+      0 => fail Mistake.missing_column(name)
+      1 => {}
+      else => fail csv.ParseError { line: reader.line, kind: :duplicate_column }
+    }
   }
 
-  reader
+  Table { reader, header }
+}
+
+fn Table.next(edit self) -> Bool {
+  if not @reader.next() { return false }
+  if @reader.row.size != @header.size {
+    fail csv.ParseError { line: @line(), kind: :wrong_cell_count }
+  }
+
+  true
+}
+
+fn Table.line(self) -> Size { @reader.line }
+
+fn Table.cell(self, column: Str) -> Text {
+  at = @header.find_where(heading => heading == column) else panic("open checked for this column")
+  @reader.row[at]
 }
 
 pub fn Register.parse(text: Str) -> Register {
   var entries = List<Entry>(), positions = Map<Text, Size>()
-  var reader = open_table(text, csv.column_names<Entry>())
-  while reader.next() {
-    entry = reader.decode<Entry>()
-    if entry.id.is_blank() { fail Mistake.blank_id(reader.line) }
-    if positions.has(entry.id) { fail Mistake.repeated_id(reader.line, entry.id) }
+  var rows = Table.open(text, csv.column_names<Entry>())
+  while rows.next() {
+    entry = Entry {
+      id: rows.cell("id"),
+      given_name: rows.cell("given_name"),
+      family_name: rows.cell("family_name"),
+      sex: rows.cell("sex"),
+      birth_date: rows.cell("birth_date"),
+      birthplace: rows.cell("birthplace"),
+      mother: rows.cell("mother"),
+      father: rows.cell("father"),
+    }
+
+    if entry.id.is_blank() { fail Mistake.blank_id(rows.line()) }
+    if positions.has(entry.id) { fail Mistake.repeated_id(rows.line(), entry.id) }
     positions[entry.id] = entries.size
     entries.push(entry)
   }
@@ -67,19 +101,16 @@ pub fn Register.parse(text: Str) -> Register {
   Register { entries, positions }
 }
 
-data MarkRow { first: Text, second: Text }
-
-MarkRow is csv.Csv
-
 // A mark that can't be obeyed is refused and not skipped, since that could merge two people.
 pub fn Register.parse_marks(self, text: Str) -> List<Mark> {
   var marks = List<Mark>()
-  var reader = open_table(text, csv.column_names<MarkRow>())
-  while reader.next() {
-    row = reader.decode<MarkRow>()
-    a = @positions.get(row.first) else fail Mistake.unknown_id(reader.line, row.first)
-    b = @positions.get(row.second) else fail Mistake.unknown_id(reader.line, row.second)
-    if a == b { fail Mistake.marked_against_itself(reader.line, row.first) }
+  var rows = Table.open(text, ["first", "second"])
+  while rows.next() {
+    first = rows.cell("first")
+    second = rows.cell("second")
+    a = @positions.get(first) else fail Mistake.unknown_id(rows.line(), first)
+    b = @positions.get(second) else fail Mistake.unknown_id(rows.line(), second)
+    if a == b { fail Mistake.marked_against_itself(rows.line(), first) }
     marks.push(Mark { first: min(a, b), second: max(a, b) })
   }
 
