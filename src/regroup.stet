@@ -22,6 +22,14 @@ pub fn regroup(evidence: Evidence, old_grouping: Grouping) -> Grouping {
   claim contradicted(evidence.pairs, result)
     <= contradicted(evidence.pairs, made_valid(evidence, old_grouping))
 
+  // Nor does a gain in one clump excuse a loss in another.
+  claim no_clump_is_worse(
+    evidence.pairs,
+    clumps(evidence.entry_count, evidence.pairs),
+    result,
+    made_valid(evidence, old_grouping),
+  )
+
   // **Entries only share a group if a chain of evidence for connects them.** So twins who have no
   // other entry are never merged, whatever is in the rest of the register.
   claim is_within(result, clumps(evidence.entry_count, evidence.pairs))
@@ -43,7 +51,14 @@ fn choose(evidence: Evidence, proposed: Grouping, old_grouping: Grouping) -> Gro
   claim contradicted(evidence.pairs, result)
     <= contradicted(evidence.pairs, made_valid(evidence, old_grouping))
 
-  // Every clump gets a division that's at least as good as the one proposed for it.
+  // Every clump gets a division that's at least as good as its old one, and as the one proposed.
+  claim no_clump_is_worse(
+    evidence.pairs,
+    clumps(evidence.entry_count, evidence.pairs),
+    result,
+    made_valid(evidence, old_grouping),
+  )
+
   claim no_clump_is_worse(
     evidence.pairs,
     clumps(evidence.entry_count, evidence.pairs),
@@ -83,11 +98,26 @@ fn made_valid(evidence: Evidence, grouping: Grouping) -> Grouping {
   claim is_valid(evidence.marks, result)
   claim if is_valid(evidence.marks, grouping) { identical(result, grouping) }
 
+  // It joins nothing new, and parts only the entries that broke a mark.
+  claim is_within(result, grouping)
+  claim every a in 0..evidence.entry_count {
+    every b in 0..evidence.entry_count {
+      if grouping.joins(a, b) and not result.joins(a, b) {
+        any mark in evidence.marks {
+          grouping.joins(mark.first, mark.second) and (mark.second == a or mark.second == b)
+        }
+      }
+    }
+  }
+
   if evidence.allows(grouping) { return grouping }
   var labels = copy grouping.group_of
   for at, mark in evidence.marks {
     invariant every entry, label in labels {
-      label == grouping.group_of[entry] or label == grouping.groups.size + entry
+      label == grouping.group_of[entry]
+        or (label == grouping.groups.size + entry and any done in evidence.marks {
+          done.second == entry and grouping.joins(done.first, done.second)
+        })
     }
 
     invariant every done in evidence.marks[..at] { labels[done.first] != labels[done.second] }
