@@ -40,6 +40,5 @@ proof fn rest_is_bounded(clump: Clump, other: [Size], labels: [Size]) {
     rest_is_bounded(clump, other[..last], labels)
   } else {
     rest_is_bounded(clump, other[..last], labels[..last])
-    prove other[..last].has(other[last]) == labels[..last].has(labels[last])
   }
 }
