@@ -1,6 +1,11 @@
 # Notes
 
 ## Open questions
+- **Should a mark also cover the copies of its two entries?** Today it doesn't, so twins can still be
+  merged. Take Jan twice and Jon twice, with one Jan marked against one Jon. The report groups both
+  Jans with the other Jon, since that contradicts 35 and keeping the twins apart contradicts 40. That's
+  what the spec asks for, but hardly what the clerk meant. The alternative is to extend a mark to the
+  entries that score 100 with either of its two, which would contradict more evidence.
 - **Where is the office's Go module?** It wasn't supplied, so oldfinder/ is a stand-in, written from
   the spec's description. Its columns, its scores and its threshold are our own choices.
 - **Where does a score turn from evidence against into evidence for?** The spec doesn't say. We chose
@@ -10,6 +15,14 @@
 - **Should a tie join or part?** We part, since merging two people is the greater harm. It has a
   cost: if an entry has two copies that misspell its given name in different places, they score as
   twins do, and one is left out. The report shows that as a cut link with a high score.
+- **Should many vague copies outweigh a clear difference?** Today they can. Twins Jack and Jill, with
+  the same sex and three entries for "J.", become one group, with a weak link shown. With two such
+  entries they stay apart. The alternative is never to join a pair below some score.
+- **Should an entry that fits two marked twins equally be left alone?** Today it goes with one of
+  them, by the register's order, and only its cut link shows that it was a toss-up.
+- **Should every pair in an old group be scored?** Today only links and pairs in a clump are. So two
+  entries that would score 90, but that the old module joined only through weak links to a third, are
+  parted, and neither total counts that. Scoring them all costs by the square of an old group's size.
 
 ## Rules that must always hold
 1. Every entry appears in exactly one group.
@@ -24,8 +37,8 @@
   listed, even one that's kept, with its weakest links first.
 - A duplicate that the old module missed stays missed. It only scores entries that share a birth
   date, or two of given name, family name and mother.
-- An entry that is equally like two marked twins goes with one of them. Which one depends on the
-  register's order, and the same files always give the same report.
+- The same files always give the same report.
+- Two identical entries with no given name score 85, so they're parted, as unnamed twins should be.
 - Groups and their entries are printed in the register's order. A blank cell is shown as `-`, and a
   control character as U+FFFD.
 - Ids are compared exactly. A blank or repeated id, a needed column that's missing or repeated, or a

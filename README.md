@@ -22,6 +22,8 @@ merger, and then the entries that are in a group of their own. Here's one of its
 - **`--different`** names a CSV with the columns `first` and `second`. Each row is a *mark*: the ids
   of two entries that are different people. It's optional, and can be repeated. Twins whose names
   are nearly the same, such as Jan and Jon, look like a slip of the pen, so they need a mark.
+  **A mark covers only its two entries.** If the twins have duplicates, mark every entry of one
+  against every entry of the other, or an unmarked copy may be grouped with the wrong twin.
 - **The exit code** is 1 for a mistake in a file, 2 for a wrong option or a file that can't be read
   as text, and 3 if the old module gives no usable answer or the report can't be written.
 

@@ -144,6 +144,27 @@ test "an entry that's marked against three copies leaves a large group, and they
   })
 }
 
+test "twins who each have a copy are only kept apart if the copies are marked too" with scenarios {
+  var register: Text = header
+  for name in ["Jan", "Jon"] {
+    for number in 1..=2 {
+      register.add("{name}{number},{name},Okafor,M,2021-11-02,Westby,Ada Eze,Chidi\n")
+    }
+  }
+
+  with_sample(() => {
+    write_file("twins.csv", register)
+    write_file("one.csv", "first,second\nJan1,Jon1\n")
+    write_file("rest.csv", "first,second\nJan1,Jon2\nJan2,Jon1\nJan2,Jon2\n")
+
+    // This contradicts 35, and keeping the twins apart 40. NOTES.md asks the owner about it.
+    expect run_command("twins.csv --different one.csv").stdout
+      .contains("Split: [Jan1, Jan2, Jon2] [Jon1]\n")
+    expect run_command("twins.csv --different one.csv --different rest.csv").stdout
+      .contains("Split: [Jan1, Jan2] [Jon1, Jon2]\n")
+  })
+}
+
 test "an empty register has an empty report" with scenarios {
   with_sample(() => {
     write_file("empty.csv", header)
