@@ -25,7 +25,8 @@ merger, and then the entries that are in a group of their own. Here's one of its
   **A mark covers only its two entries.** If the twins have duplicates, mark every entry of one
   against every entry of the other, or an unmarked copy may be grouped with the wrong twin.
 - **The exit code** is 1 for a mistake in a file, 2 for a wrong option or a file that can't be read
-  as text, and 3 if the old module gives no usable answer or the report can't be written.
+  as text, and 3 if the old module gives no usable answer or the report can't be written. If the
+  old module crashes, it's 101, and no report is printed.
 
 ## How it decides
 The old module, in oldfinder/, scores a pair from 0 to 100, and links it at 65 or more. It's a
@@ -51,7 +52,8 @@ These hold whatever scores and links the Go code gives, on every run that prints
 proved of the groups, totals and lists that the report is written from, and not of its text.
 - Every entry is in exactly one group.
 - No group holds two entries that are marked as different people.
-- If the old grouping breaks no mark, the new one contradicts no more evidence than it does.
+- If the old grouping breaks no mark, the new one contradicts no more evidence than it does. If it
+  breaks some, that holds of the old grouping with marked entries taken out of their groups.
 - The pairs that count are the old links and every pair within a clump, each once, and no others.
 - A new group is part of one clump, and so of one old group. So twins are never merged unless a
   chain of links above 85 connects them, whatever else is in the register.
@@ -79,7 +81,8 @@ The proofs above rely on these checks. That a good answer passes them is only te
 
 ## What's only tested
 - Reading the files, including that every row becomes an entry or a mark, and is passed on.
-- The Go code, and that it's asked about the right entries.
+- The Go code, that it's asked about the right entries, and that its links and scores are passed on
+  unchanged.
 - The report's text, and the number 85 itself, which the claims take from the code. A plain model,
   src/model.tests, works out both totals and every line from the printed groups. It's tried on drawn
   registers of up to 24 entries with the real Go code, and on drawn scores and links with a fake.
