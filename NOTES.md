@@ -3,9 +3,9 @@
 ## Open questions
 - **Should a mark also cover the copies of its two entries?** Today it doesn't, so twins can still be
   merged. Take Jan twice and Jon twice, with one Jan marked against one Jon. The report groups both
-  Jans with the other Jon, since that contradicts 35 and keeping the twins apart contradicts 40. That's
-  what the spec asks for, but hardly what the clerk meant. The alternative is to extend a mark to the
-  entries that score 100 with either of its two, which would contradict more evidence.
+  Jans with the other Jon, since that contradicts 35 and keeping the twins apart contradicts 40.
+  That's what the spec asks for, but hardly what the clerk meant. The alternative is to extend a
+  mark to the entries that score 100 with either of its two, which would contradict more evidence.
 - **Where is the office's Go module?** It wasn't supplied, so oldfinder/ is a stand-in, written from
   the spec's description. Its columns, its scores and its threshold are our own choices.
 - **Where does a score turn from evidence against into evidence for?** The spec doesn't say. We chose

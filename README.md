@@ -53,7 +53,7 @@ proved of the groups, totals and lists that the report is written from, and not 
 - Every entry is in exactly one group.
 - No group holds two entries that are marked as different people.
 - If the old grouping breaks no mark, the new one contradicts no more evidence than it does. If it
-  breaks some, that holds of the old grouping with marked entries taken out of their groups.
+  breaks some, that holds of the old grouping with its marked pairs parted.
 - The pairs that count are the old links and every pair within a clump, each once, and no others.
 - A new group is part of one clump, and so of one old group. So twins are never merged unless a
   chain of links above 85 connects them, whatever else is in the register.

@@ -17,7 +17,7 @@
 ### Gaps that were tried, for the owner to decide
 The open questions in NOTES.md have those that change who is grouped, and the first matters most.
 The others:
-- **A large clump can still miss the best division.** The worst seen contradicted 78 where 63 would do.
+- **A large clump can still miss the best division.** The worst seen contradicted 78, against 63.
 - **Numbered test data makes one huge clump.** 15,000 entries such as Child1, Family1, Mother1, all
   born on one day, took 37 seconds and 5 GB. With one name and 8,000 dates in a row, the report is
   1.5 GB of weak links. Nothing limits either.
