@@ -144,7 +144,8 @@ test "an entry that's marked against three copies leaves a large group, and they
   })
 }
 
-test "twins who each have a copy are only kept apart if the copies are marked too" with scenarios {
+test "twins are kept apart if every copy of one is marked against every copy of the other"
+    with scenarios {
   var register: Text = header
   for name in ["Jan", "Jon"] {
     for number in 1..=2 {
@@ -156,13 +157,85 @@ test "twins who each have a copy are only kept apart if the copies are marked to
     write_file("twins.csv", register)
     write_file("one.csv", "first,second\nJan1,Jon1\n")
     write_file("rest.csv", "first,second\nJan1,Jon2\nJan2,Jon1\nJan2,Jon2\n")
-
-    // This contradicts 35, and keeping the twins apart 40. NOTES.md asks the owner about it.
-    expect run_command("twins.csv --different one.csv").stdout
-      .contains("Split: [Jan1, Jan2, Jon2] [Jon1]\n")
     expect run_command("twins.csv --different one.csv --different rest.csv").stdout
       .contains("Split: [Jan1, Jan2] [Jon1, Jon2]\n")
   })
+}
+
+fn expect_printed(rows: Str, marks: Str, report: Str) {
+  with_sample(() => {
+    write_file("twins.csv", "{header}{rows}\n")
+    write_file("marks.csv", "first,second\n{marks}\n")
+    expect run_command("twins.csv --different marks.csv") == CommandResult { stdout: "{report}\n" }
+  })
+}
+
+test "one mark keeps twins apart, and each keeps its copy" with scenarios {
+  rows = """
+    B1,Jan,Okafor,M,2021-11-02,Westby,Ada Eze,Chidi Okafor
+    B2,Jan,Okafor,M,2021-11-02,Westby,Ada Eze,Chidi Okafor
+    B3,Jon,Okafor,M,2021-11-02,Westby,Ada Eze,Chidi Okafor
+    B4,Jon,Okafor,M,2021-11-02,Westby,Ada Eze,Chidi Okafor
+    """
+  report = """
+    Entries: 4
+    Contradicted evidence: 40 (0 in the old grouping, which breaks 1 mark)
+
+    == Groups to review: 2 ==
+
+    Group 1
+      B1  Jan  Okafor  M  2021-11-02  Westby  Ada Eze  Chidi Okafor
+      B2  Jan  Okafor  M  2021-11-02  Westby  Ada Eze  Chidi Okafor
+
+    Group 2
+      B3  Jon  Okafor  M  2021-11-02  Westby  Ada Eze  Chidi Okafor
+      B4  Jon  Okafor  M  2021-11-02  Westby  Ada Eze  Chidi Okafor
+
+    == Old mergers: 1 ==
+
+    Split: [B1, B2] [B3, B4]
+      B1  B3  score 95  cut: marked as different people
+      B1  B4  score 95  cut: a mark tells these names apart
+      B2  B3  score 95  cut: a mark tells these names apart
+      B2  B4  score 95  cut: a mark tells these names apart
+
+    == Entries in a group of their own: 0 ==
+    """
+  expect_printed(rows, "B1,B3", report)
+}
+
+test "it does so when the copies differ in case, or have a blank cell" with scenarios {
+  rows = """
+    B1,Jörn,Lund,M,2018-04-20,Easton,Eva Holm,Nils Lund
+    B2,Jern,Lund,M,2018-04-20,Easton,Eva Holm,Nils Lund
+    B3,JÖRN,Lund,M,2018-04-20,Easton,Eva Holm,Nils Lund
+    B4,jern,Lund,M,2018-04-20,Easton,Eva Holm,
+    """
+  report = """
+    Entries: 4
+    Contradicted evidence: 36 (0 in the old grouping, which breaks 1 mark)
+
+    == Groups to review: 2 ==
+
+    Group 1
+      B1  Jörn  Lund  M  2018-04-20  Easton  Eva Holm  Nils Lund
+      B3  JÖRN  Lund  M  2018-04-20  Easton  Eva Holm  Nils Lund
+
+    Group 2
+      B2  Jern  Lund  M  2018-04-20  Easton  Eva Holm  Nils Lund
+      B4  jern  Lund  M  2018-04-20  Easton  Eva Holm  -
+
+    == Old mergers: 1 ==
+
+    Split: [B1, B3] [B2, B4]
+      B1  B4  score 93  cut: a mark tells these names apart
+      B3  B4  score 93  cut: a mark tells these names apart
+      B1  B2  score 95  cut: marked as different people
+      B2  B3  score 95  cut: a mark tells these names apart
+
+    == Entries in a group of their own: 0 ==
+    """
+  expect_printed(rows, "B2,B1", report)
 }
 
 test "an empty register has an empty report" with scenarios {
