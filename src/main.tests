@@ -2,7 +2,7 @@
 import random
 import server/scenarios { CommandResult, run_command, write_file }
 import ./evidence { Pair }
-import ./model { World, all_pairs, chain_labels }
+import ./model { World, all_pairs, chain_labels, plain_name }
 import ./old_finder { OldAnswer, OldFinder }
 import ./register { Entry }
 
@@ -334,10 +334,14 @@ fn register_text(rows: [List<Text>]) -> Text {
   header + rows.map(row => "{row.join(",")}\n").join("")
 }
 
+const given_names: List<Text> = [
+  "Jan", "Jon", "J.", "Erik", "", "JAN", " jon ", "Jön", "JÖN", "Jan Erik", " ",
+]
+
 // Each entry is a copy of an earlier one, with a few cells changed.
 fn drawn_rows(edit rng: random.Rng, size: Size) -> List<List<Text>> {
   choices: List<List<Text>> = [
-    ["Jan", "Jon", "J.", "Erik", ""],
+    given_names,
     ["Okafor", "Okafer", "Berg", ""],
     ["M", "F", ""],
     ["2021-11-02", "2021-11-03", "2021-02-11", "2019-05-30", ""],
@@ -366,7 +370,10 @@ fn drawn_rows(edit rng: random.Rng, size: Size) -> List<List<Text>> {
 
 // Whether two rows share a birth date, or two of given name, family name and mother.
 fn are_scored(a: [Text], b: [Text]) -> Bool {
-  shared = List.filled_by(a.size, column => a[column] != "" and a[column] == b[column])
+  shared = List.filled_by(a.size, column => {
+    not a[column].is_blank() and plain_name(a[column]) == plain_name(b[column])
+  })
+
   shared[4] or [1, 2, 6].count(column => shared[column]) >= 2
 }
 
@@ -407,7 +414,9 @@ fn drawn_scores(edit rng: random.Rng) -> World {
   }
 
   rng.shuffle(edit links)
-  rows = List.filled_by(size, entry => ["E{entry}"] + List.filled(7, Text("")))
+  names = List.filled_by(1 + rng.below(6), _ => one_of(edit rng, given_names))
+  rows =
+    List.filled_by(size, entry => ["E{entry}", one_of(edit rng, names)] + List.filled(6, Text("")))
   World { rows, scores, links, marks: drawn_marks(edit rng, size) }
 }
 

@@ -39,6 +39,30 @@ fn World.clump_labels(self) -> List<Int> {
   chain_labels(@rows.size, @links.filter(((a, b)) => @scores[a][b] > 85))
 }
 
+// This knows only the capitals that the tests draw.
+pub fn plain_name(name: Str) -> Text { name.trim().lower_ascii().replace("Ö", "ö") }
+
+// The pairs of entries whose given names a mark tells apart.
+fn World.told_apart(self) -> List<(Int, Int)> {
+  clumps = @clump_labels()
+  names = @rows.map(row => plain_name(row[1]))
+  var pairs = List<(Int, Int)>()
+  for (a, b) in @marks {
+    if clumps[a] != clumps[b] or names[a] == names[b] or names[a] == "" or names[b] == "" {
+      continue
+    }
+
+    members = List.filled_by(@rows.size, entry => Int(entry)).filter(x => clumps[x] == clumps[a])
+    for x in members.filter(member => names[member] == names[a]) {
+      for y in members.filter(member => names[member] == names[b]) {
+        pairs.push((min(x, y), max(x, y)))
+      }
+    }
+  }
+
+  pairs
+}
+
 fn World.contradicted(self, labels: [Int]) -> Int {
   clumps = @clump_labels()
   all_pairs(@rows.size)
@@ -99,7 +123,7 @@ pub fn World.best_merit(self, members: [Int]) -> (Int, Int) {
 }
 
 fn World.entry_line(self, entry: Int) -> Text {
-  @rows[entry].map(cell => if cell == "" { "-" } else { cell }).join(" ")
+  @rows[entry].map(cell => if cell.is_blank() { "-" } else { cell.trim() }).join(" ")
 }
 
 fn World.merger_lines(self, members: [Int], labels: [Int]) -> List<Text> {
@@ -107,12 +131,15 @@ fn World.merger_lines(self, members: [Int], labels: [Int]) -> List<Text> {
   listed = parts.map(part => "[{part.map(entry => "E{entry}").join(", ")}]").join(" ")
   var lines: List<Text> = [if parts == [members] { "Kept: {listed}" } else { "Split: {listed}" }]
 
+  told_apart = @told_apart()
   for (score, a, b) in @links.map(((a, b)) => (@scores[a][b], a, b)).sorted() {
     if not members.has(a) or (labels[a] == labels[b] and score > 85) { continue }
     outcome = if labels[a] == labels[b] {
       "weak, but other links hold the group together"
     } else if @marks.has((a, b)) {
       "cut: marked as different people"
+    } else if told_apart.has((a, b)) {
+      "cut: a mark tells these names apart"
     } else if score > 85 {
       "cut: outweighed by other scores or a mark"
     } else {
@@ -175,12 +202,15 @@ pub fn World.expect_report(self, report: Str) {
   labels = printed_labels(@rows.size, lines)
   expect lines == @report_lines(labels)
 
-  expect @marks_broken(labels) == 0
+  fully_marked = World { ..self, marks: @marks + @told_apart() }
+  expect fully_marked.marks_broken(labels) == 0
   clumps = @clump_labels()
   expect all_pairs(@rows.size).all(((a, b)) => labels[a] != labels[b] or clumps[a] == clumps[b])
   old_labels = @old_labels()
   expect @marks_broken(old_labels) > 0 or @contradicted(labels) <= @contradicted(old_labels)
   for members in groups_of(clumps) {
-    if members.size <= 12 { expect @merit(members, labels) == @best_merit(members) }
+    if members.size <= 12 {
+      expect @merit(members, labels) == fully_marked.best_merit(members)
+    }
   }
 }

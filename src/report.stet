@@ -6,6 +6,7 @@ import ./evidence {
   Evidence, Mark, Pair, are_pairs_that_count, clumps, contradicted, has_no_repeats, is_valid,
 }
 import ./grouping { Grouping, is_within }
+import ./names { are_told_apart }
 import ./register { Entry }
 import ./weak_links
 
@@ -25,6 +26,15 @@ pub fn Report.text(self) -> Text {
   proved require every link in @old_links { link.second < @entries.size }
   proved require has_no_repeats(@old_links), is_chained(@old_grouping, @old_links, 0)
   proved require is_valid(@evidence.marks, @new_grouping)
+
+  // **Two entries never share a group if a mark tells their given names apart in their clump.**
+  proved require every b in 0..@entries.size {
+    every a in 0..b {
+      if are_told_apart(@entries, clumps(@entries.size, @old_links), @evidence.marks, a, b) {
+        not @new_grouping.joins(a, b)
+      }
+    }
+  }
 
   // The totals are of the pairs that count.
   proved require are_pairs_that_count(
