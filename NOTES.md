@@ -1,11 +1,6 @@
 # Notes
 
 ## Open questions
-- **Should a mark also cover the copies of its two entries?** Today it doesn't, so twins can still be
-  merged. Take Jan twice and Jon twice, with one Jan marked against one Jon. The report groups both
-  Jans with the other Jon, since that contradicts 35 and keeping the twins apart contradicts 40.
-  That's what the spec asks for, but hardly what the clerk meant. The alternative is to extend a
-  mark to the entries that score 100 with either of its two, which would contradict more evidence.
 - **Where is the office's Go module?** It wasn't supplied, so oldfinder/ is a stand-in, written from
   the spec's description. Its columns, its scores and its threshold are our own choices.
 - **Where does a score turn from evidence against into evidence for?** The spec doesn't say. We chose
@@ -27,10 +22,13 @@
 ## Rules that must always hold
 1. Every entry appears in exactly one group.
 2. No original is changed.
-3. Entries marked as different people never share a group, even through a third entry.
+3. Two entries never share a group if a mark names them, or tells their given names apart in their
+   clump, even through a third entry, and however large the clump is.
 4. The new groups never contradict more evidence than a valid old grouping does.
 5. When an old merger is split, the clerk sees every link that was cut.
 6. A new group is always part of one clump, and so of one old group.
+7. A clump in which no mark tells two names apart is divided by the scores and the clerks' own marks
+   alone, whatever names are told apart in other clumps.
 
 ## Other rules
 - A weak link is an old link that scores 85 or less, or that the new groups cut. Every old merger is

@@ -22,8 +22,8 @@ merger, and then the entries that are in a group of their own. Here's one of its
 - **`--different`** names a CSV with the columns `first` and `second`. Each row is a *mark*: the ids
   of two entries that are different people. It's optional, and can be repeated. Twins whose names
   are nearly the same, such as Jan and Jon, look like a slip of the pen, so they need a mark.
-  **A mark covers only its two entries.** If the twins have duplicates, mark every entry of one
-  against every entry of the other, or an unmarked copy may be grouped with the wrong twin.
+  One mark covers their copies too, but **a copy whose given name is spelt another way still needs
+  its own mark**, or it may be grouped with the wrong twin. "What a mark covers" has the rule.
 - **The exit code** is 1 for a mistake in a file, 2 for a wrong option or a file that can't be read
   as text, and 3 if the old module gives no usable answer or the report can't be written. If the
   old module crashes, it's 101, and no report is printed.
@@ -46,6 +46,19 @@ parted, if that's better still.
 A made-up register of 100,000 entries takes about 2 seconds. A million take about 100 seconds and
 700 MB, with most of that time in the old module. A clump costs by the square of its size: 5,000
 identical entries take 6 seconds and 900 MB.
+
+## What a mark covers
+When a mark's two entries are in one clump and have different given names, neither of them blank,
+the mark *tells those two names apart* in that clump. No entry of the clump with the one name shares
+a group with an entry that has the other. Any other mark covers only its own two entries.
+- Given names are compared whole, ignoring case and spaces at either end. "JAN" is Jan. "J.", "Jna"
+  and "Jan Erik" aren't, and go where the scores put them.
+- A mark says nothing of any other clump. Nor do marks chain: telling Jan from Jon, and Jon from
+  Jen, doesn't tell Jan from Jen.
+- A mark on a misspelt copy tells that spelling apart. So marking one twin's "J." against Jon also
+  keeps any other "J." of that clump away from Jon.
+- A link that's cut for this reads `cut: a mark tells these names apart`, and a pair that a clerk
+  wrote reads `cut: marked as different people`. "Breaks N marks" counts only the latter.
 
 ## What's proved
 These hold whatever scores and links the Go code gives, on every run that prints a report. They're

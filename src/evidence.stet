@@ -30,7 +30,7 @@ pub spec fn has_pair(pairs: [Pair], first: Int, second: Int) -> Bool {
   any pair in pairs { pair.first == first and pair.second == second }
 }
 
-// Two entries that a clerk has marked as different people.
+// Two entries that are different people: a clerk marked them, or a mark tells their names apart.
 pub data Mark { first: Size, second: Size } where first < second
 
 pub data Evidence { entry_count: Size, pairs: List<Pair>, marks: List<Mark> = [] }

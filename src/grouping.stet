@@ -17,7 +17,7 @@ pub type Grouping { pub readonly group_of: List<Size>, pub readonly groups: List
   }
 
 // Puts entries that have the same label in the same group.
-pub fn Grouping.of<Label: Key + Copy + Plain>(labels: [Label]) -> Grouping {
+pub fn Grouping.of<Label: Key + Copy>(labels: [Label]) -> Grouping {
   claim result.group_of.size == labels.size
   claim every a in 0..labels.size {
     every b in 0..labels.size { result.joins(a, b) == (labels[a] == labels[b]) }

@@ -5,8 +5,9 @@
 import cli
 import io
 import system
-import ./evidence { Evidence, Mark, within_old_groups }
+import ./evidence { Evidence, Mark, clumps, within_old_groups }
 import ./grouping { Grouping }
+import ./names { ToldApart, added_marks_keep_the_rules }
 import ./old_finder
 import ./register { Register }
 import ./regroup { regroup }
@@ -45,14 +46,25 @@ fn read_marks(file: cli.File, births: Register) -> List<Mark> {
 }
 
 fn review(births: Register, marks: [Mark]) -> Text {
-  answer = old_finder.find(births.entries)
-  pairs = old_finder.pairs_to_weigh(births.entries, answer.links)
-  evidence = Evidence { entry_count: births.entries.size, pairs, marks }
+  entries = births.entries
+  answer = old_finder.find(entries)
+  pairs = old_finder.pairs_to_weigh(entries, answer.links)
+  told_apart = ToldApart(entries, clumps(entries.size, answer.links), marks)
+
+  // A grouping is mended in the order of the marks. The clerks' come first, so that those that are
+  // added for one clump can't change how another is divided.
+  all_marks = marks + told_apart.marks_among(pairs)
+  evidence = Evidence { entry_count: entries.size, pairs, marks: all_marks }
   old_grouping = Grouping.of(answer.labels)
   new_grouping = regroup(evidence, old_grouping)
   proof within_old_groups(evidence, answer.links, old_grouping, new_grouping)
+  proof added_marks_keep_the_rules(
+    told_apart, entries, answer.links, marks, evidence, old_grouping, new_grouping,
+  )
   Report {
-    entries: births.entries,
+    entries,
+    marks,
+    told_apart,
     evidence,
     old_links: answer.links,
     old_grouping,

@@ -1,6 +1,9 @@
 // Works out which given names the clerks' marks tell apart.
+part proofs/names
+
 import unicode
-import ./evidence { Mark }
+import ./chains { is_chained }
+import ./evidence { Evidence, Mark, Pair, are_pairs_that_count, clumps, has_pair, is_valid }
 import ./grouping { Grouping }
 import ./register { Entry }
 
@@ -9,7 +12,7 @@ fn name_of(entry: Entry) -> Text { unicode.name_key(entry.given_name) }
 
 // Whether a mark in these two entries' own clump has their given names, and those differ and aren't
 // blank.
-pub spec fn are_told_apart(
+spec fn are_told_apart(
   entries: [Entry],
   connected: Grouping,
   marks: [Mark],
@@ -28,4 +31,79 @@ pub spec fn are_told_apart(
         and clump_of[mark.second] == clump_of[a]
         and (marked == names or marked == (names.1, names.0))
     }
+}
+
+pub spec fn keeps_names_apart(
+  entries: [Entry],
+  connected: Grouping,
+  marks: [Mark],
+  grouping: Grouping,
+) -> Bool {
+  every b in 0..entries.size {
+    every a in 0..b {
+      not (are_told_apart(entries, connected, marks, a, b) and grouping.joins(a, b))
+    }
+  }
+}
+
+// Names are numbered within their clumps, so the same name in two clumps has two numbers. Many
+// marks may give one pair of numbers, which is kept once, with the lower first.
+pub type ToldApart { numbers: List<Size>, pairs: Set<(Size, Size)> }
+
+pub fn ToldApart.new(entries: [Entry], connected: Grouping, marks: [Mark]) -> ToldApart {
+  require connected.group_of.size == entries.size,
+    every mark in marks { mark.second < entries.size }
+  claim result.follows_from(entries, connected, marks)
+
+  names = entries.map(entry => name_of(entry))
+  numbers =
+    Grouping.of(List.filled_by(entries.size, at => (connected.group_of[at], names[at]))).group_of
+  var pairs = Set<(Size, Size)>()
+  for mark in marks {
+    a = mark.first
+    b = mark.second
+    if connected.joins(a, b) and numbers[a] != numbers[b] and names[a] != "" and names[b] != "" {
+      pairs.add(lower_first(numbers[a], numbers[b]))
+    }
+  }
+
+  ToldApart { numbers, pairs }
+}
+
+fn lower_first(a: Size, b: Size) -> (Size, Size) { (min(a, b), max(a, b)) }
+
+pub spec fn ToldApart.follows_from(
+  self,
+  entries: [Entry],
+  connected: Grouping,
+  marks: [Mark],
+) -> Bool {
+  @numbers.size == entries.size and every b in 0..entries.size {
+    every a in 0..b {
+      @has(a, b) == are_told_apart(entries, connected, marks, a, b)
+    }
+  }
+}
+
+// Whether the given names of these two entries are told apart.
+pub fn ToldApart.has(self, a: Size, b: Size) -> Bool {
+  @pairs.has(lower_first(@numbers[a], @numbers[b]))
+}
+
+// A mark for each of these pairs whose names are told apart.
+pub fn ToldApart.marks_among(self, pairs: [Pair]) -> List<Mark> {
+  require every pair in pairs { pair.second < @numbers.size }
+  claim every pair in pairs {
+    result.has(Mark { first: pair.first, second: pair.second }) == @has(pair.first, pair.second)
+  }
+
+  claim every mark in result { has_pair(pairs, mark.first, mark.second) }
+
+  pairs.filter_map(pair => {
+    if @has(pair.first, pair.second) {
+      some(Mark { first: pair.first, second: pair.second })
+    } else {
+      none
+    }
+  })
 }

@@ -6,12 +6,14 @@ import ./evidence {
   Evidence, Mark, Pair, are_pairs_that_count, clumps, contradicted, has_no_repeats, is_valid,
 }
 import ./grouping { Grouping, is_within }
-import ./names { are_told_apart }
+import ./names { ToldApart, keeps_names_apart }
 import ./register { Entry }
 import ./weak_links
 
 pub data Report {
   entries: [Entry],
+  marks: [Mark],  // only those that the clerks wrote
+  told_apart: ToldApart,
   evidence: Evidence,
   old_links: List<Pair>,
   old_grouping: Grouping,
@@ -25,16 +27,19 @@ pub fn Report.text(self) -> Text {
     @new_grouping.group_of.size == @entries.size
   proved require every link in @old_links { link.second < @entries.size }
   proved require has_no_repeats(@old_links), is_chained(@old_grouping, @old_links, 0)
-  proved require is_valid(@evidence.marks, @new_grouping)
+  proved require every mark in @marks { mark.second < @entries.size }
+  proved require is_valid(@marks, @new_grouping)
 
   // **Two entries never share a group if a mark tells their given names apart in their clump.**
-  proved require every b in 0..@entries.size {
-    every a in 0..b {
-      if are_told_apart(@entries, clumps(@entries.size, @old_links), @evidence.marks, a, b) {
-        not @new_grouping.joins(a, b)
-      }
-    }
-  }
+  proved require keeps_names_apart(
+    @entries,
+    clumps(@entries.size, @old_links),
+    @marks,
+    @new_grouping,
+  )
+
+  // A cut link is put down to the names just where they're told apart.
+  proved require @told_apart.follows_from(@entries, clumps(@entries.size, @old_links), @marks)
 
   // The totals are of the pairs that count.
   proved require are_pairs_that_count(
@@ -42,7 +47,7 @@ pub fn Report.text(self) -> Text {
     @old_links,
     clumps(@entries.size, @old_links),
   )
-  proved require if is_valid(@evidence.marks, @old_grouping) {
+  proved require if is_valid(@marks, @old_grouping) {
     contradicted(@evidence.pairs, @new_grouping) <= contradicted(@evidence.pairs, @old_grouping)
   }
 
@@ -54,7 +59,7 @@ pub fn Report.text(self) -> Text {
 }
 
 fn Report.summary(self) -> Text {
-  broken = Set.of(@evidence.marks).count(mark => @old_grouping.joins(mark.first, mark.second))
+  broken = Set.of(@marks).count(mark => @old_grouping.joins(mark.first, mark.second))
   remark = if broken == 0 { "" } else { ", which breaks {broken.with_noun("mark", "marks")}" }
   "Entries: {@entries.size}\n"
     + "Contradicted evidence: {@evidence.cost(@new_grouping)}"
@@ -76,7 +81,7 @@ fn Report.lone_entries(self) -> Text {
 }
 
 fn Report.old_mergers(self) -> Text {
-  marks = Set.of(@evidence.marks)
+  marks = Set.of(@marks)
   weak = weak_links.by_old_group(@old_links, @old_grouping, @new_grouping)
   var text = "\n== Old mergers: {@old_grouping.groups.count(members => members.size > 1)} ==\n"
   for group, members in @old_grouping.groups {
@@ -101,16 +106,23 @@ fn Report.link_cells(self, link: Pair, marks: Set<Mark>) -> List<Text> {
   outcome = link_outcome(
     @new_grouping.joins(link.first, link.second),
     marks.has(Mark { first: link.first, second: link.second }),
+    @told_apart.has(link.first, link.second),
     link.weight() > 0,
   )
   [@entries[link.first].id, @entries[link.second].id, "score {link.score}", outcome]
 }
 
-table link_outcome(is_kept: Bool, is_marked: Bool, is_evidence_for: Bool) -> Str {
-  true  | _     | _     => "weak, but other links hold the group together"
-  false | true  | _     => "cut: marked as different people"
-  false | false | true  => "cut: outweighed by other scores or a mark"
-  false | false | false => "cut: not alike enough"
+table link_outcome(
+  is_kept: Bool,
+  is_marked: Bool,
+  is_told_apart: Bool,
+  is_evidence_for: Bool,
+) -> Str {
+  true  | _     | _     | _     => "weak, but other links hold the group together"
+  false | true  | _     | _     => "cut: marked as different people"
+  false | false | true  | _     => "cut: a mark tells these names apart"
+  false | false | false | true  => "cut: outweighed by other scores or a mark"
+  false | false | false | false => "cut: not alike enough"
 }
 
 fn Report.entry_table(self, members: [Size]) -> Text {

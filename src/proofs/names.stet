@@ -1,0 +1,28 @@
+part of names
+
+// Every pair of a clump is scored, so the added marks leave out no pair that's told apart. And the
+// old grouping joins whole clumps, so if it breaks no clerk's mark, no names are told apart at all.
+pub proof fn added_marks_keep_the_rules(
+  told_apart: ToldApart,
+  entries: [Entry],
+  links: [Pair],
+  marks: [Mark],
+  evidence: Evidence,
+  old_grouping: Grouping,
+  grouping: Grouping,
+) {
+  require evidence.entry_count == entries.size, grouping.group_of.size == entries.size
+  require old_grouping.group_of.size == entries.size, is_chained(old_grouping, links, 0)
+  require every link in links { link.second < entries.size }
+  require every mark in marks { mark.second < entries.size }
+
+  spec connected = clumps(entries.size, links)
+
+  require told_apart.follows_from(entries, connected, marks)
+  require are_pairs_that_count(evidence.pairs, links, connected)
+  require evidence.marks == marks + told_apart.marks_among(evidence.pairs)
+  require is_valid(evidence.marks, grouping)
+
+  claim is_valid(marks, grouping) and keeps_names_apart(entries, connected, marks, grouping)
+  claim if is_valid(marks, old_grouping) { is_valid(evidence.marks, old_grouping) }
+}
