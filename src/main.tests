@@ -238,6 +238,167 @@ test "it does so when the copies differ in case, or have a blank cell" with scen
   expect_printed(rows, "B2,B1", report)
 }
 
+test "a mark says nothing of the same names in another clump" with scenarios {
+  rows = """
+    B1,Jan,Okafor,M,2021-11-02,Westby,Ada Eze,Chidi Okafor
+    B2,Jon,Okafor,M,2021-11-02,Westby,Ada Eze,Chidi Okafor
+    B3,Jan,Lund,M,2018-04-20,Easton,Eva Holm,Nils Lund
+    B4,Jon,Lund,M,2018-04-20,Easton,Eva Holm,Nils Lund
+    """
+  report = """
+    Entries: 4
+    Contradicted evidence: 10 (0 in the old grouping, which breaks 1 mark)
+
+    == Groups to review: 1 ==
+
+    Group 1
+      B3  Jan  Lund  M  2018-04-20  Easton  Eva Holm  Nils Lund
+      B4  Jon  Lund  M  2018-04-20  Easton  Eva Holm  Nils Lund
+
+    == Old mergers: 2 ==
+
+    Split: [B1] [B2]
+      B1  B2  score 95  cut: marked as different people
+
+    Kept: [B3, B4]
+      no weak links
+
+    == Entries in a group of their own: 2 ==
+
+      B1  Jan  Okafor  M  2021-11-02  Westby  Ada Eze  Chidi Okafor
+      B2  Jon  Okafor  M  2021-11-02  Westby  Ada Eze  Chidi Okafor
+    """
+  expect_printed(rows, "B1,B2", report)
+}
+
+test "a mark between two clumps tells no names apart" with scenarios {
+  rows = """
+    B1,Jan,Okafor,M,2021-11-02,Westby,Ada Eze,Chidi Okafor
+    B2,Jon,Okafor,M,2021-11-02,Westby,Ada Eze,Chidi Okafor
+    B3,Jon,Okafor,M,2021-11-02,Westby,Ngozi Obi,Emeka Okafor
+    """
+  report = """
+    Entries: 3
+    Contradicted evidence: 0 (25 in the old grouping, which breaks 1 mark)
+
+    == Groups to review: 1 ==
+
+    Group 1
+      B1  Jan  Okafor  M  2021-11-02  Westby  Ada Eze  Chidi Okafor
+      B2  Jon  Okafor  M  2021-11-02  Westby  Ada Eze  Chidi Okafor
+
+    == Old mergers: 1 ==
+
+    Split: [B1, B2] [B3]
+      B1  B3  score 70  cut: marked as different people
+      B2  B3  score 75  cut: not alike enough
+
+    == Entries in a group of their own: 1 ==
+
+      B3  Jon  Okafor  M  2021-11-02  Westby  Ngozi Obi  Emeka Okafor
+    """
+  expect_printed(rows, "B1,B3", report)
+}
+
+test "a mark between two entries of one name covers only those two" with scenarios {
+  rows = """
+    B1,Jan,Okafor,M,2021-11-02,Westby,Ada Eze,Chidi Okafor
+    B2,JAN,Okafor,M,2021-11-02,Easton,Ada Eze,Chidi Okafor
+    B3,Jan,Okafor,M,2021-11-02,Westby,Ada Eze,Chidi Okafor
+    """
+  report = """
+    Entries: 3
+    Contradicted evidence: 20 (0 in the old grouping, which breaks 1 mark)
+
+    == Groups to review: 1 ==
+
+    Group 1
+      B1  Jan  Okafor  M  2021-11-02  Westby  Ada Eze  Chidi Okafor
+      B3  Jan  Okafor  M  2021-11-02  Westby  Ada Eze  Chidi Okafor
+
+    == Old mergers: 1 ==
+
+    Split: [B1, B3] [B2]
+      B1  B2  score 95  cut: marked as different people
+      B2  B3  score 95  cut: outweighed by other scores or a mark
+
+    == Entries in a group of their own: 1 ==
+
+      B2  JAN  Okafor  M  2021-11-02  Easton  Ada Eze  Chidi Okafor
+    """
+  expect_printed(rows, "B1,B2", report)
+}
+
+test "an initial isn't either of the names, and goes where the scores put it" with scenarios {
+  rows = """
+    B1,Jan,Okafor,M,2021-11-02,Westby,Ada Eze,Chidi Okafor
+    B2,Jan,Okafor,M,2021-11-02,Westby,Ada Eze,Chidi Okafor
+    B3,Jon,Okafor,M,2021-11-02,Westby,Ada Eze,Chidi Okafor
+    B4,J.,Okafor,M,2021-11-02,Westby,Ada Eze,Chidi Okafor
+    """
+  report = """
+    Entries: 4
+    Contradicted evidence: 25 (0 in the old grouping, which breaks 1 mark)
+
+    == Groups to review: 1 ==
+
+    Group 1
+      B1  Jan  Okafor  M  2021-11-02  Westby  Ada Eze  Chidi Okafor
+      B2  Jan  Okafor  M  2021-11-02  Westby  Ada Eze  Chidi Okafor
+      B4  J.   Okafor  M  2021-11-02  Westby  Ada Eze  Chidi Okafor
+
+    == Old mergers: 1 ==
+
+    Split: [B1, B2, B4] [B3]
+      B3  B4  score 90  cut: outweighed by other scores or a mark
+      B1  B3  score 95  cut: marked as different people
+      B2  B3  score 95  cut: a mark tells these names apart
+
+    == Entries in a group of their own: 1 ==
+
+      B3  Jon  Okafor  M  2021-11-02  Westby  Ada Eze  Chidi Okafor
+    """
+  expect_printed(rows, "B1,B3", report)
+}
+
+test "marks don't chain, and only those that the clerk wrote are counted" with scenarios {
+  rows = """
+    B1,Jan,Okafor,M,2021-11-02,Westby,Ada Eze,Chidi Okafor
+    B2,Jan,Okafor,M,2021-11-02,Westby,Ada Eze,Chidi Okafor
+    B3,Jon,Okafor,M,2021-11-02,Westby,Ada Eze,Chidi Okafor
+    B4,Jon,Okafor,M,2021-11-02,Westby,Ada Eze,Chidi Okafor
+    B5,Jen,Okafor,M,2021-11-02,Westby,Ada Eze,Chidi Okafor
+    """
+  report = """
+    Entries: 5
+    Contradicted evidence: 60 (0 in the old grouping, which breaks 3 marks)
+
+    == Groups to review: 2 ==
+
+    Group 1
+      B1  Jan  Okafor  M  2021-11-02  Westby  Ada Eze  Chidi Okafor
+      B2  Jan  Okafor  M  2021-11-02  Westby  Ada Eze  Chidi Okafor
+      B5  Jen  Okafor  M  2021-11-02  Westby  Ada Eze  Chidi Okafor
+
+    Group 2
+      B3  Jon  Okafor  M  2021-11-02  Westby  Ada Eze  Chidi Okafor
+      B4  Jon  Okafor  M  2021-11-02  Westby  Ada Eze  Chidi Okafor
+
+    == Old mergers: 1 ==
+
+    Split: [B1, B2, B5] [B3, B4]
+      B1  B3  score 95  cut: marked as different people
+      B1  B4  score 95  cut: a mark tells these names apart
+      B2  B3  score 95  cut: a mark tells these names apart
+      B2  B4  score 95  cut: marked as different people
+      B3  B5  score 95  cut: a mark tells these names apart
+      B4  B5  score 95  cut: marked as different people
+
+    == Entries in a group of their own: 0 ==
+    """
+  expect_printed(rows, "B1,B3\nB4,B5\nB2,B4", report)
+}
+
 test "an empty register has an empty report" with scenarios {
   with_sample(() => {
     write_file("empty.csv", header)
