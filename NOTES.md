@@ -35,6 +35,9 @@
   listed, even one that's kept, with its weakest links first.
 - A duplicate that the old module missed stays missed. It only scores entries that share a birth
   date, or two of given name, family name and mother.
+- For a mark, an accent counts, but not whether it's encoded as one character or two, and any white
+  space at either end is ignored. ß is ss. I and İ are both capitals of i, and ı is another letter,
+  so "ALİ" is Ali but "AYDIN" isn't Aydın.
 - The same files always give the same report.
 - Two identical entries with no given name score 85, so they're parted, as unnamed twins should be.
 - Groups and their entries are printed in the register's order. A blank cell is shown as `-`, and a

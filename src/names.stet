@@ -7,8 +7,9 @@ import ./evidence { Evidence, Mark, Pair, are_pairs_that_count, clumps, has_pair
 import ./grouping { Grouping }
 import ./register { Entry }
 
-// A given name as it's compared. A blank one is empty.
-fn name_of(entry: Entry) -> Text { unicode.name_key(entry.given_name) }
+// A given name as it's compared. A blank one is empty. name_key turns the Turkish capital İ into an
+// i and a separate dot, which would make ALİ and Ali two names.
+fn name_of(entry: Entry) -> Text { unicode.name_key(entry.given_name).replace("i\u{307}", "i") }
 
 // Whether a mark in these two entries' own clump has their given names, and those differ and aren't
 // blank.
