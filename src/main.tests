@@ -599,13 +599,36 @@ FakeFinder is OldFinder {
   }
 }
 
+fn faked_report(world: World) -> Text {
+  marks = world.marks.map(((first, second)) => Mark { first, second })
+  with OldFinder = FakeFinder { world } { review(Register.parse(register_text(world.rows)), marks) }
+}
+
 test "the whole report agrees with the model, whatever the old module scores and links" (
   seed: u64,
 ) {
   var rng = random.new(seed)
   world = drawn_scores(edit rng)
-  marks = world.marks.map(((first, second)) => Mark { first, second })
-  with OldFinder = FakeFinder { world } {
-    world.expect_report(review(Register.parse(register_text(world.rows)), marks))
-  }
+  world.expect_report(faked_report(world))
+}
+
+// The fake's scores don't depend on the names, so blanking those only stops the marks from telling
+// any apart.
+test "a clump in which no names are told apart is divided as if none were anywhere" (seed: u64) {
+  var rng = random.new(seed)
+  world = drawn_scores(edit rng)
+  var unnamed = copy world
+  for edit row in unnamed.rows { row[1] = "" }
+
+  clump_of = world.clump_labels()
+  told_in = world.told_apart().map(((a, _)) => clump_of[a])
+  others = List
+    .filled_by(clump_of.size, entry => Int(entry))
+    .filter(entry => not told_in.has(clump_of[entry]))
+    .map(entry => "E{entry}")
+  groups = [world, unnamed].map(each_world => {
+    printed_groups(faked_report(each_world)).filter(group => others.has(group[0]))
+  })
+
+  expect groups[0] == groups[1]
 }

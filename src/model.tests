@@ -35,7 +35,7 @@ fn groups_of(labels: [Int]) -> List<List<Int>> {
 
 fn World.old_labels(self) -> List<Int> { chain_labels(@rows.size, @links) }
 
-fn World.clump_labels(self) -> List<Int> {
+pub fn World.clump_labels(self) -> List<Int> {
   chain_labels(@rows.size, @links.filter(((a, b)) => @scores[a][b] > 85))
 }
 
@@ -43,7 +43,7 @@ fn World.clump_labels(self) -> List<Int> {
 pub fn plain_name(name: Str) -> Text { name.trim().lower_ascii().replace("Ö", "ö") }
 
 // The pairs of entries whose given names a mark tells apart.
-fn World.told_apart(self) -> List<(Int, Int)> {
+pub fn World.told_apart(self) -> List<(Int, Int)> {
   clumps = @clump_labels()
   names = @rows.map(row => plain_name(row[1]))
   var pairs = List<(Int, Int)>()
