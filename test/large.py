@@ -129,6 +129,21 @@ def divides_one_large_clump(size):
     assert sorted(map(len, groups)) == [1, size - 1]
 
 
+def keeps_many_copies_of_twins_apart(copies):
+    """One mark does what a mark for every pair does. Each of those tells the same two names apart,
+    so the second run wouldn't finish if it went through the copies again for each."""
+    child = child_of("Berg")
+    jans, jons = ([f"{name}{number}" for number in range(copies)] for name in ["Jan", "Jon"])
+    rows = [[id, id[:3]] + child[1:] for id in jans + jons]
+    rng.shuffle(rows)
+    for marks in [["Jan0", "Jon0"]], [[a, b] for a in jans for b in jons]:
+        report, groups = run(rows, marks)
+        assert sorted(map(sorted, groups)) == [sorted(jans), sorted(jons)]
+        assert report.count("cut: marked as different people") == len(marks)
+        assert report.count("cut: a mark tells these names apart") == copies * copies - len(marks)
+
+
 finds_the_true_people(int(sys.argv[1]) if len(sys.argv) > 1 else 70_000)
 takes_apart_one_long_chain(3000)
 divides_one_large_clump(1000)
+keeps_many_copies_of_twins_apart(500)
