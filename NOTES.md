@@ -1,39 +1,34 @@
 # Notes
 
 ## Open questions
-- **Where is the office's Go module?** It wasn't supplied, so oldfinder/ is a stand-in, written from
-  the spec's description. Its columns, its scores and its threshold are our own choices.
-- **Where does a score turn from evidence against into evidence for?** The spec doesn't say. We chose
-  85 out of 100. At the old module's own threshold, a lone pair of twins would still be joined.
-- **What is a "valid" old grouping?** We take it to be one that joins no two entries that are marked
-  as different people. If it does join them, the marks win, whatever evidence that contradicts.
-- **Should a tie join or part?** We part, since merging two people is the greater harm. It has a
-  cost: if an entry has two copies that misspell its given name in different places, they score as
-  twins do, and one is left out. The report shows that as a cut link with a high score.
-- **Should many vague copies outweigh a clear difference?** Today they can. Twins Jack and Jill, with
-  the same sex and three entries for "J.", become one group, with a weak link shown. With two such
-  entries they stay apart. The alternative is never to join a pair below some score.
-- **Should an entry that fits two marked twins equally be left alone?** Today it goes with one of
-  them, by the register's order, and only its cut link shows that it was a toss-up.
-- **Should every pair in an old group be scored?** Today only links and pairs in a clump are. So two
-  entries that would score 90, but that the old module joined only through weak links to a third, are
-  parted, and neither total counts that. Scoring them all costs by the square of an old group's size.
+None.
 
 ## Rules that must always hold
 1. Every entry appears in exactly one group.
 2. No original is changed.
 3. Two entries never share a group if a mark names them, or tells their given names apart in their
    clump, even through a third entry, and however large the clump is.
-4. The new groups never contradict more evidence than a valid old grouping does.
+4. The new groups never contradict more evidence than a valid old grouping does. One is valid if it
+   breaks no mark. If it breaks any, the marks win, whatever evidence that contradicts.
 5. When an old merger is split, the clerk sees every link that was cut.
 6. A new group is always part of one clump, and so of one old group.
 7. A clump in which no mark tells two names apart is divided by the scores and the clerks' own marks
    alone, whatever names are told apart in other clumps.
 
 ## Other rules
+- A tie parts, since merging two people is the greater harm. So if an entry has two copies that
+  misspell its given name in different places, they score as twins do, and one is left out. The
+  report shows that as a cut link with a high score.
+- Many vague copies may outweigh a clear difference. Twins Jack and Jill, with the same sex and
+  three entries for "J.", become one group. The clerk sees the weak link, and can mark it.
+- An entry that fits two marked twins equally goes with one of them, by the register's order. Only
+  its cut link shows that it was a toss-up.
+- Only links and the pairs within a clump are scored. So two entries that would score 90, but that
+  the old module joined only through weak links to a third, are parted, and neither total counts it.
 - A weak link is an old link that scores 85 or less, or that the new groups cut. Every old merger is
   listed, even one that's kept, with its weakest links first.
-- A duplicate that the old module missed stays missed. It only scores entries that share a birth
+- The stand-in module stays, with its scores and its threshold, and so does the break-even score of
+  85. A duplicate that the module misses stays missed. It only scores entries that share a birth
   date, or two of given name, family name and mother.
 - For a mark, an accent counts, but not whether it's encoded as one character or two, and any white
   space at either end is ignored. ß is ss. I and İ are both capitals of i, and ı is another letter,

@@ -41,11 +41,15 @@ Each clump is divided by moving entries, and splitting and merging groups, until
 clump of up to 12 entries is then searched in full, so it gets the best division there is. A larger
 one may not. It gets a limited number of trials, each of which forces an entry into another group,
 lets the rest settle, and is kept if that helped. It gets the old grouping, with its marked pairs
-parted, if that's better still.
+parted, if that's better still. Here and below, two entries whose names are told apart are a marked
+pair too.
 
 A made-up register of 100,000 entries takes about 2 seconds. A million take about 100 seconds and
 700 MB, with most of that time in the old module. A clump costs by the square of its size: 5,000
 identical entries take 6 seconds and 900 MB.
+
+**Don't number the names in test data.** Child1, Child2 and so on look like slips of each other, so
+on one birth date they make one huge clump. 15,000 such entries took 37 seconds and 5 GB.
 
 ## What a mark covers
 When a mark's two entries are in one clump and have different given names, neither of them blank,
@@ -64,7 +68,10 @@ a group with an entry that has the other. Any other mark covers only its own two
 These hold whatever scores and links the Go code gives, on every run that prints a report. They're
 proved of the groups, totals and lists that the report is written from, and not of its text.
 - Every entry is in exactly one group.
-- No group holds two entries that are marked as different people.
+- No group holds two entries that a mark names, or whose given names a mark tells apart in their
+  clump, however large it is.
+- The entries that are taken to be told apart are just those that "What a mark covers" gives. Which
+  spellings are the same name, or blank, is only tested.
 - If the old grouping breaks no mark, the new one contradicts no more evidence than it does. If it
   breaks some, that holds of the old grouping with its marked pairs parted.
 - The pairs that count are the old links and every pair within a clump, each once, and no others.
@@ -96,6 +103,7 @@ The proofs above rely on these checks. That a good answer passes them is only te
 - Reading the files, including that every row becomes an entry or a mark, and is passed on.
 - The Go code, that it's asked about the right entries, and that its links and scores are passed on
   unchanged.
+- That telling names apart in one clump changes no other clump's division.
 - The report's text, and the number 85 itself, which the claims take from the code. A plain model,
   src/model.tests, works out both totals and every line from the printed groups. It's tried on drawn
   registers of up to 24 entries with the real Go code, and on drawn scores and links with a fake.
@@ -104,4 +112,5 @@ The proofs above rely on these checks. That a good answer passes them is only te
 - How good a larger clump's division is. No move or merge improves it at 13 to 20 entries. At 13 and
   14, with marks, it's the best for every drawn clump of identical entries, and for at least 97 in
   100 drawn clumps of twins' copies.
-- That a run finishes. test/large.py tries 100,000 entries, a chain of 3,000 and a clump of 1,000.
+- That a run finishes. test/large.py tries 100,000 entries, a chain of 3,000 and clumps of 1,000.
+  One of those is of twins' copies, with one mark and then with a mark for every pair.

@@ -14,9 +14,9 @@
 - A crash in the Go code exits with 101, where README.md implied 3.
 - README.md said that twins need a mark. Twins with duplicates need one for every pair of entries.
 
-### Gaps that were tried, for the owner to decide
-The open questions in NOTES.md have those that change who is grouped, and the first matters most.
-The others:
+### Gaps that were tried
+The owner has since settled those that change who is grouped, as README.md and NOTES.md now say.
+One mark now covers copies of the same given name. These others stay as they are:
 - **A large clump can still miss the best division.** The worst seen contradicted 78, against 63.
 - **Numbered test data makes one huge clump.** 15,000 entries such as Child1, Family1, Mother1, all
   born on one day, took 37 seconds and 5 GB. With one name and 8,000 dates in a row, the report is
