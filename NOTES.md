@@ -7,13 +7,19 @@ None.
 1. Every entry appears in exactly one group.
 2. No original is changed.
 3. Two entries never share a group if a mark names them, or tells their given names apart in their
-   clump, even through a third entry, and however large the clump is.
+   clump, even through a third entry, and however large the clump is. The one exception is for
+   names told apart, between two entries of one confirmed set.
 4. The new groups never contradict more evidence than a valid old grouping does. One is valid if it
-   breaks no mark. If it breaks any, the marks win, whatever evidence that contradicts.
+   breaks no mark and joins every confirmed pair. If it isn't, the clerks' answers win, whatever
+   evidence that contradicts.
 5. When an old merger is split, the clerk sees every link that was cut.
-6. A new group is always part of one clump, and so of one old group.
+6. A new group is always part of one clump, which links above 85 and confirmations connect. So it
+   spans old groups only where a confirmation does.
 7. A clump in which no mark tells two names apart is divided by the scores and the clerks' own marks
-   alone, whatever names are told apart in other clumps.
+   and confirmations alone, whatever names are told apart in other clumps.
+8. Entries confirmed as one person always share a group, even through a third entry, and however
+   large the clump is.
+9. If a confirmed set holds both entries of a mark, no report is printed.
 
 ## Other rules
 - A tie parts, since merging two people is the greater harm. So if an entry has two copies that
@@ -28,8 +34,9 @@ None.
 - A weak link is an old link that scores 85 or less, or that the new groups cut. Every old merger is
   listed, even one that's kept, with its weakest links first.
 - The stand-in module stays, with its scores and its threshold, and so does the break-even score of
-  85. A duplicate that the module misses stays missed. It only scores entries that share a birth
-  date, or two of given name, family name and mother.
+  85. A duplicate that the module misses stays missed, and is no close call, until a clerk confirms
+  it. The module only scores entries that share a birth date, or two of given name, family name and
+  mother.
 - For a mark, an accent counts, but not whether it's encoded as one character or two, and any white
   space at either end is ignored. ß is ss. I and İ are both capitals of i, and ı is another letter,
   so "ALİ" is Ali but "AYDIN" isn't Aydın.
@@ -38,7 +45,14 @@ None.
 - Groups and their entries are printed in the register's order. A blank cell is shown as `-`, and a
   control character as U+FFFD.
 - Ids are compared exactly. A blank or repeated id, a needed column that's missing or repeated, or a
-  mark that names an unknown id or the same id twice, stops the run before anything is printed.
+  mark or a confirmation that names an unknown id or the same id twice, stops the run before
+  anything is printed.
+- If confirmations contradict several marks, the message is about the first that was written.
+- A confirmation may bring a mark's two entries into one clump. The mark then tells their names
+  apart in all of that clump, so a confirmation can also split a group.
+- A confirmed set moves as one, so it counts as one entry toward the 12 that are searched in full.
+- Names are told apart only within a clump. So a link from a Jan to a Jon of another clump can still
+  be a close call.
 - No other cell is checked, so an impossible date is compared as it's written. Extra columns are
   ignored.
 - The old module may give its pairs in any order.
