@@ -19,6 +19,8 @@ Group 4
   B10  Mei  Tanaka  F  2018-05-09  Southey  Yui Sato  Ken Tanaka
   B11  MEI  Tanaka  F  2018-09-05  Southey  Yui Sato  Ken Tanaka
 
+== Close calls: 0 ==
+
 == Old mergers: 4 ==
 
 Split: [B01, B03] [B02]

@@ -191,6 +191,8 @@ test "one mark keeps twins apart, and each keeps its copy" with scenarios {
       B3  Jon  Okafor  M  2021-11-02  Westby  Ada Eze  Chidi Okafor
       B4  Jon  Okafor  M  2021-11-02  Westby  Ada Eze  Chidi Okafor
 
+    == Close calls: 0 ==
+
     == Old mergers: 1 ==
 
     Split: [B1, B2] [B3, B4]
@@ -225,6 +227,8 @@ test "it does so when the copies differ in case, or have a blank cell" with scen
       B2  Jern  Lund  M  2018-04-20  Easton  Eva Holm  Nils Lund
       B4  jern  Lund  M  2018-04-20  Easton  Eva Holm  -
 
+    == Close calls: 0 ==
+
     == Old mergers: 1 ==
 
     Split: [B1, B3] [B2, B4]
@@ -254,6 +258,8 @@ test "a mark says nothing of the same names in another clump" with scenarios {
     Group 1
       B3  Jan  Lund  M  2018-04-20  Easton  Eva Holm  Nils Lund
       B4  Jon  Lund  M  2018-04-20  Easton  Eva Holm  Nils Lund
+
+    == Close calls: 0 ==
 
     == Old mergers: 2 ==
 
@@ -287,6 +293,8 @@ test "a mark between two clumps tells no names apart" with scenarios {
       B1  Jan  Okafor  M  2021-11-02  Westby  Ada Eze  Chidi Okafor
       B2  Jon  Okafor  M  2021-11-02  Westby  Ada Eze  Chidi Okafor
 
+    == Close calls: 0 ==
+
     == Old mergers: 1 ==
 
     Split: [B1, B2] [B3]
@@ -315,6 +323,8 @@ test "a mark between two entries of one name covers only those two" with scenari
     Group 1
       B1  Jan  Okafor  M  2021-11-02  Westby  Ada Eze  Chidi Okafor
       B3  Jan  Okafor  M  2021-11-02  Westby  Ada Eze  Chidi Okafor
+
+    == Close calls: 0 ==
 
     == Old mergers: 1 ==
 
@@ -346,6 +356,8 @@ test "an initial isn't either of the names, and goes where the scores put it" wi
       B1  Jan  Okafor  M  2021-11-02  Westby  Ada Eze  Chidi Okafor
       B2  Jan  Okafor  M  2021-11-02  Westby  Ada Eze  Chidi Okafor
       B4  J.   Okafor  M  2021-11-02  Westby  Ada Eze  Chidi Okafor
+
+    == Close calls: 0 ==
 
     == Old mergers: 1 ==
 
@@ -384,6 +396,8 @@ test "marks don't chain, and only those that the clerk wrote are counted" with s
       B3  Jon  Okafor  M  2021-11-02  Westby  Ada Eze  Chidi Okafor
       B4  Jon  Okafor  M  2021-11-02  Westby  Ada Eze  Chidi Okafor
 
+    == Close calls: 0 ==
+
     == Old mergers: 1 ==
 
     Split: [B1, B2, B5] [B3, B4]
@@ -406,6 +420,7 @@ test "an empty register has an empty report" with scenarios {
       "Entries: 0",
       "Contradicted evidence: 0 (0 in the old grouping)",
       "== Groups to review: 0 ==",
+      "== Close calls: 0 ==",
       "== Old mergers: 0 ==",
       "== Entries in a group of their own: 0 ==",
     ]
@@ -449,7 +464,8 @@ fn printed_groups(report: Str) -> List<List<Text>> {
   for line in report.lines() {
     if line.starts_with("==") { section = line }
     if line.starts_with("Group ") { groups.push([]) }
-    if not line.starts_with("  ") or section.contains("Old mergers") { continue }
+    if not line.starts_with("  ") { continue }
+    if section.contains("Close calls") or section.contains("Old mergers") { continue }
     if section.contains("of their own") { groups.push([]) }
     groups[groups.size - 1].push(line.trim().cut(' ').0)
   }
@@ -570,7 +586,7 @@ fn drawn_scores(edit rng: random.Rng) -> World {
   var scores = List.filled(size, List.filled(size, 0)), links = List<(Int, Int)>()
   links_per_entry = 1 + rng.below(5)
   for (a, b) in all_pairs(size) {
-    scores[a][b] = one_of(edit rng, [0, 64, 75, 84, 85, 85, 86, 86, 90, 95, 100, 100])
+    scores[a][b] = one_of(edit rng, [0, 64, 75, 79, 80, 84, 85, 85, 86, 86, 90, 95, 100, 100])
     if rng.below(size) < links_per_entry { links.push((a, b)) }
   }
 

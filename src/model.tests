@@ -153,6 +153,23 @@ fn World.merger_lines(self, members: [Int], labels: [Int]) -> List<Text> {
   lines
 }
 
+// The best link between each two groups that make a close call, with the best first.
+fn World.close_calls(self, labels: [Int]) -> List<(Int, Int)> {
+  groups = groups_of(labels)
+  told_apart = @told_apart()
+  var calls = List<(Int, Int)>()
+  for (x, y) in all_pairs(groups.size) {
+    between = groups[x].flat_map(a => groups[y].map(b => (min(a, b), max(a, b))))
+    if between.any(pair => @marks.has(pair)) { continue }
+    best = between
+      .filter(((a, b)) => @links.has((a, b)) and @scores[a][b] >= 80 and not told_apart.has((a, b)))
+      .min_by(((a, b)) => (-@scores[a][b], a, b))
+    if best is some(link) { calls.push(link) }
+  }
+
+  calls.sorted_by(((a, b)) => (-@scores[a][b], a, b))
+}
+
 // The report for this new grouping, without its blank lines and padding.
 fn World.report_lines(self, labels: [Int]) -> List<Text> {
   old_labels = @old_labels()
@@ -175,6 +192,12 @@ fn World.report_lines(self, labels: [Int]) -> List<Text> {
     lines += members.map(entry => @entry_line(entry))
   }
 
+  calls = @close_calls(labels)
+  lines.push("== Close calls: {calls.size} ==")
+  for index, (a, b) in calls {
+    lines += ["Close call {index + 1}: score {@scores[a][b]}", @entry_line(a), @entry_line(b)]
+  }
+
   mergers = groups_of(old_labels).filter(members => members.size > 1)
   lines.push("== Old mergers: {mergers.size} ==")
   lines += mergers.flat_map(members => @merger_lines(members, labels))
@@ -188,7 +211,7 @@ fn World.report_lines(self, labels: [Int]) -> List<Text> {
 fn printed_labels(size: Size, lines: [Text]) -> List<Int> {
   var labels = List.filled_by(size, entry => Int(entry)), group = size
   for line in lines {
-    if line.starts_with("== Old mergers") { break }
+    if line.starts_with("== Close calls") { break }
     if line.starts_with("Group ") { group += 1 }
     if line.cut(' ').0.trim_prefix("E").to_int() is some(entry) { labels[entry] = group }
   }

@@ -2,6 +2,7 @@
 import printf
 import unicode
 import ./chains { is_chained }
+import ./close_calls
 import ./evidence {
   Evidence, Mark, Pair, are_pairs_that_count, clumps, contradicted, has_no_repeats, is_valid,
 }
@@ -55,7 +56,7 @@ pub fn Report.text(self) -> Text {
   proved require is_within(@new_grouping, @old_grouping)
   proved require is_within(@new_grouping, clumps(@entries.size, @old_links))
 
-  @summary() + @groups_to_review() + @old_mergers() + @lone_entries()
+  @summary() + @groups_to_review() + @close_calls() + @old_mergers() + @lone_entries()
 }
 
 fn Report.summary(self) -> Text {
@@ -70,6 +71,17 @@ fn Report.groups_to_review(self) -> Text {
   groups = @new_grouping.groups.filter(members => members.size > 1)
   var text = "\n== Groups to review: {groups.size} ==\n"
   for index, members in groups { text.add("\nGroup {index + 1}\n{@entry_table(members)}") }
+  text
+}
+
+fn Report.close_calls(self) -> Text {
+  calls = close_calls.find(@old_links, @new_grouping, @marks, @told_apart)
+  var text = "\n== Close calls: {calls.size} ==\n"
+  for index, link in calls {
+    text.add("\nClose call {index + 1}: score {link.score}\n")
+    text.add(@entry_table([link.first, link.second]))
+  }
+
   text
 }
 
