@@ -1,6 +1,6 @@
-// Finds which entries are joined by chains of pairs. This is a union-find of our own, since the
-// library's makes no claims.
-import ./evidence { Pair, Score }
+// Finds which entries are joined by chains of pairs and confirmations. This is a union-find of our
+// own, since the library's makes no claims.
+import ./evidence { Confirmation, Pair, Score, joins_confirmed }
 import ./grouping { Grouping, is_within }
 
 // Whether a grouping joins the entries of every pair that has at least this score.
@@ -11,32 +11,63 @@ pub spec fn joins_all(grouping: Grouping, pairs: [Pair], min_score: Score) -> Bo
   }
 }
 
-// Whether two entries share a group just when a chain of such pairs joins them. That's so if the
-// grouping joins all the pairs, and joins nothing that another way to do so keeps apart.
-pub spec fn is_chained(grouping: Grouping, pairs: [Pair], min_score: Score) -> Bool {
-  joins_all(grouping, pairs, min_score) and every other: Grouping {
-    if other.group_of.size == grouping.group_of.size and joins_all(other, pairs, min_score) {
-      is_within(grouping, other)
+// Whether two entries share a group just when a chain of such pairs and of confirmations joins
+// them. That's so if the grouping joins all of those, and nothing that another way to do so keeps
+// apart.
+pub spec fn is_chained(
+  grouping: Grouping,
+  pairs: [Pair],
+  min_score: Score,
+  confirmations: [Confirmation],
+) -> Bool {
+  joins_all(grouping, pairs, min_score)
+    and joins_confirmed(confirmations, grouping)
+    and every other: Grouping {
+      if other.group_of.size == grouping.group_of.size
+          and joins_all(other, pairs, min_score)
+          and joins_confirmed(confirmations, other) {
+        is_within(grouping, other)
+      }
     }
-  }
 }
 
-pub fn chained(entry_count: Size, pairs: [Pair], min_score: Score) -> Grouping {
+pub fn chained(
+  entry_count: Size,
+  pairs: [Pair],
+  min_score: Score,
+  confirmations: [Confirmation] = [],
+) -> Grouping {
   require every pair in pairs { pair.second < entry_count }
+  require every confirmed in confirmations { confirmed.second < entry_count }
   claim result.group_of.size == entry_count
-  claim is_chained(result, pairs, min_score)
+  claim is_chained(result, pairs, min_score, confirmations)
 
   var forest = Forest.new(entry_count)
+  for at, confirmed in confirmations {
+    invariant every done in confirmations[..at] {
+      forest.roots[done.first] == forest.roots[done.second]
+    }
+
+    invariant every other: Grouping {
+      if other.group_of.size == entry_count and joins_confirmed(confirmations, other) {
+        forest.is_within(other)
+      }
+    }
+
+    forest.join(confirmed.first, confirmed.second)
+  }
+
   for at, pair in pairs {
+    invariant every done in confirmations { forest.roots[done.first] == forest.roots[done.second] }
     invariant every done in pairs[..at] {
       done.score < min_score or forest.roots[done.first] == forest.roots[done.second]
     }
 
     invariant every other: Grouping {
-      if other.group_of.size == entry_count and joins_all(other, pairs, min_score) {
-        every entry in 0..entry_count {
-          other.group_of[forest.roots[entry]] == other.group_of[entry]
-        }
+      if other.group_of.size == entry_count
+          and joins_all(other, pairs, min_score)
+          and joins_confirmed(confirmations, other) {
+        forest.is_within(other)
       }
     }
 
@@ -67,6 +98,12 @@ type Forest { parents: List<Size>, roots: ProofOnly<List<Size>> }
 fn Forest.new(size: Size) -> Forest {
   parents = List.filled_by(size, entry => Size(entry))
   Forest { roots: proof_only(parents), parents }
+}
+
+spec fn Forest.is_within(self, grouping: Grouping) -> Bool {
+  every entry in 0..grouping.group_of.size {
+    grouping.group_of[@roots[entry]] == grouping.group_of[entry]
+  }
 }
 
 // This also shortens the path that it follows.

@@ -1,5 +1,5 @@
 // Correlation clustering of one clump. Its entries are numbered from 0, and a division of it is a
-// label for each entry, which is less than the clump's size.
+// label for each entry, which is less than the clump's size. A confirmed set is one entry here.
 part proofs/clump
 
 import ./evidence { max_score }
@@ -11,7 +11,13 @@ pub fn Clump.new(size: Size) -> Clump { Clump { weights: List.filled(size, List.
 
 pub fn Clump.size(self) -> Size { @weights.size }
 
-pub fn Clump.set_weight(edit self, a: Size, b: Size, weight: Int) {
+pub fn Clump.add_weight(edit self, a: Size, b: Size, weight: Int) {
+  require a != b
+
+  @set_weight(a, b, @weights[a][b] + weight)
+}
+
+fn Clump.set_weight(edit self, a: Size, b: Size, weight: Int) {
   require a != b
 
   @weights[a][b] = weight
@@ -19,8 +25,11 @@ pub fn Clump.set_weight(edit self, a: Size, b: Size, weight: Int) {
 }
 
 // Keeps two entries apart, by outweighing all the evidence that could hold either in a group. So
-// the search, which ends only when no move helps, can't end with them together.
-pub fn Clump.forbid(edit self, a: Size, b: Size) { @set_weight(a, b, -max_score * @size()) }
+// the search, which ends only when no move helps, can't end with them together. No more than
+// `pair_count` scored pairs may be behind the weights of either.
+pub fn Clump.forbid(edit self, a: Size, b: Size, pair_count: Int) {
+  @set_weight(a, b, -max_score * pair_count)
+}
 
 // The evidence that's contradicted among the entries that have these labels.
 pub spec fn Clump.contradicted(self, labels: [Size]) -> Int {

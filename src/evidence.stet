@@ -33,22 +33,47 @@ pub spec fn has_pair(pairs: [Pair], first: Int, second: Int) -> Bool {
 // Two entries that are different people: a clerk marked them, or a mark tells their names apart.
 pub data Mark { first: Size, second: Size } where first < second
 
-pub data Evidence { entry_count: Size, pairs: List<Pair>, marks: List<Mark> = [] }
-  where every pair in pairs { pair.second < entry_count },
-    every mark in marks { mark.second < entry_count }
+// Two entries that a clerk confirmed are one person.
+pub data Confirmation { first: Size, second: Size } where first < second
 
-// A grouping is valid if no group lists both entries of a mark.
-pub spec fn is_valid(marks: [Mark], grouping: Grouping) -> Bool {
+pub data Evidence {
+  entry_count: Size,
+  pairs: List<Pair>,
+  marks: List<Mark> = [],
+  confirmations: List<Confirmation> = [],
+}
+  where every pair in pairs { pair.second < entry_count },
+    every mark in marks { mark.second < entry_count },
+    every confirmed in confirmations { confirmed.second < entry_count }
+
+// Whether no group lists both entries of a mark.
+pub spec fn parts_marked(marks: [Mark], grouping: Grouping) -> Bool {
   every members in grouping.groups {
     every mark in marks { not (members.has(mark.first) and members.has(mark.second)) }
   }
 }
 
+pub spec fn joins_confirmed(confirmations: [Confirmation], grouping: Grouping) -> Bool {
+  every confirmed in confirmations {
+    grouping.group_of.get(confirmed.first) == grouping.group_of.get(confirmed.second)
+  }
+}
+
+pub spec fn is_valid(marks: [Mark], confirmations: [Confirmation], grouping: Grouping) -> Bool {
+  parts_marked(marks, grouping) and joins_confirmed(confirmations, grouping)
+}
+
 pub fn Evidence.allows(self, grouping: Grouping) -> Bool {
   require grouping.group_of.size == @entry_count
-  claim result == is_valid(@marks, grouping)
+  claim result == is_valid(@marks, @confirmations, grouping)
 
   @marks.all(mark => not grouping.joins(mark.first, mark.second))
+    and @confirmations.all(confirmed => grouping.joins(confirmed.first, confirmed.second))
+}
+
+// Whether there's a valid grouping at all.
+pub spec fn Evidence.is_consistent(self) -> Bool {
+  parts_marked(@marks, confirmed_sets(@entry_count, @confirmations))
 }
 
 // The evidence against the pairs that are joined, and the evidence for those that aren't.
@@ -123,15 +148,27 @@ pub fn Evidence.cost_by_clump(self, connected: Grouping, grouping: Grouping) -> 
   costs
 }
 
-// A clump is a set of entries that chains of evidence for connect. Joining two clumps can only
-// contradict more evidence, so each can be divided into groups without a look at the others.
-pub fn clumps(entry_count: Size, pairs: [Pair]) -> Grouping {
-  require every pair in pairs { pair.second < entry_count }
+// The entries that confirmations chain. An entry that none names is in a set of its own.
+pub fn confirmed_sets(entry_count: Size, confirmations: [Confirmation]) -> Grouping {
+  require every confirmed in confirmations { confirmed.second < entry_count }
   claim result.group_of.size == entry_count
-  claim is_chained(result, pairs, break_even + 1)
+  claim is_chained(result, [], 0, confirmations)
 
-  chained(entry_count, pairs, break_even + 1)
+  chained(entry_count, [], 0, confirmations)
 }
+
+// A clump is a set of entries that chains of evidence for and of confirmations connect. Joining two
+// clumps can only contradict more evidence, so each can be divided without a look at the others.
+pub fn clumps(entry_count: Size, pairs: [Pair], confirmations: [Confirmation]) -> Grouping {
+  require every pair in pairs { pair.second < entry_count }
+  require every confirmed in confirmations { confirmed.second < entry_count }
+  claim result.group_of.size == entry_count
+  claim is_chained(result, pairs, break_even + 1, confirmations)
+
+  chained(entry_count, pairs, break_even + 1, confirmations)
+}
+
+pub fn Evidence.connected(self) -> Grouping { clumps(@entry_count, @pairs, @confirmations) }
 
 // Whether these are the old links and every pair within a clump, each once, and nothing else.
 pub spec fn are_pairs_that_count(pairs: [Pair], links: [Pair], connected: Grouping) -> Bool {

@@ -65,6 +65,9 @@ pub fn Grouping.joins(self, a: Size, b: Size) -> Bool {
   @group_of[a] == @group_of[b]
 }
 
+// The size of the group that this entry is in.
+pub fn Grouping.size_of(self, entry: Size) -> Size { @groups[@group_of[entry]].size }
+
 // Claims use `joins` too, so this ties it to the groups that are printed.
 pub proof fn joins_just_what_is_listed(grouping: Grouping, a: Size, b: Size) {
   require a < grouping.group_of.size, b < grouping.group_of.size

@@ -49,7 +49,7 @@ fn review(births: Register, marks: [Mark]) -> Text {
   entries = births.entries
   answer = old_finder.find(entries)
   pairs = old_finder.pairs_to_weigh(entries, answer.links)
-  told_apart = ToldApart(entries, clumps(entries.size, answer.links), marks)
+  told_apart = ToldApart(entries, clumps(entries.size, answer.links, []), marks)
 
   // A grouping is mended in the order of the marks. The clerks' come first, so that those that are
   // added for one clump can't change how another is divided.

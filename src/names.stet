@@ -3,7 +3,7 @@ part proofs/names
 
 import unicode
 import ./chains { is_chained }
-import ./evidence { Evidence, Mark, Pair, are_pairs_that_count, clumps, has_pair, is_valid }
+import ./evidence { Evidence, Mark, Pair, are_pairs_that_count, clumps, has_pair, parts_marked }
 import ./grouping { Grouping }
 import ./register { Entry }
 

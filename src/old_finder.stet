@@ -26,7 +26,7 @@ pub fn find(entries: [Entry]) -> OldAnswer {
 
   // **No link is given twice, and an old group is just what a chain of links joins.**
   claim if succeeds { has_no_repeats(result.links) }
-  claim if succeeds { is_chained(Grouping.of(result.labels), result.links, 0) }
+  claim if succeeds { is_chained(Grouping.of(result.labels), result.links, 0, []) }
 
   :ok(answer) = OldFinder.find(entries) else fail NoAnswer {}
   OldAnswer { links, labels } = take answer
@@ -106,10 +106,10 @@ pub fn pairs_to_weigh(entries: [Entry], links: [Pair]) -> List<Pair> {
 
   // **The pairs that count are the old links and every pair in a clump, each once.**
   claim if succeeds {
-    are_pairs_that_count(result, links, clumps(entries.size, links))
+    are_pairs_that_count(result, links, clumps(entries.size, links, []))
   }
 
-  strong = clumps(entries.size, links)
+  strong = clumps(entries.size, links, [])
   var pairs = links.filter(link => not strong.joins(link.first, link.second))
   for clump, members in strong.groups {
     invariant has_no_repeats(pairs)

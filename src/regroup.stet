@@ -1,20 +1,24 @@
 // Makes the new grouping. The search proposes one, and a small proved function decides.
 import ./clump { Clump }
 import ./evidence {
-  Evidence, better_in_every_clump, clumps, contradicted, contradicted_in, is_valid,
-  no_clump_is_worse,
+  Evidence, Mark, better_in_every_clump, confirmed_sets, contradicted, contradicted_in, is_valid,
+  joins_confirmed, no_clump_is_worse, parts_marked,
 }
 import ./grouping { Grouping, is_within }
 
 pub fn regroup(evidence: Evidence, old_grouping: Grouping) -> Grouping {
   require old_grouping.group_of.size == evidence.entry_count
+  proved require evidence.is_consistent()
   claim result.group_of.size == evidence.entry_count
 
   // **Entries marked as different people never share a group.**
-  claim is_valid(evidence.marks, result)
+  claim parts_marked(evidence.marks, result)
+
+  // **Entries confirmed as one person always share a group.**
+  claim joins_confirmed(evidence.confirmations, result)
 
   // **The contradicted evidence never outweighs that of a valid old grouping.**
-  claim if is_valid(evidence.marks, old_grouping) {
+  claim if is_valid(evidence.marks, evidence.confirmations, old_grouping) {
     contradicted(evidence.pairs, result) <= contradicted(evidence.pairs, old_grouping)
   }
 
@@ -25,14 +29,15 @@ pub fn regroup(evidence: Evidence, old_grouping: Grouping) -> Grouping {
   // Nor does a gain in one clump excuse a loss in another.
   claim no_clump_is_worse(
     evidence.pairs,
-    clumps(evidence.entry_count, evidence.pairs),
+    evidence.connected(),
     result,
     made_valid(evidence, old_grouping),
   )
 
-  // **Entries only share a group if a chain of evidence for connects them.** So twins who have no
-  // other entry are never merged, whatever is in the rest of the register.
-  claim is_within(result, clumps(evidence.entry_count, evidence.pairs))
+  // **Entries only share a group if a chain of evidence for and of confirmations connects them.**
+  // So twins who have no other entry are never merged unasked, whatever is in the rest of the
+  // register.
+  claim is_within(result, evidence.connected())
 
   choose(evidence, search(evidence), old_grouping)
 }
@@ -41,10 +46,11 @@ pub fn regroup(evidence: Evidence, old_grouping: Grouping) -> Grouping {
 fn choose(evidence: Evidence, proposed: Grouping, old_grouping: Grouping) -> Grouping {
   require proposed.group_of.size == evidence.entry_count
   require old_grouping.group_of.size == evidence.entry_count
+  proved require evidence.is_consistent()
   claim result.group_of.size == evidence.entry_count
-  claim is_valid(evidence.marks, result)
-  claim is_within(result, clumps(evidence.entry_count, evidence.pairs))
-  claim if is_valid(evidence.marks, old_grouping) {
+  claim is_valid(evidence.marks, evidence.confirmations, result)
+  claim is_within(result, evidence.connected())
+  claim if is_valid(evidence.marks, evidence.confirmations, old_grouping) {
     contradicted(evidence.pairs, result) <= contradicted(evidence.pairs, old_grouping)
   }
 
@@ -54,21 +60,21 @@ fn choose(evidence: Evidence, proposed: Grouping, old_grouping: Grouping) -> Gro
   // Every clump gets a division that's at least as good as its old one, and as the one proposed.
   claim no_clump_is_worse(
     evidence.pairs,
-    clumps(evidence.entry_count, evidence.pairs),
+    evidence.connected(),
     result,
     made_valid(evidence, old_grouping),
   )
 
   claim no_clump_is_worse(
     evidence.pairs,
-    clumps(evidence.entry_count, evidence.pairs),
+    evidence.connected(),
     result,
     made_valid(evidence, proposed),
   )
 
   valid_new = made_valid(evidence, proposed)
   valid_old = made_valid(evidence, old_grouping)
-  connected = clumps(evidence.entry_count, evidence.pairs)
+  connected = evidence.connected()
   new_costs = evidence.cost_by_clump(connected, valid_new)
   old_costs = evidence.cost_by_clump(connected, valid_old)
   labels = List.filled_by(evidence.entry_count, entry => {
@@ -91,69 +97,109 @@ fn choose(evidence: Evidence, proposed: Grouping, old_grouping: Grouping) -> Gro
   chosen
 }
 
-// Wherever a grouping breaks a mark, this puts the later entry in a group of its own.
+// Puts each confirmed set in the group of its first entry. Then, wherever that breaks a mark, this
+// puts the later entry's set in a group of its own.
 fn made_valid(evidence: Evidence, grouping: Grouping) -> Grouping {
   require grouping.group_of.size == evidence.entry_count
+  proved require evidence.is_consistent()
   claim result.group_of.size == evidence.entry_count
-  claim is_valid(evidence.marks, result)
-  claim if is_valid(evidence.marks, grouping) { identical(result, grouping) }
+  claim is_valid(evidence.marks, evidence.confirmations, result)
+  claim if is_valid(evidence.marks, evidence.confirmations, grouping) {
+    identical(result, grouping)
+  }
 
-  // It joins nothing new, and parts only the entries that broke a mark.
-  claim is_within(result, grouping)
-  claim every a in 0..evidence.entry_count {
-    every b in 0..evidence.entry_count {
-      if grouping.joins(a, b) and not result.joins(a, b) {
-        any mark in evidence.marks {
-          grouping.joins(mark.first, mark.second) and (mark.second == a or mark.second == b)
+  claim is_mended(
+    result,
+    grouping,
+    confirmed_sets(evidence.entry_count, evidence.confirmations),
+    evidence.marks,
+  )
+
+  if evidence.allows(grouping) { return grouping }
+  sets = confirmed_sets(evidence.entry_count, evidence.confirmations)
+  var labels = sets.groups.map(members => grouping.group_of[members[0]])  // one for each set
+  for at, mark in evidence.marks {
+    invariant labels.size == sets.groups.size
+    invariant every set, label in labels {
+      label == grouping.group_of[sets.groups[set][0]]
+        or (label == grouping.groups.size + set and any done in evidence.marks {
+          sets.group_of[done.second] == set
+            and joins_sets_of(grouping, sets, done.first, done.second)
+        })
+    }
+
+    invariant every done in evidence.marks[..at] {
+      labels[sets.group_of[done.first]] != labels[sets.group_of[done.second]]
+    }
+
+    later = sets.group_of[mark.second]
+    if labels[sets.group_of[mark.first]] == labels[later] {
+      labels[later] = grouping.groups.size + later
+    }
+  }
+
+  Grouping.of(sets.group_of.map(set => labels[set]))
+}
+
+// Whether `mended` joins nothing new but the sets, and parts only the sets that broke a mark.
+spec fn is_mended(mended: Grouping, grouping: Grouping, sets: Grouping, marks: [Mark]) -> Bool {
+  every a in 0..grouping.group_of.size {
+    every b in 0..grouping.group_of.size {
+      if mended.joins(a, b) {
+        joins_sets_of(grouping, sets, a, b)
+      } else {
+        not joins_sets_of(grouping, sets, a, b) or any mark in marks {
+          joins_sets_of(grouping, sets, mark.first, mark.second)
+            and (sets.joins(mark.second, a) or sets.joins(mark.second, b))
         }
       }
     }
   }
-
-  if evidence.allows(grouping) { return grouping }
-  var labels = copy grouping.group_of
-  for at, mark in evidence.marks {
-    invariant every entry, label in labels {
-      label == grouping.group_of[entry]
-        or (label == grouping.groups.size + entry and any done in evidence.marks {
-          done.second == entry and grouping.joins(done.first, done.second)
-        })
-    }
-
-    invariant every done in evidence.marks[..at] { labels[done.first] != labels[done.second] }
-
-    if labels[mark.first] == labels[mark.second] {
-      labels[mark.second] = grouping.groups.size + mark.second
-    }
-  }
-
-  Grouping.of(labels)
 }
 
-// Divides each clump by itself.
+// Whether a grouping joins the first entries of these two entries' sets.
+spec fn joins_sets_of(grouping: Grouping, sets: Grouping, a: Size, b: Size) -> Bool {
+  grouping.joins(sets.groups[sets.group_of[a]][0], sets.groups[sets.group_of[b]][0])
+}
+
+// Divides each clump by itself. A confirmed set is divided as one entry, with all of its entries'
+// evidence, so that no step can part it.
 fn search(evidence: Evidence) -> Grouping {
-  connected = clumps(evidence.entry_count, evidence.pairs)
-  var places = List.filled(evidence.entry_count, Size(0))  // each entry's number in its clump
-  for members in connected.groups {
-    for place, member in members { places[member] = place }
+  connected = evidence.connected()
+  sets = confirmed_sets(evidence.entry_count, evidence.confirmations)
+
+  // the number of each entry's set in its clump
+  var places = List.filled(evidence.entry_count, Size(0))
+  var sizes = List.filled(connected.groups.size, Size(0))
+  for members in sets.groups {
+    edit size = sizes[connected.group_of[members[0]]]
+    for member in members { places[member] = size }
+    size += 1
   }
 
-  var weighed = connected.groups.map(members => Clump.new(members.size))
+  var weighed = sizes.map(size => Clump.new(size))
   for pair in evidence.pairs {
-    if not connected.joins(pair.first, pair.second) { continue }
+    if not connected.joins(pair.first, pair.second) or sets.joins(pair.first, pair.second) {
+      continue
+    }
+
     edit clump = weighed[connected.group_of[pair.first]]
-    clump.set_weight(places[pair.first], places[pair.second], pair.weight())
+    clump.add_weight(places[pair.first], places[pair.second], pair.weight())
   }
 
   for mark in evidence.marks {
     if not connected.joins(mark.first, mark.second) { continue }
-    weighed[connected.group_of[mark.first]].forbid(places[mark.first], places[mark.second])
+    number = connected.group_of[mark.first]
+    larger_set = max(sets.size_of(mark.first), sets.size_of(mark.second))
+    pair_count = larger_set * connected.groups[number].size
+    weighed[number].forbid(places[mark.first], places[mark.second], pair_count)
   }
 
   // A clump's labels stand for its own members, so no two clumps share one.
   var labels = List.filled(evidence.entry_count, Size(0))
   for number, members in connected.groups {
-    for place, label in weighed[number].divide() { labels[members[place]] = members[label] }
+    division = weighed[number].divide()
+    for member in members { labels[member] = members[division[places[member]]] }
   }
 
   Grouping.of(labels)

@@ -1,6 +1,6 @@
 import random
-import ./evidence { Mark, Pair }
-import ./model { World, all_pairs }
+import ./evidence { Confirmation, Pair }
+import ./model { World, all_pairs, chain_labels }
 
 type NearScore = Int where 60 <= it <= 100
 
@@ -109,6 +109,7 @@ fn model_cost(evidence: Evidence, labels: [Size]) -> Int {
 fn expect_best(evidence: Evidence) {
   best = all_divisions(evidence.entry_count)
     .filter(labels => evidence.marks.all(mark => labels[mark.first] != labels[mark.second]))
+    .filter(labels => evidence.confirmations.all(same => labels[same.first] == labels[same.second]))
     .map(labels => (model_cost(evidence, labels), -Set.of(labels).size))
     .min()
   grouping = regroup(evidence, all_together(evidence.entry_count))
@@ -231,4 +232,57 @@ test "in a clump of any size, the few entries that the marks share are the ones 
     expected = Grouping.of(List.filled_by(size, entry => leaving.has(entry)))
     expect regrouped(evidence) == expected.groups
   }
+}
+
+// Leaves out the marks that the confirmations contradict, since the command refuses those.
+fn with_confirmations(evidence: Evidence, confirmed: [(Int, Int)]) -> Evidence {
+  confirmations = confirmed
+    .filter(((a, b)) => a != b)
+    .map(((a, b)) => Confirmation { first: min(a, b), second: max(a, b) })
+  sets = chain_labels(evidence.entry_count, confirmed)
+  marks = evidence.marks.filter(mark => sets[mark.first] != sets[mark.second])
+  Evidence { ..evidence, marks, confirmations }
+}
+
+test "confirmed entries share a group whatever they score, even through a third" {
+  evidence = with_confirmations(evidence_of(4, List.filled(6, NearScore(60))), [(0, 3), (3, 2)])
+  expect regrouped(evidence) == [[0, 2, 3], [1]]
+}
+
+test "an entry joins a confirmed set by its scores with all of it" {
+  expect regrouped(with_confirmations(evidence_of(3, [60, 95, 76]), [(0, 1)])) == [[0, 1, 2]]
+  expect regrouped(with_confirmations(evidence_of(3, [60, 95, 75]), [(0, 1)])) == [[0, 1], [2]]
+}
+
+test "a proposal that parts a confirmed set is mended, and a mark then moves the whole set" {
+  marked = with_marks(evidence_of(4, List.filled(6, NearScore(100))), [(0, 3)])
+  evidence = with_confirmations(marked, [(1, 3)])
+  expect made_valid(evidence, Grouping.of([0, 0, 0, 3])).groups == [[0, 2], [1, 3]]
+}
+
+test "a few entries get the best of the groupings that obey marks and confirmations" (
+  scores: [NearScore; 21],
+  marked: List<(Position, Position)>,
+  confirmed: [(Position, Position); 3],
+) {
+  pairs = confirmed.map(((a, b)) => (Int(a), Int(b)))
+  expect_best(with_confirmations(with_marks(evidence_of(7, scores), marked), pairs))
+}
+
+test "a mark holds between two large confirmed sets that are just alike" {
+  identical_entries = evidence_of(60, List.filled(60 * 59 / 2, NearScore(100)))
+  evidence = with_confirmations(
+    with_marks(identical_entries, [(0, 1)]),
+    List.filled_by(58, entry => (Int(entry), entry + 2)),
+  )
+  expect search(evidence).groups == Grouping.of(List.filled_by(60, entry => entry % 2)).groups
+}
+
+test "the search of a large clump obeys marks and confirmations by itself" (seed: u64) {
+  var rng = random.new(seed)
+  size = 13 + rng.below(40)
+  marks = drawn_marks(edit rng, size, 8)
+  confirmed = List.filled_by(rng.below(size), _ => (Int(rng.below(size)), Int(rng.below(size))))
+  evidence = with_confirmations(Evidence { ..copies(edit rng, size, 2, 8), marks }, confirmed)
+  expect evidence.allows(search(evidence))
 }

@@ -4,7 +4,7 @@ import unicode
 import ./chains { is_chained }
 import ./close_calls
 import ./evidence {
-  Evidence, Mark, Pair, are_pairs_that_count, clumps, contradicted, has_no_repeats, is_valid,
+  Evidence, Mark, Pair, are_pairs_that_count, clumps, contradicted, has_no_repeats, parts_marked,
 }
 import ./grouping { Grouping, is_within }
 import ./names { ToldApart, keeps_names_apart }
@@ -27,34 +27,34 @@ pub fn Report.text(self) -> Text {
   proved require @old_grouping.group_of.size == @entries.size,
     @new_grouping.group_of.size == @entries.size
   proved require every link in @old_links { link.second < @entries.size }
-  proved require has_no_repeats(@old_links), is_chained(@old_grouping, @old_links, 0)
+  proved require has_no_repeats(@old_links), is_chained(@old_grouping, @old_links, 0, [])
   proved require every mark in @marks { mark.second < @entries.size }
-  proved require is_valid(@marks, @new_grouping)
+  proved require parts_marked(@marks, @new_grouping)
 
   // **Two entries never share a group if a mark tells their given names apart in their clump.**
   proved require keeps_names_apart(
     @entries,
-    clumps(@entries.size, @old_links),
+    clumps(@entries.size, @old_links, []),
     @marks,
     @new_grouping,
   )
 
   // A cut link is put down to the names just where they're told apart.
-  proved require @told_apart.follows_from(@entries, clumps(@entries.size, @old_links), @marks)
+  proved require @told_apart.follows_from(@entries, clumps(@entries.size, @old_links, []), @marks)
 
   // The totals are of the pairs that count.
   proved require are_pairs_that_count(
     @evidence.pairs,
     @old_links,
-    clumps(@entries.size, @old_links),
+    clumps(@entries.size, @old_links, []),
   )
-  proved require if is_valid(@marks, @old_grouping) {
+  proved require if parts_marked(@marks, @old_grouping) {
     contradicted(@evidence.pairs, @new_grouping) <= contradicted(@evidence.pairs, @old_grouping)
   }
 
   // **A new group is always part of one old group,** so a "Kept" or "Split" line shows it whole.
   proved require is_within(@new_grouping, @old_grouping)
-  proved require is_within(@new_grouping, clumps(@entries.size, @old_links))
+  proved require is_within(@new_grouping, clumps(@entries.size, @old_links, []))
 
   @summary() + @groups_to_review() + @close_calls() + @old_mergers() + @lone_entries()
 }

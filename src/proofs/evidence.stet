@@ -70,10 +70,10 @@ pub proof fn within_old_groups(
   old_grouping: Grouping,
   grouping: Grouping,
 ) {
-  require old_grouping.group_of.size == evidence.entry_count, is_chained(old_grouping, links, 0)
+  require old_grouping.group_of.size == evidence.entry_count, is_chained(old_grouping, links, 0, [])
   require every link in links { link.second < evidence.entry_count }
-  require are_pairs_that_count(evidence.pairs, links, clumps(evidence.entry_count, links))
-  require is_within(grouping, clumps(evidence.entry_count, evidence.pairs))
-  claim is_within(grouping, clumps(evidence.entry_count, links))
+  require are_pairs_that_count(evidence.pairs, links, clumps(evidence.entry_count, links, []))
+  require is_within(grouping, evidence.connected())
+  claim is_within(grouping, clumps(evidence.entry_count, links, []))
   claim is_within(grouping, old_grouping)
 }

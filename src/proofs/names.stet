@@ -12,17 +12,17 @@ pub proof fn added_marks_keep_the_rules(
   grouping: Grouping,
 ) {
   require evidence.entry_count == entries.size, grouping.group_of.size == entries.size
-  require old_grouping.group_of.size == entries.size, is_chained(old_grouping, links, 0)
+  require old_grouping.group_of.size == entries.size, is_chained(old_grouping, links, 0, [])
   require every link in links { link.second < entries.size }
   require every mark in marks { mark.second < entries.size }
 
-  spec connected = clumps(entries.size, links)
+  spec connected = clumps(entries.size, links, [])
 
   require told_apart.follows_from(entries, connected, marks)
   require are_pairs_that_count(evidence.pairs, links, connected)
   require evidence.marks == marks + told_apart.marks_among(evidence.pairs)
-  require is_valid(evidence.marks, grouping)
+  require parts_marked(evidence.marks, grouping)
 
-  claim is_valid(marks, grouping) and keeps_names_apart(entries, connected, marks, grouping)
-  claim if is_valid(marks, old_grouping) { is_valid(evidence.marks, old_grouping) }
+  claim parts_marked(marks, grouping) and keeps_names_apart(entries, connected, marks, grouping)
+  claim if parts_marked(marks, old_grouping) { parts_marked(evidence.marks, old_grouping) }
 }
