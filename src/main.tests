@@ -93,6 +93,45 @@ test "marks that can't be used are refused, and nothing is printed" with scenari
   })
 }
 
+test "confirmations that can't be used are refused as marks are" with scenarios {
+  with_sample(() => {
+    write_file("typo.csv", "first,second\nB01,B02\nB07,B8\n")
+    write_file("itself.csv", "first,second\nB07,B07\n")
+    write_file("bare.csv", "B01,B02\n")
+    expect run_command("births.csv --same typo.csv")
+      == refusal(1, "typo.csv: line 3: no entry has the id B8")
+    expect run_command("births.csv --same itself.csv")
+      == refusal(1, "itself.csv: line 2: B07 is confirmed as the same as itself")
+    expect run_command("births.csv --same bare.csv")
+      == refusal(1, "bare.csv: the header has no column named first")
+    expect run_command("births.csv --same none.csv")
+      == refusal(2, `"none.csv": no such file or folder`)
+  })
+}
+
+test "confirmations chain across files, and the old grouping misses each pair once" with scenarios {
+  with_sample(() => {
+    write_file("one.csv", "first,second\nB02,B12\nB01,B02\n")
+    write_file("two.csv", "first,second\nB12,B02\nB12,B05\n")
+    report = run_command("births.csv --same one.csv --same two.csv").stdout
+    expect report.lines()[1].ends_with("in the old grouping, which misses 2 confirmations)")
+    expect report.contains("  B01  B02  score 75  kept: confirmed as one person\n")
+    expect printed_groups(report).has(["B01", "B02", "B05", "B12"])
+  })
+}
+
+test "confirmations that contradict a mark are refused, with a shortest chain" with scenarios {
+  with_sample(() => {
+    write_file("long.csv", "first,second\nB07,B01\nB01,B02\nB02,B08\n")
+    write_file("short.csv", "first,second\nB08,B09\nB09,B07\n")
+    marked = "B07 and B08 are marked as different people, but confirmed as one:"
+    expect run_command("births.csv --different different.csv --same long.csv")
+      == refusal(1, "{marked} B07 = B01 = B02 = B08")
+    expect run_command("births.csv --different different.csv --same long.csv --same short.csv")
+      == refusal(1, "{marked} B07 = B09 = B08")
+  })
+}
+
 const header = "id,given_name,family_name,sex,birth_date,birthplace,mother,father\n"
 
 test "a weak link inside a group that's kept is shown too" with scenarios {
@@ -617,7 +656,9 @@ FakeFinder is OldFinder {
 
 fn faked_report(world: World) -> Text {
   marks = world.marks.map(((first, second)) => Mark { first, second })
-  with OldFinder = FakeFinder { world } { review(Register.parse(register_text(world.rows)), marks) }
+  with OldFinder = FakeFinder { world } {
+    review(Register.parse(register_text(world.rows)), marks, [])
+  }
 }
 
 test "the whole report agrees with the model, whatever the old module scores and links" (

@@ -3,7 +3,10 @@ part proofs/names
 
 import unicode
 import ./chains { is_chained }
-import ./evidence { Evidence, Mark, Pair, are_pairs_that_count, clumps, has_pair, parts_marked }
+import ./evidence {
+  Evidence, Mark, Pair, are_pairs_that_count, clumps, confirmed_sets, has_pair, is_valid,
+  parts_marked,
+}
 import ./grouping { Grouping }
 import ./register { Entry }
 
@@ -34,15 +37,19 @@ spec fn are_told_apart(
     }
 }
 
+// Whether names that are told apart share a group only within one of these confirmed sets.
 pub spec fn keeps_names_apart(
   entries: [Entry],
   connected: Grouping,
   marks: [Mark],
+  sets: Grouping,
   grouping: Grouping,
 ) -> Bool {
   every b in 0..entries.size {
     every a in 0..b {
-      not (are_told_apart(entries, connected, marks, a, b) and grouping.joins(a, b))
+      if are_told_apart(entries, connected, marks, a, b) and grouping.joins(a, b) {
+        sets.joins(a, b)
+      }
     }
   }
 }
@@ -91,17 +98,19 @@ pub fn ToldApart.has(self, a: Size, b: Size) -> Bool {
   @pairs.has(lower_first(@numbers[a], @numbers[b]))
 }
 
-// A mark for each of these pairs whose names are told apart.
-pub fn ToldApart.marks_among(self, pairs: [Pair]) -> List<Mark> {
+// A mark for each of these pairs whose names are told apart, unless it's within a confirmed set.
+pub fn ToldApart.marks_among(self, pairs: [Pair], sets: Grouping) -> List<Mark> {
+  require sets.group_of.size == @numbers.size
   require every pair in pairs { pair.second < @numbers.size }
   claim every pair in pairs {
-    result.has(Mark { first: pair.first, second: pair.second }) == @has(pair.first, pair.second)
+    result.has(Mark { first: pair.first, second: pair.second })
+      == (@has(pair.first, pair.second) and not sets.joins(pair.first, pair.second))
   }
 
   claim every mark in result { has_pair(pairs, mark.first, mark.second) }
 
   pairs.filter_map(pair => {
-    if @has(pair.first, pair.second) {
+    if @has(pair.first, pair.second) and not sets.joins(pair.first, pair.second) {
       some(Mark { first: pair.first, second: pair.second })
     } else {
       none

@@ -1,7 +1,7 @@
 // Calls the old Go module, oldfinder/, through old_finder.go. Nothing is proved about Go code, so
 // each answer is checked here before it's used as positions.
 import ./chains { chained, is_chained }
-import ./evidence { Pair, are_pairs_that_count, clumps, has_no_repeats, has_pair }
+import ./evidence { Confirmation, Pair, are_pairs_that_count, clumps, has_no_repeats, has_pair }
 import ./grouping { Grouping }
 import ./register { Entry }
 
@@ -98,7 +98,12 @@ fn in_order(take pairs: List<Pair>) -> List<Pair> {
 // Returns the pairs to weigh: the old links, and every pair that could end up in one group. The old
 // module only reports resemblances, so the strongest evidence against has to be asked for. That's
 // done for each clump and not each old group, since a chain of weak links can be thousands long.
-pub fn pairs_to_weigh(entries: [Entry], links: [Pair]) -> List<Pair> {
+pub fn pairs_to_weigh(
+  entries: [Entry],
+  links: [Pair],
+  confirmations: [Confirmation],
+) -> List<Pair> {
+  require every confirmed in confirmations { confirmed.second < entries.size }
   proved require has_no_repeats(links), every link in links { link.second < entries.size }
   claim if succeeds {
     every pair in result { pair.second < entries.size }
@@ -106,10 +111,10 @@ pub fn pairs_to_weigh(entries: [Entry], links: [Pair]) -> List<Pair> {
 
   // **The pairs that count are the old links and every pair in a clump, each once.**
   claim if succeeds {
-    are_pairs_that_count(result, links, clumps(entries.size, links, []))
+    are_pairs_that_count(result, links, clumps(entries.size, links, confirmations))
   }
 
-  strong = clumps(entries.size, links, [])
+  strong = clumps(entries.size, links, confirmations)
   var pairs = links.filter(link => not strong.joins(link.first, link.second))
   for clump, members in strong.groups {
     invariant has_no_repeats(pairs)

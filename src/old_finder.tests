@@ -73,7 +73,7 @@ test "every pair in a clump is weighed once, even one that the old module doesn'
   between = Entry { ..named("Ana Lisa"), sex: "", birthplace: "" }
   entries = [Entry { ..anna(), father: "Nils Holm", sex: "X" }, anna(), between, son]
   links = find(entries).links
-  expect pairs_to_weigh(entries, links).map(pair => (pair.first, pair.second, pair.score))
+  expect pairs_to_weigh(entries, links, []).map(pair => (pair.first, pair.second, pair.score))
     == [(0, 1, 80), (0, 2, 82), (1, 2, 92), (1, 3, 60), (2, 3, 92)]
 }
 
@@ -148,5 +148,5 @@ test "a call that breaks gives no answer" {
 test "a link that gets another score when its clump is scored is refused" {
   OldFinder.score_all.answer_next(:ok([pair(0, 1), pair(0, 2, each(69, 86)), pair(1, 2)]))
   links = [pair(0, 1), pair(0, 2, 70), pair(1, 2)]
-  expect pairs_to_weigh([anna(), anna(), anna()], links) fails WrongAnswer {}
+  expect pairs_to_weigh([anna(), anna(), anna()], links, []) fails WrongAnswer {}
 }

@@ -1,7 +1,7 @@
-// Reads the register of births and the clerks' marks. Everywhere else, an entry is known by its
-// position in the register.
+// Reads the register of births and the clerks' marks and confirmations. Everywhere else, an entry
+// is known by its position in the register.
 import csv
-import ./evidence { Mark }
+import ./evidence { Confirmation, Mark }
 
 // Every cell is kept as it was written, since even an impossible date may be a duplicate's slip.
 pub data Entry {
@@ -30,6 +30,7 @@ pub type Mistake =
   | repeated_id(line: Size, id: Text)
   | unknown_id(line: Size, id: Text)
   | marked_against_itself(line: Size, id: Text)
+  | confirmed_with_itself(line: Size, id: Text)
 
 pub Mistake is Shown {
   fn text(self) -> LogLine {
@@ -39,6 +40,7 @@ pub Mistake is Shown {
       :repeated_id(line, id) => "line {line}: an earlier entry has the id {id}"
       :unknown_id(line, id) => "line {line}: no entry has the id {id}"
       :marked_against_itself(line, id) => "line {line}: {id} is marked as different from itself"
+      :confirmed_with_itself(line, id) => "line {line}: {id} is confirmed as the same as itself"
     }
   }
 }
@@ -115,4 +117,13 @@ pub fn Register.parse_marks(self, text: Str) -> List<Mark> {
   }
 
   marks
+}
+
+// Confirmations are written, read and refused as marks are.
+pub fn Register.parse_confirmations(self, text: Str) -> List<Confirmation> {
+  rows = @parse_marks(text) catch Mistake.marked_against_itself(line, id) {
+    fail Mistake.confirmed_with_itself(line, id)
+  }
+
+  rows.map(row => Confirmation { first: row.first, second: row.second })
 }

@@ -4,7 +4,8 @@ import unicode
 import ./chains { is_chained }
 import ./close_calls
 import ./evidence {
-  Evidence, Mark, Pair, are_pairs_that_count, clumps, contradicted, has_no_repeats, parts_marked,
+  Evidence, Mark, Pair, are_pairs_that_count, clumps, confirmed_sets, contradicted, has_no_repeats,
+  is_valid, joins_confirmed, parts_marked,
 }
 import ./grouping { Grouping, is_within }
 import ./names { ToldApart, keeps_names_apart }
@@ -15,6 +16,7 @@ pub data Report {
   entries: [Entry],
   marks: [Mark],  // only those that the clerks wrote
   told_apart: ToldApart,
+  sets: Grouping,  // the confirmed sets, with every other entry in a set of its own
   evidence: Evidence,
   old_links: List<Pair>,
   old_grouping: Grouping,
@@ -31,37 +33,63 @@ pub fn Report.text(self) -> Text {
   proved require every mark in @marks { mark.second < @entries.size }
   proved require parts_marked(@marks, @new_grouping)
 
-  // **Two entries never share a group if a mark tells their given names apart in their clump.**
+  // **Entries confirmed as one person always share a group, even through a third entry.**
+  proved require identical(@sets, confirmed_sets(@entries.size, @evidence.confirmations))
+  proved require joins_confirmed(@evidence.confirmations, @new_grouping),
+    is_within(@sets, @new_grouping)
+
+  // **Two entries never share a group if a mark tells their given names apart in their clump,**
+  // unless they're in one confirmed set.
   proved require keeps_names_apart(
     @entries,
-    clumps(@entries.size, @old_links, []),
+    clumps(@entries.size, @old_links, @evidence.confirmations),
     @marks,
+    @sets,
     @new_grouping,
   )
 
   // A cut link is put down to the names just where they're told apart.
-  proved require @told_apart.follows_from(@entries, clumps(@entries.size, @old_links, []), @marks)
+  proved require @told_apart.follows_from(
+    @entries,
+    clumps(@entries.size, @old_links, @evidence.confirmations),
+    @marks,
+  )
 
   // The totals are of the pairs that count.
   proved require are_pairs_that_count(
     @evidence.pairs,
     @old_links,
-    clumps(@entries.size, @old_links, []),
+    clumps(@entries.size, @old_links, @evidence.confirmations),
   )
-  proved require if parts_marked(@marks, @old_grouping) {
+  proved require if is_valid(@marks, @evidence.confirmations, @old_grouping) {
     contradicted(@evidence.pairs, @new_grouping) <= contradicted(@evidence.pairs, @old_grouping)
   }
 
-  // **A new group is always part of one old group,** so a "Kept" or "Split" line shows it whole.
-  proved require is_within(@new_grouping, @old_grouping)
-  proved require is_within(@new_grouping, clumps(@entries.size, @old_links, []))
+  // **A new group is always part of one clump,** so only a confirmation can make it span old
+  // groups.
+  proved require if joins_confirmed(@evidence.confirmations, @old_grouping) {
+    is_within(@new_grouping, @old_grouping)
+  }
+
+  proved require is_within(
+    @new_grouping,
+    clumps(@entries.size, @old_links, @evidence.confirmations),
+  )
 
   @summary() + @groups_to_review() + @close_calls() + @old_mergers() + @lone_entries()
 }
 
 fn Report.summary(self) -> Text {
   broken = Set.of(@marks).count(mark => @old_grouping.joins(mark.first, mark.second))
-  remark = if broken == 0 { "" } else { ", which breaks {broken.with_noun("mark", "marks")}" }
+  missed = Set.of(@evidence.confirmations)
+    .count(confirmed => not @old_grouping.joins(confirmed.first, confirmed.second))
+  var faults = List<Text>()
+  if broken > 0 { faults.push("breaks {broken.with_noun("mark", "marks")}") }
+  if missed > 0 {
+    faults.push("misses {missed.with_noun("confirmation", "confirmations")}")
+  }
+
+  remark = if faults.is_empty() { "" } else { ", which {faults.join(" and ")}" }
   "Entries: {@entries.size}\n"
     + "Contradicted evidence: {@evidence.cost(@new_grouping)}"
     + " ({@evidence.cost(@old_grouping)} in the old grouping{remark})\n"
@@ -116,6 +144,7 @@ fn Report.id_list(self, members: [Size]) -> Text {
 
 fn Report.link_cells(self, link: Pair, marks: Set<Mark>) -> List<Text> {
   outcome = link_outcome(
+    @sets.joins(link.first, link.second),
     @new_grouping.joins(link.first, link.second),
     marks.has(Mark { first: link.first, second: link.second }),
     @told_apart.has(link.first, link.second),
@@ -125,16 +154,18 @@ fn Report.link_cells(self, link: Pair, marks: Set<Mark>) -> List<Text> {
 }
 
 table link_outcome(
+  is_confirmed: Bool,
   is_kept: Bool,
   is_marked: Bool,
   is_told_apart: Bool,
   is_evidence_for: Bool,
 ) -> Str {
-  true  | _     | _     | _     => "weak, but other links hold the group together"
-  false | true  | _     | _     => "cut: marked as different people"
-  false | false | true  | _     => "cut: a mark tells these names apart"
-  false | false | false | true  => "cut: outweighed by other scores or a mark"
-  false | false | false | false => "cut: not alike enough"
+  true  | _     | _     | _     | _     => "kept: confirmed as one person"
+  false | true  | _     | _     | _     => "weak, but other links hold the group together"
+  false | false | true  | _     | _     => "cut: marked as different people"
+  false | false | false | true  | _     => "cut: a mark tells these names apart"
+  false | false | false | false | true  => "cut: outweighed by other scores or a mark"
+  false | false | false | false | false => "cut: not alike enough"
 }
 
 fn Report.entry_table(self, members: [Size]) -> Text {

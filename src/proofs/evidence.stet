@@ -63,7 +63,8 @@ proof fn better_in_first_clumps(
 }
 
 // Scoring every pair of a clump can't connect it to another, and the old groups join every link. So
-// a grouping that stays inside the clumps of the evidence stays inside the old groups.
+// a grouping that stays inside the clumps of the evidence stays inside the old groups, unless a
+// confirmation runs between two of them.
 pub proof fn within_old_groups(
   evidence: Evidence,
   links: [Pair],
@@ -72,8 +73,14 @@ pub proof fn within_old_groups(
 ) {
   require old_grouping.group_of.size == evidence.entry_count, is_chained(old_grouping, links, 0, [])
   require every link in links { link.second < evidence.entry_count }
-  require are_pairs_that_count(evidence.pairs, links, clumps(evidence.entry_count, links, []))
+  require are_pairs_that_count(
+    evidence.pairs,
+    links,
+    clumps(evidence.entry_count, links, evidence.confirmations),
+  )
   require is_within(grouping, evidence.connected())
-  claim is_within(grouping, clumps(evidence.entry_count, links, []))
-  claim is_within(grouping, old_grouping)
+  claim is_within(grouping, clumps(evidence.entry_count, links, evidence.confirmations))
+  claim if joins_confirmed(evidence.confirmations, old_grouping) {
+    is_within(grouping, old_grouping)
+  }
 }

@@ -1,7 +1,8 @@
 part of names
 
-// Every pair of a clump is scored, so the added marks leave out no pair that's told apart. And the
-// old grouping joins whole clumps, so if it breaks no clerk's mark, no names are told apart at all.
+// Every pair of a clump is scored, so the added marks leave out no pair that's told apart. And a
+// valid old grouping joins whole clumps and breaks no clerk's mark, so then no names are told
+// apart.
 pub proof fn added_marks_keep_the_rules(
   told_apart: ToldApart,
   entries: [Entry],
@@ -16,13 +17,17 @@ pub proof fn added_marks_keep_the_rules(
   require every link in links { link.second < entries.size }
   require every mark in marks { mark.second < entries.size }
 
-  spec connected = clumps(entries.size, links, [])
+  spec connected = clumps(entries.size, links, evidence.confirmations)
+  spec sets = confirmed_sets(entries.size, evidence.confirmations)
 
   require told_apart.follows_from(entries, connected, marks)
   require are_pairs_that_count(evidence.pairs, links, connected)
-  require evidence.marks == marks + told_apart.marks_among(evidence.pairs)
+  require evidence.marks == marks + told_apart.marks_among(evidence.pairs, sets)
   require parts_marked(evidence.marks, grouping)
 
-  claim parts_marked(marks, grouping) and keeps_names_apart(entries, connected, marks, grouping)
-  claim if parts_marked(marks, old_grouping) { parts_marked(evidence.marks, old_grouping) }
+  claim parts_marked(marks, grouping)
+    and keeps_names_apart(entries, connected, marks, sets, grouping)
+  claim if is_valid(marks, evidence.confirmations, old_grouping) {
+    parts_marked(evidence.marks, old_grouping)
+  }
 }
