@@ -21,6 +21,8 @@ Group 4
 
 == Close calls: 0 ==
 
+== Settled groups: 0 ==
+
 == Old mergers: 4 ==
 
 Split: [B01, B03] [B02]

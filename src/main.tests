@@ -132,6 +132,37 @@ test "confirmations that contradict a mark are refused, with a shortest chain" w
   })
 }
 
+test "a group that's one confirmed set is settled, and any other shows its sets" with scenarios {
+  var register: Text = header
+  for id in ["A", "B", "C", "D", "E"] {
+    register.add("{id},Jan,Okafor,M,2021-11-02,Westby,Ada,Chidi\n")
+  }
+
+  with_sample(() => {
+    write_file("copies.csv", register)
+    write_file("some.csv", "first,second\nB,C\nE,A\n")
+    write_file("rest.csv", "first,second\nD,C\nD,E\n")
+    expect run_command("copies.csv --same some.csv").stdout.contains(
+      "Chidi\n  confirmed: [A, E]\n  confirmed: [B, C]\n\n== Close calls: 0 ==\n\n== Settled groups: 0 ==\n"
+    )
+    expect run_command("copies.csv --same some.csv --same rest.csv").stdout.contains(
+      "review: 0 ==\n\n== Close calls: 0 ==\n\n== Settled groups: 1 ==\n\n  [A, B, C, D, E]\n\n=="
+    )
+  })
+}
+
+test "an id can't forge a line in a settled group or a chain" with scenarios {
+  with_sample(() => {
+    id = "\"B13\n\x1b\""
+    write_file("forged.csv", "{births}{id},,,,,,,\n")
+    write_file("pair.csv", "first,second\nB12,{id}\n")
+    expect run_command("forged.csv --same pair.csv").stdout
+      .contains("  [B12, B13\u{fffd}\u{fffd}]\n")
+    expect run_command("forged.csv --same pair.csv --different pair.csv").stderr
+      .ends_with(`: B12 = B13\x0a\x1b` + "\n")
+  })
+}
+
 const header = "id,given_name,family_name,sex,birth_date,birthplace,mother,father\n"
 
 test "a weak link inside a group that's kept is shown too" with scenarios {
@@ -232,6 +263,8 @@ test "one mark keeps twins apart, and each keeps its copy" with scenarios {
 
     == Close calls: 0 ==
 
+    == Settled groups: 0 ==
+
     == Old mergers: 1 ==
 
     Split: [B1, B2] [B3, B4]
@@ -268,6 +301,8 @@ test "it does so when the copies differ in case, or have a blank cell" with scen
 
     == Close calls: 0 ==
 
+    == Settled groups: 0 ==
+
     == Old mergers: 1 ==
 
     Split: [B1, B3] [B2, B4]
@@ -299,6 +334,8 @@ test "a mark says nothing of the same names in another clump" with scenarios {
       B4  Jon  Lund  M  2018-04-20  Easton  Eva Holm  Nils Lund
 
     == Close calls: 0 ==
+
+    == Settled groups: 0 ==
 
     == Old mergers: 2 ==
 
@@ -334,6 +371,8 @@ test "a mark between two clumps tells no names apart" with scenarios {
 
     == Close calls: 0 ==
 
+    == Settled groups: 0 ==
+
     == Old mergers: 1 ==
 
     Split: [B1, B2] [B3]
@@ -364,6 +403,8 @@ test "a mark between two entries of one name covers only those two" with scenari
       B3  Jan  Okafor  M  2021-11-02  Westby  Ada Eze  Chidi Okafor
 
     == Close calls: 0 ==
+
+    == Settled groups: 0 ==
 
     == Old mergers: 1 ==
 
@@ -397,6 +438,8 @@ test "an initial isn't either of the names, and goes where the scores put it" wi
       B4  J.   Okafor  M  2021-11-02  Westby  Ada Eze  Chidi Okafor
 
     == Close calls: 0 ==
+
+    == Settled groups: 0 ==
 
     == Old mergers: 1 ==
 
@@ -437,6 +480,8 @@ test "marks don't chain, and only those that the clerk wrote are counted" with s
 
     == Close calls: 0 ==
 
+    == Settled groups: 0 ==
+
     == Old mergers: 1 ==
 
     Split: [B1, B2, B5] [B3, B4]
@@ -460,6 +505,7 @@ test "an empty register has an empty report" with scenarios {
       "Contradicted evidence: 0 (0 in the old grouping)",
       "== Groups to review: 0 ==",
       "== Close calls: 0 ==",
+      "== Settled groups: 0 ==",
       "== Old mergers: 0 ==",
       "== Entries in a group of their own: 0 ==",
     ]
@@ -503,8 +549,13 @@ fn printed_groups(report: Str) -> List<List<Text>> {
   for line in report.lines() {
     if line.starts_with("==") { section = line }
     if line.starts_with("Group ") { groups.push([]) }
-    if not line.starts_with("  ") { continue }
+    if not line.starts_with("  ") or line.starts_with("  confirmed: ") { continue }
     if section.contains("Close calls") or section.contains("Old mergers") { continue }
+    if section.contains("Settled groups") {
+      groups.push(line[3..line.size - 1].replace(",", "").words().map(id => copy id))
+      continue
+    }
+
     if section.contains("of their own") { groups.push([]) }
     groups[groups.size - 1].push(line.trim().cut(' ').0)
   }

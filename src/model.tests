@@ -198,6 +198,8 @@ fn World.report_lines(self, labels: [Int]) -> List<Text> {
     lines += ["Close call {index + 1}: score {@scores[a][b]}", @entry_line(a), @entry_line(b)]
   }
 
+  lines.push("== Settled groups: 0 ==")
+
   mergers = groups_of(old_labels).filter(members => members.size > 1)
   lines.push("== Old mergers: {mergers.size} ==")
   lines += mergers.flat_map(members => @merger_lines(members, labels))

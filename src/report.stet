@@ -76,7 +76,12 @@ pub fn Report.text(self) -> Text {
     clumps(@entries.size, @old_links, @evidence.confirmations),
   )
 
-  @summary() + @groups_to_review() + @close_calls() + @old_mergers() + @lone_entries()
+  @summary()
+    + @groups_to_review()
+    + @close_calls()
+    + @settled_groups()
+    + @old_mergers()
+    + @lone_entries()
 }
 
 fn Report.summary(self) -> Text {
@@ -96,10 +101,21 @@ fn Report.summary(self) -> Text {
 }
 
 fn Report.groups_to_review(self) -> Text {
-  groups = @new_grouping.groups.filter(members => members.size > 1)
+  groups = @new_grouping.groups.filter(members => members.size > 1 and not @is_settled(members))
   var text = "\n== Groups to review: {groups.size} ==\n"
-  for index, members in groups { text.add("\nGroup {index + 1}\n{@entry_table(members)}") }
+  for index, members in groups {
+    text.add("\nGroup {index + 1}\n{@entry_table(members)}")
+    for _, set in members.group_by(member => @sets.group_of[member]) {
+      if set.size > 1 { text.add("  confirmed: {@id_list(set)}\n") }
+    }
+  }
+
   text
+}
+
+// Whether a group is exactly one confirmed set.
+fn Report.is_settled(self, members: [Size]) -> Bool {
+  members.size > 1 and members == @sets.groups[@sets.group_of[members[0]]]
 }
 
 fn Report.close_calls(self) -> Text {
@@ -110,6 +126,14 @@ fn Report.close_calls(self) -> Text {
     text.add(@entry_table([link.first, link.second]))
   }
 
+  text
+}
+
+fn Report.settled_groups(self) -> Text {
+  groups = @new_grouping.groups.filter(members => @is_settled(members))
+  var text = "\n== Settled groups: {groups.size} ==\n"
+  if not groups.is_empty() { text.add("\n") }
+  for members in groups { text.add("  {@id_list(members)}\n") }
   text
 }
 

@@ -64,7 +64,7 @@ def run(rows, marks):
     def ids(text):
         return re.findall(r"^  (\S+)", text, re.M)
 
-    _, to_review, _, _, alone = re.split(r"^==.*", report, flags=re.M)
+    _, to_review, _, _, _, alone = re.split(r"^==.*", report, flags=re.M)
     groups = [ids(group) for group in to_review.split("\nGroup ")[1:]] + [[id] for id in ids(alone)]
     assert sorted(id for group in groups for id in group) == sorted(row[0] for row in rows)
     group_of = {id: number for number, group in enumerate(groups) for id in group}
