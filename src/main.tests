@@ -597,6 +597,26 @@ fn drawn_marks(edit rng: random.Rng, size: Size) -> List<(Int, Int)> {
   List.filled_by(one_of(edit rng, [0, 0, 1, 3, 8]), _ => one_of(edit rng, pairs))
 }
 
+// Most are of links, as a clerk's would be. None contradicts a mark.
+fn with_drawn_confirmations(edit rng: random.Rng, take world: World) -> World {
+  size = world.rows.size
+  if size < 2 { return world }
+  for _ in 0..one_of(edit rng, [1, 2, 4, 12]) {
+    is_link = rng.below(3) > 0 and not world.links.is_empty()
+    pair = if is_link { one_of(edit rng, world.links) } else { one_of(edit rng, all_pairs(size)) }
+    sets = chain_labels(size, world.confirmations + [pair])
+    if world.marks.all(((a, b)) => sets[a] != sets[b]) { world.confirmations.push(pair) }
+  }
+
+  world
+}
+
+// Each row has its two ids in either order.
+fn pairs_text(edit rng: random.Rng, pairs: [(Int, Int)]) -> Text {
+  rows = pairs.map(((a, b)) => one_of(edit rng, ["E{a},E{b}\n", "E{b},E{a}\n"]))
+  "first,second\n" + rows.join("")
+}
+
 fn register_text(rows: [List<Text>]) -> Text {
   header + rows.map(row => "{row.join(",")}\n").join("")
 }
@@ -656,18 +676,33 @@ fn drawn_register(edit rng: random.Rng) -> World {
   World { marks: drawn_marks(edit rng, rows.size), rows, scores, links }
 }
 
+fn expect_modeled(edit rng: random.Rng, world: World) {
+  marks = pairs_text(edit rng, world.marks)
+  confirmations = pairs_text(edit rng, world.confirmations)
+  command = "made_up.csv --different marks.csv"
+    + if world.confirmations.is_empty() { "" } else { " --same same.csv" }
+  with_sample(() => {
+    write_file("made_up.csv", register_text(world.rows))
+    write_file("marks.csv", marks)
+    write_file("same.csv", confirmations)
+    result = run_command(command)
+    expect result.exit_code == 0
+    world.expect_report(result.stdout)
+    expect run_command(command) == result
+  })
+}
+
 test "the whole report agrees with the model, on drawn registers" (seed: u64) with scenarios {
   var rng = random.new(seed)
   world = drawn_register(edit rng)
-  marks = world.marks.map(((a, b)) => one_of(edit rng, ["E{a},E{b}\n", "E{b},E{a}\n"]))
-  with_sample(() => {
-    write_file("made_up.csv", register_text(world.rows))
-    write_file("marks.csv", "first,second\n" + marks.join(""))
-    result = run_command("made_up.csv --different marks.csv")
-    expect result.exit_code == 0
-    world.expect_report(result.stdout)
-    expect run_command("made_up.csv --different marks.csv") == result
-  })
+  expect_modeled(edit rng, world)
+}
+
+test "it agrees on drawn registers with confirmations" (seed: u64) with scenarios {
+  var rng = random.new(seed)
+  unconfirmed = drawn_register(edit rng)
+  world = with_drawn_confirmations(edit rng, unconfirmed)
+  expect_modeled(edit rng, world)
 }
 
 // The office's own module may score and link in any way, and give its pairs in any order.
@@ -707,9 +742,9 @@ FakeFinder is OldFinder {
 
 fn faked_report(world: World) -> Text {
   marks = world.marks.map(((first, second)) => Mark { first, second })
-  with OldFinder = FakeFinder { world } {
-    review(Register.parse(register_text(world.rows)), marks, [])
-  }
+  confirmations = world.confirmations.map(((first, second)) => Confirmation { first, second })
+  register = Register.parse(register_text(world.rows))
+  with OldFinder = FakeFinder { world } { review(register, marks, confirmations) }
 }
 
 test "the whole report agrees with the model, whatever the old module scores and links" (
@@ -720,11 +755,19 @@ test "the whole report agrees with the model, whatever the old module scores and
   world.expect_report(faked_report(world))
 }
 
+test "it agrees whatever is confirmed as well" (seed: u64) {
+  var rng = random.new(seed)
+  unconfirmed = drawn_scores(edit rng)
+  world = with_drawn_confirmations(edit rng, unconfirmed)
+  world.expect_report(faked_report(world))
+}
+
 // The fake's scores don't depend on the names, so blanking those only stops the marks from telling
 // any apart.
 test "a clump in which no names are told apart is divided as if none were anywhere" (seed: u64) {
   var rng = random.new(seed)
-  world = drawn_scores(edit rng)
+  var world = drawn_scores(edit rng)
+  if each(false, true) { world = with_drawn_confirmations(edit rng, world) }
   var unnamed = copy world
   for edit row in unnamed.rows { row[1] = "" }
 

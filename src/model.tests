@@ -6,6 +6,7 @@ pub data World {
   scores: List<List<Int>>,  // between each two entries
   links: List<(Int, Int)>,  // each with its earlier entry first, as the marks have
   marks: List<(Int, Int)>,
+  confirmations: List<(Int, Int)> = [],
 }
 
 pub fn all_pairs(size: Int) -> List<(Int, Int)> {
@@ -36,8 +37,10 @@ fn groups_of(labels: [Int]) -> List<List<Int>> {
 fn World.old_labels(self) -> List<Int> { chain_labels(@rows.size, @links) }
 
 pub fn World.clump_labels(self) -> List<Int> {
-  chain_labels(@rows.size, @links.filter(((a, b)) => @scores[a][b] > 85))
+  chain_labels(@rows.size, @links.filter(((a, b)) => @scores[a][b] > 85) + @confirmations)
 }
+
+fn World.set_labels(self) -> List<Int> { chain_labels(@rows.size, @confirmations) }
 
 // This knows only the capitals that the tests draw.
 pub fn plain_name(name: Str) -> Text { name.trim().lower_ascii().replace("Ö", "ö") }
@@ -79,6 +82,10 @@ fn World.marks_broken(self, labels: [Int]) -> Int {
   all_pairs(@rows.size).count(((a, b)) => labels[a] == labels[b] and @marks.has((a, b)))
 }
 
+fn World.confirmations_missed(self, labels: [Int]) -> Int {
+  all_pairs(@rows.size).count(((a, b)) => labels[a] != labels[b] and @confirmations.has((a, b)))
+}
+
 // For these entries alone: the net evidence for the pairs that are joined, and the number of
 // groups. Whatever the joined pairs gain isn't contradicted, so higher is better.
 fn World.merit(self, members: [Int], labels: [Int]) -> (Int, Int) {
@@ -86,12 +93,14 @@ fn World.merit(self, members: [Int], labels: [Int]) -> (Int, Int) {
   (joined.sum(((a, b)) => @scores[a][b] - 85), Set.of(members.map(entry => labels[entry])).size)
 }
 
-// The highest merit of a division that obeys the marks. There are too many divisions of 12 to list,
-// so this finds the best for each subset, as one group and the best for the rest. A subset is a
-// number with a bit for each member.
+// The highest merit of a division that obeys the marks and the confirmations. There are too many
+// divisions of 12 to list, so this finds the best for each subset, as one group and the best for
+// the rest. A subset is a number with a bit for each member.
 pub fn World.best_merit(self, members: [Int]) -> (Int, Int) {
   pairs = all_pairs(members.size)
+  confirmed = pairs.filter(((a, b)) => @confirmations.has((members[a], members[b])))
   as_one_group: List<Int?> = List.filled_by(1 << members.size, subset => {
+    if confirmed.any(((a, b)) => ((subset >> a) & 1) != ((subset >> b) & 1)) { return none }
     var gain = 0
     for (a, b) in pairs {
       if ((subset >> a) & (subset >> b) & 1) == 0 { continue }
@@ -102,15 +111,15 @@ pub fn World.best_merit(self, members: [Int]) -> (Int, Int) {
     some(gain)
   })
 
-  var best: List<(Int, Int)> = [(0, 0)]
+  // A subset that parts a confirmed pair has no division.
+  var best: List<(Int, Int)?> = [(0, 0)]
   for subset in 1..as_one_group.size {
-    var highest = (Int.min_value(), 0), group = subset
+    var highest: (Int, Int)? = none, group = subset
     while group > (subset ^ group) {  // This tries each group that has the subset's last member.
-      if as_one_group[group] is some(gain) {
-        (rest_gain, rest_groups) = best[subset ^ group]
-        if (gain + rest_gain, rest_groups + 1) > highest {
-          highest = (gain + rest_gain, rest_groups + 1)
-        }
+      if as_one_group[group] is some(gain)
+          and best[subset ^ group] is some((rest_gain, rest_groups)) {
+        merit = (gain + rest_gain, rest_groups + 1)
+        if merit >= (highest else merit) { highest = merit }
       }
 
       group = (group - 1) & subset
@@ -119,22 +128,30 @@ pub fn World.best_merit(self, members: [Int]) -> (Int, Int) {
     best.push(highest)
   }
 
-  best[best.size - 1]
+  best[best.size - 1] else panic("each confirmed set can be a group")
 }
 
 fn World.entry_line(self, entry: Int) -> Text {
   @rows[entry].map(cell => if cell.is_blank() { "-" } else { cell.trim() }).join(" ")
 }
 
+fn id_list(members: [Int]) -> Text { "[{members.map(entry => "E{entry}").join(", ")}]" }
+
 fn World.merger_lines(self, members: [Int], labels: [Int]) -> List<Text> {
-  parts = groups_of(labels).filter(group => group.any(entry => members.has(entry)))
-  listed = parts.map(part => "[{part.map(entry => "E{entry}").join(", ")}]").join(" ")
+  parts = groups_of(labels)
+    .map(group => group.filter(entry => members.has(entry)))
+    .filter(part => not part.is_empty())
+    .sorted()
+  listed = parts.map(part => id_list(part)).join(" ")
   var lines: List<Text> = [if parts == [members] { "Kept: {listed}" } else { "Split: {listed}" }]
 
   told_apart = @told_apart()
+  sets = @set_labels()
   for (score, a, b) in @links.map(((a, b)) => (@scores[a][b], a, b)).sorted() {
     if not members.has(a) or (labels[a] == labels[b] and score > 85) { continue }
-    outcome = if labels[a] == labels[b] {
+    outcome = if sets[a] == sets[b] {
+      "kept: confirmed as one person"
+    } else if labels[a] == labels[b] {
       "weak, but other links hold the group together"
     } else if @marks.has((a, b)) {
       "cut: marked as different people"
@@ -173,10 +190,15 @@ fn World.close_calls(self, labels: [Int]) -> List<(Int, Int)> {
 // The report for this new grouping, without its blank lines and padding.
 fn World.report_lines(self, labels: [Int]) -> List<Text> {
   old_labels = @old_labels()
-  remark: Text = match @marks_broken(old_labels) {
-    0 => ""
-    1 => ", which breaks 1 mark"
-    broken => ", which breaks {broken} marks"
+  broken = @marks_broken(old_labels)
+  missed = @confirmations_missed(old_labels)
+  breaks = "breaks {broken} mark{if broken == 1 { "" } else { "s" }}"
+  misses = "misses {missed} confirmation{if missed == 1 { "" } else { "s" }}"
+  remark: Text = match (broken, missed) {
+    (0, 0) => ""
+    (_, 0) => ", which {breaks}"
+    (0, _) => ", which {misses}"
+    else => ", which {breaks} and {misses}"
   }
 
   var lines: List<Text> = [
@@ -185,11 +207,13 @@ fn World.report_lines(self, labels: [Int]) -> List<Text> {
       + " ({@contradicted(old_labels)} in the old grouping{remark})",
   ]
 
-  to_review = groups_of(labels).filter(members => members.size > 1)
+  sets = groups_of(@set_labels()).filter(members => members.size > 1)
+  to_review = groups_of(labels).filter(members => members.size > 1 and not sets.has(members))
   lines.push("== Groups to review: {to_review.size} ==")
   for index, members in to_review {
     lines.push("Group {index + 1}")
     lines += members.map(entry => @entry_line(entry))
+    lines += sets.filter(set => members.has(set[0])).map(set => "confirmed: {id_list(set)}")
   }
 
   calls = @close_calls(labels)
@@ -198,7 +222,9 @@ fn World.report_lines(self, labels: [Int]) -> List<Text> {
     lines += ["Close call {index + 1}: score {@scores[a][b]}", @entry_line(a), @entry_line(b)]
   }
 
-  lines.push("== Settled groups: 0 ==")
+  settled = groups_of(labels).filter(members => sets.has(members))
+  lines.push("== Settled groups: {settled.size} ==")
+  lines += settled.map(members => id_list(members))
 
   mergers = groups_of(old_labels).filter(members => members.size > 1)
   lines.push("== Old mergers: {mergers.size} ==")
@@ -209,13 +235,22 @@ fn World.report_lines(self, labels: [Int]) -> List<Text> {
   lines + alone.map(members => @entry_line(members[0]))
 }
 
-// Reads only which entries are under each "Group" line, since several groupings may be as good.
+// Reads only which entries are under each "Group" line or in each settled group, since several
+// groupings may be as good.
 fn printed_labels(size: Size, lines: [Text]) -> List<Int> {
-  var labels = List.filled_by(size, entry => Int(entry)), group = size
+  var labels = List.filled_by(size, entry => Int(entry)), group = size, section = ""
   for line in lines {
-    if line.starts_with("== Close calls") { break }
-    if line.starts_with("Group ") { group += 1 }
-    if line.cut(' ').0.trim_prefix("E").to_int() is some(entry) { labels[entry] = group }
+    if line.starts_with("==") { section = line }
+    if line.starts_with("Group ") or line.starts_with("[") { group += 1 }
+    var ids = List<Str>()
+    if section.starts_with("== Groups to review") { ids = [line.cut(' ').0] }
+    if section.starts_with("== Settled") and line.starts_with("[") {
+      ids = line[1..line.size - 1].split_text(", ")
+    }
+
+    for id in ids {
+      if id.trim_prefix("E").to_int() is some(entry) { labels[entry] = group }
+    }
   }
 
   labels
@@ -227,12 +262,15 @@ pub fn World.expect_report(self, report: Str) {
   labels = printed_labels(@rows.size, lines)
   expect lines == @report_lines(labels)
 
-  fully_marked = World { ..self, marks: @marks + @told_apart() }
-  expect fully_marked.marks_broken(labels) == 0
+  sets = @set_labels()
+  told_apart = @told_apart().filter(((a, b)) => sets[a] != sets[b])
+  fully_marked = World { ..self, marks: @marks + told_apart }
+  expect fully_marked.marks_broken(labels) == 0 and @confirmations_missed(labels) == 0
   clumps = @clump_labels()
   expect all_pairs(@rows.size).all(((a, b)) => labels[a] != labels[b] or clumps[a] == clumps[b])
   old_labels = @old_labels()
-  expect @marks_broken(old_labels) > 0 or @contradicted(labels) <= @contradicted(old_labels)
+  is_old_valid = @marks_broken(old_labels) == 0 and @confirmations_missed(old_labels) == 0
+  expect not is_old_valid or @contradicted(labels) <= @contradicted(old_labels)
   for members in groups_of(clumps) {
     if members.size <= 12 {
       expect @merit(members, labels) == fully_marked.best_merit(members)
