@@ -497,6 +497,288 @@ test "marks don't chain, and only those that the clerk wrote are counted" with s
   expect_printed(rows, "B1,B3\nB4,B5\nB2,B4", report)
 }
 
+// Each option is given only if its file has a row.
+fn expect_answered(rows: Str, marks: Str, same: Str, expected: CommandResult) {
+  var command: Text = "made_up.csv"
+  if marks != "" { command.add(" --different marks.csv") }
+  if same != "" { command.add(" --same same.csv") }
+  with_sample(() => {
+    write_file("made_up.csv", "{header}{rows}\n")
+    write_file("marks.csv", "first,second\n{marks}\n")
+    write_file("same.csv", "first,second\n{same}\n")
+    expect run_command(command) == expected
+  })
+}
+
+test "close calls are listed from 80 up, once for each two groups" with scenarios {
+  rows = """
+    B1,Ella,Moss,F,2019-01-24,Northam,Rosa Vidal,Anton Moss
+    B2,Ella,Moss,F,2019-01-24,General Hospital,Rosa Moss,Anton Moss
+    B3,Ivan,Petrov,M,2020-12-27,Westby,Ada Kral,Luis Petrov
+    B4,,Petrov,M,2020-12-27,Westby,Ada Kral,Luis Petrov
+    B5,Ivan,Petrov,M,2020-12-27,Westby,Ada Kral,Luis Petrov
+    B6,Anna,Berg,F,2019-03-04,Northam,Eva Lind,Olof Berg
+    B7,Clara,Berg,F,2019-03-04,Northam,Eva Lind,Olof Berg
+    B8,Mei,Tanaka,F,2018-05-09,Southey,Yui Sato,Ken Tanaka
+    B9,,Tanaka,F,2018-09-05,Southey,Yui Sato,
+    """
+  report = """
+    Entries: 9
+    Contradicted evidence: 0 (21 in the old grouping)
+
+    == Groups to review: 1 ==
+
+    Group 1
+      B3  Ivan  Petrov  M  2020-12-27  Westby  Ada Kral  Luis Petrov
+      B5  Ivan  Petrov  M  2020-12-27  Westby  Ada Kral  Luis Petrov
+
+    == Close calls: 2 ==
+
+    Close call 1: score 85
+      B3  Ivan  Petrov  M  2020-12-27  Westby  Ada Kral  Luis Petrov
+      B4  -     Petrov  M  2020-12-27  Westby  Ada Kral  Luis Petrov
+
+    Close call 2: score 80
+      B1  Ella  Moss  F  2019-01-24  Northam           Rosa Vidal  Anton Moss
+      B2  Ella  Moss  F  2019-01-24  General Hospital  Rosa Moss   Anton Moss
+
+    == Settled groups: 0 ==
+
+    == Old mergers: 4 ==
+
+    Split: [B1] [B2]
+      B1  B2  score 80  cut: not alike enough
+
+    Split: [B3, B5] [B4]
+      B3  B4  score 85  cut: not alike enough
+      B4  B5  score 85  cut: not alike enough
+
+    Split: [B6] [B7]
+      B6  B7  score 75  cut: not alike enough
+
+    Split: [B8] [B9]
+      B8  B9  score 79  cut: not alike enough
+
+    == Entries in a group of their own: 7 ==
+
+      B1  Ella   Moss    F  2019-01-24  Northam           Rosa Vidal  Anton Moss
+      B2  Ella   Moss    F  2019-01-24  General Hospital  Rosa Moss   Anton Moss
+      B4  -      Petrov  M  2020-12-27  Westby            Ada Kral    Luis Petrov
+      B6  Anna   Berg    F  2019-03-04  Northam           Eva Lind    Olof Berg
+      B7  Clara  Berg    F  2019-03-04  Northam           Eva Lind    Olof Berg
+      B8  Mei    Tanaka  F  2018-05-09  Southey           Yui Sato    Ken Tanaka
+      B9  -      Tanaka  F  2018-09-05  Southey           Yui Sato    -
+    """
+  expect_answered(rows, marks: "", same: "", expected: CommandResult { stdout: "{report}\n" })
+}
+
+test "a chain of confirmations settles a group, and a mark ends a close call" with scenarios {
+  rows = """
+    B1,Ella,Moss,F,2019-01-24,Northam,Rosa Vidal,Anton Moss
+    B2,Ella,Moss,F,2019-01-24,General Hospital,Rosa Moss,Anton Moss
+    B3,,Moss,F,2019-01-24,Northam,Rosa Vidal,Anton Moss
+    B4,,Berg,F,2019-03-04,Northam,Eva Lind,Olof Berg
+    B5,,Berg,F,2019-03-04,Northam,Eva Lind,Olof Berg
+    """
+  report = """
+    Entries: 5
+    Contradicted evidence: 25 (25 in the old grouping, which breaks 1 mark)
+
+    == Groups to review: 0 ==
+
+    == Close calls: 0 ==
+
+    == Settled groups: 1 ==
+
+      [B1, B2, B3]
+
+    == Old mergers: 2 ==
+
+    Kept: [B1, B2, B3]
+      B2  B3  score 65  kept: confirmed as one person
+      B1  B2  score 80  kept: confirmed as one person
+      B1  B3  score 85  kept: confirmed as one person
+
+    Split: [B4] [B5]
+      B4  B5  score 85  cut: marked as different people
+
+    == Entries in a group of their own: 2 ==
+
+      B4  -  Berg  F  2019-03-04  Northam  Eva Lind  Olof Berg
+      B5  -  Berg  F  2019-03-04  Northam  Eva Lind  Olof Berg
+    """
+  expect_answered(rows, marks: "B4,B5", same: "B2,B1\nB2,B3\nB1,B2", expected: CommandResult {
+    stdout: "{report}\n",
+  })
+}
+
+test "a group with an entry that isn't confirmed stays to be reviewed" with scenarios {
+  rows = """
+    B1,Ella,Moss,F,2019-01-24,Northam,Rosa Vidal,Anton Moss
+    B2,Ella,Moss,F,2019-01-24,Northam,Rosa Moss,Anton Moss
+    B3,Ella,Moss,F,2019-01-24,Northam,Rosa Vidal,
+    """
+  report = """
+    Entries: 3
+    Contradicted evidence: 2 (2 in the old grouping)
+
+    == Groups to review: 1 ==
+
+    Group 1
+      B1  Ella  Moss  F  2019-01-24  Northam  Rosa Vidal  Anton Moss
+      B2  Ella  Moss  F  2019-01-24  Northam  Rosa Moss   Anton Moss
+      B3  Ella  Moss  F  2019-01-24  Northam  Rosa Vidal  -
+      confirmed: [B1, B2]
+
+    == Close calls: 0 ==
+
+    == Settled groups: 0 ==
+
+    == Old mergers: 1 ==
+
+    Kept: [B1, B2, B3]
+      B2  B3  score 83  weak, but other links hold the group together
+      B1  B2  score 85  kept: confirmed as one person
+
+    == Entries in a group of their own: 0 ==
+    """
+  expect_answered(rows, marks: "", same: "B1,B2", expected: CommandResult { stdout: "{report}\n" })
+}
+
+test "a confirmation joins entries that the old module never linked" with scenarios {
+  rows = """
+    B1,Mei,Tanaka,F,2018-05-09,Southey,Yui Sato,Ken Tanaka
+    B2,Mai,Tanka,F,2018-09-05,Southey,Yui Satou,Ken Tanaka
+    B3,Mei,Tanaka,F,2018-05-09,Southey,Yui Sato,Ken Tanaka
+    B4,Rin,Tanaka,F,2018-05-09,Southey,Yui Sato,Ken Tanaka
+    """
+  report = """
+    Entries: 4
+    Contradicted evidence: 0 (20 in the old grouping, which misses 1 confirmation)
+
+    == Groups to review: 1 ==
+
+    Group 1
+      B1  Mei  Tanaka  F  2018-05-09  Southey  Yui Sato   Ken Tanaka
+      B2  Mai  Tanka   F  2018-09-05  Southey  Yui Satou  Ken Tanaka
+      B3  Mei  Tanaka  F  2018-05-09  Southey  Yui Sato   Ken Tanaka
+      confirmed: [B1, B2]
+
+    == Close calls: 0 ==
+
+    == Settled groups: 0 ==
+
+    == Old mergers: 1 ==
+
+    Split: [B1, B3] [B4]
+      B1  B4  score 75  cut: not alike enough
+      B3  B4  score 75  cut: not alike enough
+
+    == Entries in a group of their own: 1 ==
+
+      B4  Rin  Tanaka  F  2018-05-09  Southey  Yui Sato  Ken Tanaka
+    """
+  expect_answered(rows, marks: "", same: "B1,B2", expected: CommandResult { stdout: "{report}\n" })
+}
+
+test "the old grouping may both break a mark and miss a confirmation" with scenarios {
+  rows = """
+    B1,Jan,Okafor,M,2021-11-02,Westby,Ada Eze,Chidi Okafor
+    B2,Jon,Okafor,M,2021-11-02,Westby,Ada Eze,Chidi Okafor
+    B3,J.,Okafor,M,2021-11-02,Westby,Ada Eze,Chidi Okafor
+    B4,Luis,Ortega,M,2022-01-30,Northam,Rosa Vidal,Hugo Ortega
+    B5,Luis,Marsh,M,2022-01-30,Easton,Kate Marsh,Tom Marsh
+    """
+  report = """
+    Entries: 5
+    Contradicted evidence: 45 (0 in the old grouping, which breaks 1 mark and misses 1 confirmation)
+
+    == Groups to review: 0 ==
+
+    == Close calls: 0 ==
+
+    == Settled groups: 2 ==
+
+      [B2, B3]
+      [B4, B5]
+
+    == Old mergers: 1 ==
+
+    Split: [B1] [B2, B3]
+      B1  B3  score 90  cut: outweighed by other scores or a mark
+      B1  B2  score 95  cut: marked as different people
+
+    == Entries in a group of their own: 1 ==
+
+      B1  Jan  Okafor  M  2021-11-02  Westby  Ada Eze  Chidi Okafor
+    """
+  expect_answered(rows, marks: "B1,B2", same: "B3,B2\nB4,B5\nB5,B4", expected: CommandResult {
+    stdout: "{report}\n",
+  })
+}
+
+test "a confirmation outranks names told apart, but only within its set" with scenarios {
+  rows = """
+    B1,Jan,Okafor,M,2021-11-02,Westby,Ada Eze,Chidi Okafor
+    B2,Jan,Okafor,M,2021-11-02,Westby,Ada Eze,Chidi Okafor
+    B3,Jon,Okafor,M,2021-11-02,Westby,Ada Eze,
+    B4,Jon,Okafor,M,2021-11-02,Westby,Ada Eze,Chidi Okafor
+    """
+  report = """
+    Entries: 4
+    Contradicted evidence: 54 (0 in the old grouping, which breaks 1 mark)
+
+    == Groups to review: 0 ==
+
+    == Close calls: 1 ==
+
+    Close call 1: score 100
+      B1  Jan  Okafor  M  2021-11-02  Westby  Ada Eze  Chidi Okafor
+      B2  Jan  Okafor  M  2021-11-02  Westby  Ada Eze  Chidi Okafor
+
+    == Settled groups: 1 ==
+
+      [B1, B4]
+
+    == Old mergers: 1 ==
+
+    Split: [B1, B4] [B2] [B3]
+      B1  B3  score 93   cut: marked as different people
+      B2  B3  score 93   cut: a mark tells these names apart
+      B2  B4  score 95   cut: a mark tells these names apart
+      B3  B4  score 98   cut: outweighed by other scores or a mark
+      B1  B2  score 100  cut: outweighed by other scores or a mark
+
+    == Entries in a group of their own: 2 ==
+
+      B2  Jan  Okafor  M  2021-11-02  Westby  Ada Eze  Chidi Okafor
+      B3  Jon  Okafor  M  2021-11-02  Westby  Ada Eze  -
+    """
+  expect_answered(rows, marks: "B1,B3", same: "B1,B4", expected: CommandResult {
+    stdout: "{report}\n",
+  })
+}
+
+test "twins who are both confirmed with a third entry stop the run" with scenarios {
+  rows = """
+    B1,Jan,Okafor,M,2021-11-02,Westby,Ada Eze,Chidi Okafor
+    B2,J.,Okafor,M,2021-11-02,Westby,Ada Eze,Chidi Okafor
+    B3,Jon,Okafor,M,2021-11-02,Westby,Ada Eze,Chidi Okafor
+    """
+  message = "B1 and B3 are marked as different people, but confirmed as one: B1 = B2 = B3"
+  expect_answered(rows, marks: "B3,B1", same: "B1,B2\nB3,B2", expected: refusal(1, message))
+}
+
+test "so does a confirmation of an unknown id" with scenarios {
+  rows = """
+    B1,Ella,Moss,F,2019-01-24,Northam,Rosa Vidal,Anton Moss
+    B2,Ella,Moss,F,2019-01-24,General Hospital,Rosa Moss,Anton Moss
+    B3,,Moss,F,2019-01-24,Northam,Rosa Vidal,Anton Moss
+    """
+  message = "same.csv: line 3: no entry has the id B9"
+  expect_answered(rows, marks: "", same: "B1,B2\nB3,B9", expected: refusal(1, message))
+}
+
 test "an empty register has an empty report" with scenarios {
   with_sample(() => {
     write_file("empty.csv", header)
