@@ -54,22 +54,36 @@ def save(name, header, rows):
         csv.writer(file).writerows([header] + rows)
 
 
-def run(rows, marks):
-    """Returns the report and its groups, which have to hold each entry once and obey the marks."""
+def start(rows, marks, same):
     save("births.csv", COLUMNS, rows)
     save("marks.csv", ["first", "second"], marks)
+    save("same.csv", ["first", "second"], list(same))
     command = [os.environ["PROGRAM"], "births.csv", "--different", "marks.csv"]
-    report = subprocess.run(command, check=True, stdout=subprocess.PIPE, text=True).stdout
+    return subprocess.run(command + (["--same", "same.csv"] if same else []), capture_output=True, text=True)
 
-    def ids(text):
-        return re.findall(r"^  (\S+)", text, re.M)
 
-    _, to_review, _, _, _, alone = re.split(r"^==.*", report, flags=re.M)
+def run(rows, marks, same=()):
+    """Returns the report and its groups, which have to hold each entry once and obey the clerk."""
+    result = start(rows, marks, same)
+    assert result.returncode == 0, result.stderr
+    report = result.stdout
+
+    _, to_review, _, settled, _, alone = re.split(r"^==.*", report, flags=re.M)
     groups = [ids(group) for group in to_review.split("\nGroup ")[1:]] + [[id] for id in ids(alone)]
+    groups += [listed.split(", ") for listed in re.findall(r"\[(.*)\]", settled)]
     assert sorted(id for group in groups for id in group) == sorted(row[0] for row in rows)
     group_of = {id: number for number, group in enumerate(groups) for id in group}
     assert all(group_of[a] != group_of[b] for a, b in marks)
+    assert all(group_of[a] == group_of[b] for a, b in same)
     return report, groups
+
+
+def ids(text):
+    return re.findall(r"^  (?!confirmed:)(\S+)", text, re.M)
+
+
+def chain(ids):
+    return list(zip(ids, ids[1:]))
 
 
 def look_like_twins(a, b):
@@ -98,6 +112,15 @@ def finds_the_true_people(family_count):
 
     rng.shuffle(rows)
     report, groups = run(rows, marks)
+
+    # A clerk who knows the true people confirms them, and marks every close call between two.
+    person_of = {id: number for number, person in enumerate(people) for id in person}
+    same = [pair for person in people for pair in chain(person)]
+    calls = [ids(call) for call in re.findall(r"^Close call .*\n(.*\n.*)", report, re.M)]
+    answers = [[a, b] for a, b in calls if person_of[a] != person_of[b]]
+    second_report, second_groups = run(rows, marks + answers, same)
+    assert sorted(map(sorted, second_groups)) == sorted(people)
+    assert "== Groups to review: 0 ==\n\n== Close calls: 0 ==" in second_report
 
     # Copies that look like twins score 75, and each scores 95 with the original. That's a tie, so
     # one of the two is left out of the group.
@@ -143,7 +166,30 @@ def keeps_many_copies_of_twins_apart(copies):
         assert report.count("cut: a mark tells these names apart") == copies * copies - len(marks)
 
 
+def keeps_large_confirmed_sets_whole(copies):
+    """The twins' copies are confirmed, with one misspelt as the other twin and one unlike either."""
+    child = child_of("Berg")
+    jans, jons = ([f"{name}{number}" for number in range(copies)] for name in ["Jan", "Jon"])
+    rows = [[id, id[:3]] + child[1:] for id in jans + jons]
+    rows += [["Misspelt", "Jon"] + child[1:], ["Unlike"] + child_of("Holm")]
+    rng.shuffle(rows)
+    jans += ["Misspelt", "Unlike"]
+    report, groups = run(rows, [["Jan0", "Jon0"]], chain(jans) + chain(jons[: copies // 2]))
+    assert sorted(map(sorted, groups)) == [sorted(jans), sorted(jons)]
+    assert "== Groups to review: 1 ==" in report and "== Settled groups: 1 ==" in report
+
+
+def prints_all_of_a_long_contradiction(length):
+    rows = [[f"C{number}"] + child_of("Berg") for number in range(length)]
+    in_order = [row[0] for row in rows]
+    result = start(rows, [[in_order[-1], in_order[0]]], chain(in_order))
+    assert (result.returncode, result.stdout) == (1, "")
+    assert result.stderr.endswith(f": {' = '.join(in_order)}\n"), result.stderr[-200:]
+
+
 finds_the_true_people(int(sys.argv[1]) if len(sys.argv) > 1 else 70_000)
 takes_apart_one_long_chain(3000)
 divides_one_large_clump(1000)
 keeps_many_copies_of_twins_apart(500)
+keeps_large_confirmed_sets_whole(500)
+prints_all_of_a_long_contradiction(100_000)
