@@ -7,6 +7,7 @@ const min_score = 80
 
 // Returns the best link between each two groups that make a close call, with the best first.
 pub fn find(links: [Pair], grouping: Grouping, marks: [Mark], told_apart: ToldApart) -> List<Pair> {
+  require told_apart.entry_count() == grouping.group_of.size
   require every link in links { link.second < grouping.group_of.size }
   require every mark in marks { mark.second < grouping.group_of.size }
 
@@ -42,7 +43,27 @@ pub fn find(links: [Pair], grouping: Grouping, marks: [Mark], told_apart: ToldAp
   })
 
   var calls = List<Pair>(), listed = Set<(Size, Size)>()
-  for link in undecided.sorted_by(link => (-link.score, link.first, link.second)) {
+  ordered = undecided.sorted_by(link => (-link.score, link.first, link.second))
+  for at, link in ordered {
+    invariant every call in calls { ordered[..at].has(call) }
+    invariant every call in calls { listed.has(groups_of(grouping, call.first, call.second)) }
+    invariant every groups in listed {
+      any call in calls { groups_of(grouping, call.first, call.second) == groups }
+    }
+
+    invariant every done in ordered[..at] {
+      any call in calls {
+        runs_between(call, grouping, done.first, done.second) and not is_better(done, call)
+      }
+    }
+
+    invariant every j, later in calls {
+      every i in 0..j {
+        not runs_between(calls[i], grouping, later.first, later.second)
+          and not is_better(later, calls[i])
+      }
+    }
+
     if listed.add(groups_of(grouping, link.first, link.second)) { calls.push(link) }
   }
 

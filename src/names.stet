@@ -93,6 +93,8 @@ pub spec fn ToldApart.follows_from(
   }
 }
 
+pub fn ToldApart.entry_count(self) -> Size { @numbers.size }
+
 // Whether the given names of these two entries are told apart.
 pub fn ToldApart.has(self, a: Size, b: Size) -> Bool {
   @pairs.has(lower_first(@numbers[a], @numbers[b]))

@@ -108,12 +108,9 @@ fn made_valid(evidence: Evidence, grouping: Grouping) -> Grouping {
     identical(result, grouping)
   }
 
-  claim is_mended(
-    result,
-    grouping,
-    confirmed_sets(evidence.entry_count, evidence.confirmations),
-    evidence.marks,
-  )
+  claim if confirmed_sets(evidence.entry_count, evidence.confirmations) returns sets {
+    is_mended(result, grouping, sets, evidence.marks)
+  }
 
   if evidence.allows(grouping) { return grouping }
   sets = confirmed_sets(evidence.entry_count, evidence.confirmations)

@@ -115,6 +115,11 @@ fn Report.groups_to_review(self) -> Text {
 
 // Whether a group is exactly one confirmed set.
 fn Report.is_settled(self, members: [Size]) -> Bool {
+  // **No entry escapes review unless it's confirmed with the rest of its group.**
+  claim if result {
+    every member in members { @sets.joins(members[0], member) }
+  }
+
   members.size > 1 and members == @sets.groups[@sets.group_of[members[0]]]
 }
 
