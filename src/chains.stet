@@ -43,11 +43,7 @@ pub fn chained(
   claim is_chained(result, pairs, min_score, confirmations)
 
   var forest = Forest.new(entry_count)
-  for at, confirmed in confirmations {
-    invariant every done in confirmations[..at] {
-      forest.roots[done.first] == forest.roots[done.second]
-    }
-
+  for confirmed in confirmations {
     invariant every other: Grouping {
       if other.group_of.size == entry_count and joins_confirmed(confirmations, other) {
         forest.is_within(other)

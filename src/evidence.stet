@@ -138,8 +138,6 @@ pub fn Evidence.cost_by_clump(self, connected: Grouping, grouping: Grouping) -> 
 
   var costs = List.filled(connected.groups.size, 0)
   for pair in @pairs {
-    invariant costs.size == connected.groups.size
-
     if connected.joins(pair.first, pair.second) {
       costs[connected.group_of[pair.first]] += pair.cost(grouping)
     }
