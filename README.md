@@ -2,7 +2,8 @@
 Groups likely duplicate birth entries for a clerk to review. An old Go module scores pairs of
 entries, and joins every chain of similar ones, which lumps twins and cousins together. This command
 keeps its scores, but weighs them as evidence for and against, and chooses groups that contradict as
-little evidence as it can. It also shows the weak links behind each old merger.
+little evidence as it can. It also shows the close calls, and the weak links behind each old merger.
+A clerk's answers are obeyed on the next run, so each run shows only what's left to decide.
 
 ## Running it
 Building needs Stet, Go 1.23 or later, and a C compiler. Keep main.foreign beside the program.
@@ -10,8 +11,9 @@ Building needs Stet, Go 1.23 or later, and a C compiler. Keep main.foreign besid
     stet build
     tmp/main sample/births.csv --different sample/different.csv
 
-That prints [sample/report.txt](sample/report.txt), which has the groups to review, then each old
-merger, and then the entries that are in a group of their own. Here's one of its old mergers:
+That prints [sample/report.txt](sample/report.txt), which has the groups to review, the close calls,
+the settled groups, each old merger, and the entries that are in a group of their own. Here's one of
+its old mergers:
 
     Split: [B01, B03] [B02]
       B02  B03  score 72  cut: not alike enough
@@ -24,9 +26,71 @@ merger, and then the entries that are in a group of their own. Here's one of its
   are nearly the same, such as Jan and Jon, look like a slip of the pen, so they need a mark.
   One mark covers their copies too, but **a copy whose given name is spelt another way still needs
   its own mark**, or it may be grouped with the wrong twin. "What a mark covers" has the rule.
-- **The exit code** is 1 for a mistake in a file, 2 for a wrong option or a file that can't be read
-  as text, and 3 if the old module gives no usable answer or the report can't be written. If the
-  old module crashes, it's 101, and no report is printed.
+- **`--same`** names a CSV with the same two columns. Each row is a *confirmation*: the ids of two
+  entries that are one person. It's optional too, and can be repeated.
+- **The exit code** is 1 for a mistake in a file or for confirmations that contradict a mark, 2 for
+  a wrong option or a file that can't be read as text, and 3 if the old module gives no usable
+  answer or the report can't be written. If the old module crashes, it's 101, and no report is
+  printed.
+
+## A clerk's round
+The files for this round are in sample/round/.
+
+**1. Run it.**
+
+    tmp/main sample/round/births.csv
+
+Read two sections of [the report](sample/round/before.txt). The groups to review are probably one
+person each. The close calls were left apart, but only just.
+
+    == Groups to review: 1 ==
+
+    Group 1
+      B1  Ivan  Petrov  M  2020-12-27  Westby  Ada Kral  Luis Petrov
+      B2  Ivan  Petrow  M  2020-12-27  Westby  Ada Kral  Luis Petrov
+
+    == Close calls: 2 ==
+
+    Close call 1: score 85
+      B3  -  Berg  F  2019-03-04  Northam  Eva Lind  Olof Berg
+      B4  -  Berg  F  2019-03-04  Northam  Eva Lind  Olof Berg
+
+    Close call 2: score 80
+      B5  Ella  Moss  F  2019-01-24  Northam           Rosa Vidal  Anton Moss
+      B6  Ella  Moss  F  2019-01-24  General Hospital  Rosa Moss   Anton Moss
+
+**2. Record the answers.** Say that the papers show one Ivan and one Ella, and that the Bergs are
+twins. Put each pair that's one person in same.csv. For a group of three, two rows will do.
+
+    first,second
+    B1,B2
+    B5,B6
+
+Put each pair that's two people in different.csv. Leave out any pair that you aren't sure of.
+
+    first,second
+    B3,B4
+
+**3. Run it again,** with both files. Keep them, add to them, and give them on every later run.
+
+    tmp/main sample/round/births.csv --same sample/round/same.csv --different sample/round/different.csv
+
+[Now](sample/round/after.txt) there's nothing left to decide:
+
+    == Groups to review: 0 ==
+
+    == Close calls: 0 ==
+
+    == Settled groups: 2 ==
+
+      [B1, B2]
+      [B5, B6]
+
+If a new entry later joins a settled group, the group comes back for review, with a line such as
+`confirmed: [B1, B2]` to show what's been checked. If your answers contradict each other, there's no
+report, and the message shows the rows to look at. Take out the one that's wrong, or the mark:
+
+    duplicates: B1 and B3 are marked as different people, but confirmed as one: B1 = B2 = B3
 
 ## How it decides
 The old module, in oldfinder/, scores a pair from 0 to 100, and links it at 65 or more. It's a
@@ -35,18 +99,19 @@ stand-in, since the office's own wasn't supplied, and only src/old_finder.go cal
 Each point above 85 is evidence that two entries are one person, and each point below is evidence
 against. A grouping *contradicts* the evidence against the pairs that it joins, and the evidence for
 those that it parts. The pairs that count are the old links, and every pair within a *clump*, which
-is a set of entries that links above 85 connect.
+is a set of entries that links above 85 and confirmations connect.
 
 Each clump is divided by moving entries, and splitting and merging groups, until no step helps. A
 clump of up to 12 entries is then searched in full, so it gets the best division there is. A larger
 one may not. It gets a limited number of trials, each of which forces an entry into another group,
-lets the rest settle, and is kept if that helped. It gets the old grouping, with its marked pairs
-parted, if that's better still. Here and below, two entries whose names are told apart are a marked
-pair too.
+lets the rest settle, and is kept if that helped. It gets the *mended* old grouping if that's better
+still: the old one, with each confirmed set moved to its first entry, and then its marked pairs
+parted. Here and below, two entries whose names are told apart are a marked pair too, unless they're
+in one confirmed set.
 
 A made-up register of 100,000 entries takes about 2 seconds. A million take about 100 seconds and
 700 MB, with most of that time in the old module. A clump costs by the square of its size: 5,000
-identical entries take 6 seconds and 900 MB.
+identical entries take 6 seconds and 900 MB, and a confirmed set of 5,000 takes nearly as much.
 
 **Don't number the names in test data.** Child1, Child2 and so on look like slips of each other, so
 on one birth date they make one huge clump. 15,000 such entries took 37 seconds and 5 GB.
@@ -54,7 +119,8 @@ on one birth date they make one huge clump. 15,000 such entries took 37 seconds 
 ## What a mark covers
 When a mark's two entries are in one clump and have different given names, neither of them blank,
 the mark *tells those two names apart* in that clump. No entry of the clump with the one name shares
-a group with an entry that has the other. Any other mark covers only its own two entries.
+a group with an entry that has the other, unless the two are in one confirmed set. Any other mark
+covers only its own two entries.
 - Given names are compared whole, ignoring case and spaces at either end. "JAN" is Jan. "J.", "Jna"
   and "Jan Erik" aren't, and go where the scores put them.
 - A mark says nothing of any other clump. Nor do marks chain: telling Jan from Jon, and Jon from
@@ -64,29 +130,54 @@ a group with an entry that has the other. Any other mark covers only its own two
 - A link that's cut for this reads `cut: a mark tells these names apart`, and a pair that a clerk
   wrote reads `cut: marked as different people`. "Breaks N marks" counts only the latter.
 
+## What a confirmation covers
+Confirmations chain, and the entries that they chain are a *confirmed set*. A set always shares a
+group, whatever the scores, even if the old module never linked it.
+- A group may therefore span old groups. Under "Old mergers", brackets hold only that merger's own
+  entries, and a weak link within a set reads `kept: confirmed as one person`.
+- Confirmations outrank names told apart, but only within one set. If a Jan who was misspelt Jon is
+  confirmed with Jan, any other Jan or Jon stays out of that group until confirmed too.
+- A confirmed pair still counts in both totals by its score, so confirming can raise them.
+- An old grouping is *valid* if it breaks no mark and joins every confirmed pair. "Misses N
+  confirmations" counts the distinct pairs written that it parts.
+- A group that's exactly one confirmed set is *settled*, and is listed by its ids alone.
+
+## Close calls
+Two groups, even of one entry, make a close call if an old link of 80 or more runs between them.
+Links between names told apart are ignored, and so are two groups with a written mark between them.
+Each two groups are shown once, by their best link. The best link and the order of the list go by
+the highest score, then the register's order of the earlier entry, and then of the later. Groups
+count in pairs, so 1,000 identical entries with no given name make half a million close calls.
+
 ## What's proved
 These hold whatever scores and links the Go code gives, on every run that prints a report. They're
 proved of the groups, totals and lists that the report is written from, and not of its text.
 - Every entry is in exactly one group.
-- No group holds two entries that a mark names, or whose given names a mark tells apart in their
-  clump, however large it is.
+- Entries that confirmations chain share a group, however large their clump is.
+- No group holds two entries that a mark names. Nor does one hold two whose given names a mark tells
+  apart in their clump, however large it is, unless they're in one confirmed set.
+- A contradiction is found just when a confirmed set holds both entries of a mark, and then no
+  report is written. The chain in its message is only tested.
 - The entries that are taken to be told apart are just those that "What a mark covers" gives. Which
   spellings are the same name, or blank, is only tested.
-- If the old grouping breaks no mark, the new one contradicts no more evidence than it does. If it
-  breaks some, that holds of the old grouping with its marked pairs parted.
+- If the old grouping is valid, the new one contradicts no more evidence than it does. If it isn't,
+  that holds of the mended old grouping.
 - The pairs that count are the old links and every pair within a clump, each once, and no others.
-- A new group is part of one clump, and so of one old group. So twins are never merged unless a
-  chain of links above 85 connects them, whatever else is in the register.
+- A new group is part of one clump. So twins are never merged unless a chain of links above 85 and
+  confirmations connects them, whatever else is in the register. If the old grouping misses no
+  confirmation, a new group is part of one old group.
+- The close calls are just those that "Close calls" gives, each by its best link and in that order.
+- A group counts as settled only if all its entries are in one confirmed set.
 - An old group's weak links are just its links that are cut or that score 85 or less, each once and
   with the weakest first.
 - Given the weights between up to 12 entries, the search finds a division that contradicts the
-  least, and has the most groups of any that do. Filling in those weights from the scores and the
-  marks, and turning the division back into groups, are only tested.
+  least, and has the most groups of any that do. Filling in those weights from the scores, the
+  marks and the confirmed sets, and turning the division back into groups, are only tested.
 - No two entries have the same id, and an id leads to its own entry.
 
 The search of a larger clump isn't proved. Every clump's division goes through proved code on every
-run, which parts any marked pair, and gives that clump its old grouping, with its marked pairs
-parted, if that's better.
+run, which joins any confirmed set, parts any marked pair, and gives that clump its mended old
+grouping if that's better.
 
 No original is changed: the compiler checks that the command only reads files, and the Go code runs
 in a sandbox that is granted none.
@@ -100,17 +191,21 @@ Nothing is proved about the Go code, so the run stops with exit code 3 unless:
 The proofs above rely on these checks. That a good answer passes them is only tested.
 
 ## What's only tested
-- Reading the files, including that every row becomes an entry or a mark, and is passed on.
+- Reading the files, including that every row becomes an entry, a mark or a confirmation, and is
+  passed on.
 - The Go code, that it's asked about the right entries, and that its links and scores are passed on
   unchanged.
 - That telling names apart in one clump changes no other clump's division.
 - The report's text, and the number 85 itself, which the claims take from the code. A plain model,
   src/model.tests, works out both totals and every line from the printed groups. It's tried on drawn
   registers of up to 24 entries with the real Go code, and on drawn scores and links with a fake.
-- That a clump of up to 12 entries ends up with the best division that obeys the marks. That's
-  compared with the model at every size from 2 to 12, and in each drawn report.
+- That a clump of up to 12 entries ends up with the best division that obeys the marks and the
+  confirmations. That's compared with the model in each drawn report, and with marks alone at every
+  size from 2 to 12.
+- That a contradiction's chain is made of confirmations, and that none is shorter.
 - How good a larger clump's division is. No move or merge improves it at 13 to 20 entries. At 13 and
   14, with marks, it's the best for every drawn clump of identical entries, and for at least 97 in
   100 drawn clumps of twins' copies.
 - That a run finishes. test/large.py tries 100,000 entries, a chain of 3,000 and clumps of 1,000.
-  One of those is of twins' copies, with one mark and then with a mark for every pair.
+  One of those is of twins' copies, with one mark and then with a mark for every pair. It also
+  takes the 100,000 through a clerk's round, and tries confirmed sets of 500.

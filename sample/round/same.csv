@@ -1,0 +1,3 @@
+first,second
+B1,B2
+B5,B6
