@@ -24,7 +24,7 @@ None.
 ## Other rules
 - A tie parts, since merging two people is the greater harm. So if an entry has two copies that
   misspell its given name in different places, they score as twins do, and one is left out. The
-  report shows that as a cut link with a high score.
+  report shows that as a close call with a high score.
 - Many vague copies may outweigh a clear difference. Twins Jack and Jill, with the same sex and
   three entries for "J.", become one group. The clerk sees the weak link, and can mark it.
 - An entry that fits two marked twins equally goes with one of them, by the register's order. Only

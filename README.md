@@ -73,7 +73,8 @@ Put each pair that's two people in different.csv. Leave out any pair that you ar
 
 **3. Run it again,** with both files. Keep them, add to them, and give them on every later run.
 
-    tmp/main sample/round/births.csv --same sample/round/same.csv --different sample/round/different.csv
+    tmp/main sample/round/births.csv \
+      --same sample/round/same.csv --different sample/round/different.csv
 
 [Now](sample/round/after.txt) there's nothing left to decide:
 
@@ -146,8 +147,8 @@ group, whatever the scores, even if the old module never linked it.
 Two groups, even of one entry, make a close call if an old link of 80 or more runs between them.
 Links between names told apart are ignored, and so are two groups with a written mark between them.
 Each two groups are shown once, by their best link. The best link and the order of the list go by
-the highest score, then the register's order of the earlier entry, and then of the later. Groups
-count in pairs, so 1,000 identical entries with no given name make half a million close calls.
+the highest score, then the register's order of the earlier entry, and then of the later. Nothing
+limits the list: 1,000 identical entries with no given name make half a million close calls.
 
 ## What's proved
 These hold whatever scores and links the Go code gives, on every run that prints a report. They're
