@@ -5,7 +5,8 @@ None.
 
 ## Rules that must always hold
 1. Every entry appears in exactly one group.
-2. No original is changed.
+2. No original is changed. So `--save` never replaces the register, or a file of marks or
+   confirmations that the run reads, by any name.
 3. Two entries never share a group if a mark names them, or tells their given names apart in their
    clump, even through a third entry, and however large the clump is. The one exception is for
    names told apart, between two entries of one confirmed set.
@@ -20,6 +21,10 @@ None.
 8. Entries confirmed as one person always share a group, even through a third entry, and however
    large the clump is.
 9. If a confirmed set holds both entries of a mark, no report is printed.
+10. The saved table has every entry exactly once, and two entries have the same `group` just when
+    the report puts them in one group.
+11. The file that `--save` names is either the whole new table or as it was before, never half
+    written.
 
 ## Other rules
 - A tie parts, since merging two people is the greater harm. So if an entry has two copies that
@@ -56,3 +61,10 @@ None.
 - No other cell is checked, so an impossible date is compared as it's written. Extra columns are
   ignored.
 - The old module may give its pairs in any order.
+- The table is saved before the report is printed. So a run whose report can't be written exits with
+  3 and has still saved the table. A run that's refused for its input, or for the old module's
+  answer, saves nothing.
+- A `--save` file that's also an input is one that can't be saved, so the exit code is 3. A mistake
+  in the input is reported first.
+- A `--save` file that's a symbolic link stays one, and the file that it leads to is replaced. A
+  named pipe is refused, since it could be left with half a table.
