@@ -1,7 +1,7 @@
-// duplicates BIRTHS [--different MARKS]... [--same CONFIRMATIONS]...
+// duplicates BIRTHS [--different MARKS]... [--same CONFIRMATIONS]... [--save FILE]
 //
 // Reads a register of births, and prints groups of likely duplicates for a clerk to review, and the
-// weak links behind each of the old module's mergers.
+// weak links behind each of the old module's mergers. It can also save the groups as a table.
 import cli
 import io
 import system
@@ -9,6 +9,7 @@ import ./contradiction
 import ./evidence {
   Confirmation, Evidence, Mark, clumps, confirmed_sets, parts_marked, within_old_groups,
 }
+import ./group_table { Row }
 import ./grouping { Grouping }
 import ./names { ToldApart, added_marks_keep_the_rules }
 import ./old_finder
@@ -21,10 +22,14 @@ data Options {
   births: cli.File,           // the register, as CSV
   different: List<cli.File>,  // pairs of ids that are different people, as CSV
   same: List<cli.File>,       // pairs of ids that are one person, as CSV
+  save: cli.File?,            // save the groups to this file as CSV, replacing what's there
 }
 
 Options is cli.Cli {
-  births as "BIRTHS", different as "--different MARKS", same as "--same CONFIRMATIONS"
+  births as "BIRTHS"
+  different as "--different MARKS"
+  same as "--same CONFIRMATIONS"
+  save as "--save FILE"
 }
 
 const bad_input: u8 = 1
@@ -63,7 +68,9 @@ fn contradicted_by(chain: [Int], births: Register) -> Failure {
   Failure { exit_code: bad_input, message: system.unquoted_line(reason) }
 }
 
-fn review(births: Register, marks: [Mark], confirmations: [Confirmation]) -> Text {
+data Findings { report: Text, rows: List<Row> }
+
+fn review(births: Register, marks: [Mark], confirmations: [Confirmation]) -> Findings {
   proved require parts_marked(marks, confirmed_sets(births.entries.size, confirmations))
 
   entries = births.entries
@@ -82,7 +89,7 @@ fn review(births: Register, marks: [Mark], confirmations: [Confirmation]) -> Tex
   proof added_marks_keep_the_rules(
     told_apart, entries, answer.links, marks, evidence, old_grouping, new_grouping,
   )
-  Report {
+  report = Report {
     entries,
     marks,
     told_apart,
@@ -91,7 +98,27 @@ fn review(births: Register, marks: [Mark], confirmations: [Confirmation]) -> Tex
     old_links: answer.links,
     old_grouping,
     new_grouping,
-  }.text()
+  }
+
+  Findings { report: report.text(), rows: report.rows() }
+}
+
+fn unsaved(file: cli.File, reason: LogLine) -> Failure {
+  Failure { exit_code: unfinished, message: "{file} can't be saved: {reason}" }
+}
+
+fn save_table(file: cli.File, rows: [Row], inputs: [cli.File]) {
+  {
+    for input in inputs {
+      if io.is_same_file(file.path(), input.path()) {
+        fail unsaved(file, "it would replace the input {input}")
+      }
+    }
+
+    io.save(file.path(), group_table.text(rows))
+  } catch io.Error(e) {
+    fail unsaved(file, "{e.reason}")
+  }
 }
 
 fn run(options: Options) {
@@ -102,18 +129,23 @@ fn run(options: Options) {
     fail contradicted_by(chain, births)
   }
 
-  output = review(births, marks, confirmations) catch _ {
+  findings = review(births, marks, confirmations) catch _ {
     fail Failure { exit_code: unfinished, message: "the old module gave no usable answer" }
   }
 
-  io.with_stdout(add => add(output)) catch e {
+  if options.save is some(file) {
+    save_table(file, findings.rows, inputs: [options.births] + options.different + options.same)
+  }
+
+  io.with_stdout(add => add(findings.report)) catch e {
     fail Failure { exit_code: unfinished, message: "the report is incomplete: {e}" }
   }
 }
 
 fn main() -> u8 {
-  // **No original is changed.** The Go code is granted no files at all.
-  claim never uses files except [files.read]
+  // **The table is the only file that's changed, and it's replaced whole or not at all.** The Go
+  // code is granted no files at all.
+  claim never uses files except [files.read, io.save]
 
   options = cli.read<Options>("duplicates") catch e { return cli.report(e) }
   run(options) catch e { return io.report(e.exit_code, "duplicates: {e.message}") }

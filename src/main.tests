@@ -1,4 +1,5 @@
 // These tests run the real main on a simulated machine.
+import file_details
 import random
 import server/scenarios { CommandResult, run_command, write_file }
 import ./evidence { Pair }
@@ -9,6 +10,7 @@ import ./register { Entry }
 const births: Str = embed "../sample/births.csv"
 const different: Str = embed "../sample/different.csv"
 const sample_report: Str = embed "../sample/report.txt"
+const sample_table: Str = embed "../sample/groups.csv"
 
 fn with_sample(scene: fn()) {
   scenarios.run(
@@ -808,6 +810,35 @@ test "nothing is printed if it fails to score a clump" with scenarios {
   })
 }
 
+test "saving replaces the file with the table, and prints the same report" with scenarios {
+  with_sample(() => {
+    write_file("groups.csv", "last round's table\n".repeat(100))
+    expect run_command("births.csv --different different.csv --save groups.csv")
+      == CommandResult { stdout: sample_report }
+    expect scenarios.read_file("groups.csv") == sample_table
+  })
+}
+
+test "the table never replaces an input, by any name" with scenarios {
+  no_pairs = "first,second\n"
+  inputs: List<(Text, Text)> = [
+    ("births.csv", births),
+    ("different.csv", different),
+    ("more.csv", no_pairs),
+    ("same.csv", no_pairs),
+  ]
+  command = "births.csv --different different.csv --different more.csv --same same.csv"
+  input = inputs[each(0..4)].0
+  file = each(copy input, "./{input}", "/here/{input}", "link.csv")
+  with_sample(() => {
+    for (name, text) in inputs { write_file(name, text) }
+    file_details.make_symlink(system.any_path(input), "link.csv")
+    expect run_command("{command} --save {file}")
+      == refusal(3, "{file} can't be saved: it would replace the input {input}")
+    expect inputs.all(((name, text)) => scenarios.read_file(name) == text)
+  })
+}
+
 // With so few values, generated entries are often duplicates, twins or cousins of each other.
 table GivenName | text: Str {
   jan           | "Jan"
@@ -1026,7 +1057,7 @@ fn faked_report(world: World) -> Text {
   marks = world.marks.map(((first, second)) => Mark { first, second })
   confirmations = world.confirmations.map(((first, second)) => Confirmation { first, second })
   register = Register.parse(register_text(world.rows))
-  with OldFinder = FakeFinder { world } { review(register, marks, confirmations) }
+  with OldFinder = FakeFinder { world } { review(register, marks, confirmations).report }
 }
 
 test "the whole report agrees with the model, whatever the old module scores and links" (

@@ -7,6 +7,7 @@ import ./evidence {
   Evidence, Mark, Pair, are_pairs_that_count, clumps, confirmed_sets, contradicted, has_no_repeats,
   is_valid, joins_confirmed, parts_marked,
 }
+import ./group_table { Row, Status }
 import ./grouping { Grouping, is_within }
 import ./names { ToldApart, keeps_names_apart }
 import ./register { Entry }
@@ -84,6 +85,21 @@ pub fn Report.text(self) -> Text {
     + @lone_entries()
 }
 
+// The same groups, as the rows of a table.
+pub fn Report.rows(self) -> List<Row> {
+  statuses = @new_grouping.groups.map(members => @status(members))
+  List.filled_by(@entries.size, entry => {
+    group = @new_grouping.group_of[entry]
+    first = @new_grouping.groups[group][0]
+    Row { id: @entries[entry].id, group: @entries[first].id, status: statuses[group] }
+  })
+}
+
+// This decides a group's section in the report too, so that the table can't disagree with it.
+fn Report.status(self, members: [Size]) -> Status {
+  if members.size == 1 { :alone } else if @is_settled(members) { :settled } else { :review }
+}
+
 fn Report.summary(self) -> Text {
   broken = Set.of(@marks).count(mark => @old_grouping.joins(mark.first, mark.second))
   missed = Set.of(@evidence.confirmations)
@@ -101,7 +117,7 @@ fn Report.summary(self) -> Text {
 }
 
 fn Report.groups_to_review(self) -> Text {
-  groups = @new_grouping.groups.filter(members => members.size > 1 and not @is_settled(members))
+  groups = @new_grouping.groups.filter(members => @status(members) is :review)
   var text = "\n== Groups to review: {groups.size} ==\n"
   for index, members in groups {
     text.add("\nGroup {index + 1}\n{@entry_table(members)}")
@@ -135,7 +151,7 @@ fn Report.close_calls(self) -> Text {
 }
 
 fn Report.settled_groups(self) -> Text {
-  groups = @new_grouping.groups.filter(members => @is_settled(members))
+  groups = @new_grouping.groups.filter(members => @status(members) is :settled)
   var text = "\n== Settled groups: {groups.size} ==\n"
   if not groups.is_empty() { text.add("\n") }
   for members in groups { text.add("  {@id_list(members)}\n") }
@@ -143,7 +159,8 @@ fn Report.settled_groups(self) -> Text {
 }
 
 fn Report.lone_entries(self) -> Text {
-  alone = @new_grouping.groups.filter(members => members.size == 1).map(members => members[0])
+  alone =
+    @new_grouping.groups.filter(members => @status(members) is :alone).map(members => members[0])
   var text = "\n== Entries in a group of their own: {alone.size} ==\n"
   if not alone.is_empty() { text.add("\n{@entry_table(alone)}") }
   text
