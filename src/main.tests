@@ -839,6 +839,176 @@ test "the table never replaces an input, by any name" with scenarios {
   })
 }
 
+test "the table has each entry's group and status, in the register's order" with scenarios {
+  rows = """
+    B6,Ella,Moss,F,2019-01-24,Northam,Rosa Vidal,Anton Moss
+    B2,Ivan,Petrov,M,2020-12-27,Westby,Ada Kral,Luis Petrov
+    B3,Jan,Okafor,M,2021-11-02,Westby,Ada Eze,Chidi Okafor
+    B4,Jon,Okafor,M,2021-11-02,Westby,Ada Eze,Chidi Okafor
+    B5,Ella,Moss,F,2019-01-24,General Hospital,Rosa Moss,Anton Moss
+    B1,Ivan,Petrow,M,2020-12-27,Westby,Ada Kral,Luis Petrov
+    B7,Ivan,Petrov,M,2020-12-27,Westby,Ada Kral,
+
+    """
+  report = """
+    Entries: 7
+    Contradicted evidence: 15 (5 in the old grouping, which breaks 1 mark)
+
+    == Groups to review: 1 ==
+
+    Group 1
+      B2  Ivan  Petrov  M  2020-12-27  Westby  Ada Kral  Luis Petrov
+      B1  Ivan  Petrow  M  2020-12-27  Westby  Ada Kral  Luis Petrov
+      B7  Ivan  Petrov  M  2020-12-27  Westby  Ada Kral  -
+      confirmed: [B2, B1]
+
+    == Close calls: 0 ==
+
+    == Settled groups: 1 ==
+
+      [B6, B5]
+
+    == Old mergers: 3 ==
+
+    Kept: [B6, B5]
+      B6  B5  score 80  kept: confirmed as one person
+
+    Kept: [B2, B1, B7]
+      no weak links
+
+    Split: [B3] [B4]
+      B3  B4  score 95  cut: marked as different people
+
+    == Entries in a group of their own: 2 ==
+
+      B3  Jan  Okafor  M  2021-11-02  Westby  Ada Eze  Chidi Okafor
+      B4  Jon  Okafor  M  2021-11-02  Westby  Ada Eze  Chidi Okafor
+
+    """
+  saved = """
+    id,group,status
+    B6,B6,settled
+    B2,B2,review
+    B3,B3,alone
+    B4,B4,alone
+    B5,B6,settled
+    B1,B2,review
+    B7,B2,review
+
+    """
+  with_sample(() => {
+    write_file("births.csv", "{header}{rows}")
+    write_file("marks.csv", "first,second\nB3,B4\n")
+    write_file("same.csv", "first,second\nB5,B6\nB1,B2\n")
+    expect run_command("births.csv --different marks.csv --same same.csv --save groups.csv")
+      == CommandResult { stdout: report }
+    expect scenarios.read_file("groups.csv") == saved
+    expect run_command("groups.csv")
+      == refusal(1, "groups.csv: the header has no column named given_name")
+  })
+}
+
+test "ids are saved as they were written, over a longer table" with scenarios {
+  rows = """
+    "12,a",Nora,Lund,F,2018-04-20,Easton,Eva Holm,Nils Lund
+    "Ö""7",Nora,Lund,F,2018-04-20,Easton,Eva Holm,Nils Lund
+    007,Erik,Lund,M,2018-04-20,Easton,Eva Holm,Nils Lund
+
+    """
+  report = """
+    Entries: 3
+    Contradicted evidence: 0 (40 in the old grouping)
+
+    == Groups to review: 1 ==
+
+    Group 1
+      12,a  Nora  Lund  F  2018-04-20  Easton  Eva Holm  Nils Lund
+      Ö"7   Nora  Lund  F  2018-04-20  Easton  Eva Holm  Nils Lund
+
+    == Close calls: 0 ==
+
+    == Settled groups: 0 ==
+
+    == Old mergers: 1 ==
+
+    Split: [12,a, Ö"7] [007]
+      12,a  007  score 65  cut: not alike enough
+      Ö"7   007  score 65  cut: not alike enough
+
+    == Entries in a group of their own: 1 ==
+
+      007  Erik  Lund  M  2018-04-20  Easton  Eva Holm  Nils Lund
+
+    """
+  saved = """
+    id,group,status
+    "12,a","12,a",review
+    "Ö""7","12,a",review
+    007,007,alone
+
+    """
+  old_rows = List.filled_by(9, index => "B{index + 1},B{index + 1},alone\n")
+  with_sample(() => {
+    write_file("births.csv", "{header}{rows}")
+    write_file("groups.csv", "id,group,status\n{old_rows.join("")}")
+    expect run_command("births.csv --save groups.csv") == CommandResult { stdout: report }
+    expect scenarios.read_file("groups.csv") == saved
+  })
+}
+
+test "an empty register's table is the header alone" with scenarios {
+  report = """
+    Entries: 0
+    Contradicted evidence: 0 (0 in the old grouping)
+
+    == Groups to review: 0 ==
+
+    == Close calls: 0 ==
+
+    == Settled groups: 0 ==
+
+    == Old mergers: 0 ==
+
+    == Entries in a group of their own: 0 ==
+
+    """
+  with_sample(() => {
+    write_file("births.csv", header)
+    expect run_command("births.csv --save groups.csv") == CommandResult { stdout: report }
+    expect scenarios.read_file("groups.csv") == "id,group,status\n"
+  })
+}
+
+test "no report is printed if the table's folder is missing, and none is made" with scenarios {
+  rows = """
+    B6,Ella,Moss,F,2019-01-24,Northam,Rosa Vidal,Anton Moss
+    B2,Ivan,Petrov,M,2020-12-27,Westby,Ada Kral,Luis Petrov
+
+    """
+  with_sample(() => {
+    write_file("births.csv", "{header}{rows}")
+    expect run_command("births.csv --save missing/groups.csv")
+      == refusal(3, "missing/groups.csv can't be saved: no such file or folder")
+    expect not io.exists("missing")
+  })
+}
+
+test "a run that's refused for its input saves nothing" with scenarios {
+  rows = """
+    B3,Jan,Okafor,M,2021-11-02,Westby,Ada Eze,Chidi Okafor
+    B4,Jon,Okafor,M,2021-11-02,Westby,Ada Eze,Chidi Okafor
+
+    """
+  with_sample(() => {
+    write_file("births.csv", "{header}{rows}")
+    write_file("marks.csv", "first,second\nB3,B4\n")
+    write_file("same.csv", "first,second\nB3,B4\n")
+    expect run_command("births.csv --different marks.csv --same same.csv --save groups.csv")
+      == refusal(1, "B3 and B4 are marked as different people, but confirmed as one: B3 = B4")
+    expect run_command("groups.csv") == refusal(2, `"groups.csv": no such file or folder`)
+  })
+}
+
 // With so few values, generated entries are often duplicates, twins or cousins of each other.
 table GivenName | text: Str {
   jan           | "Jan"
