@@ -1171,7 +1171,8 @@ fn expect_modeled(edit rng: random.Rng, world: World) {
     result = run_command(command)
     expect result.exit_code == 0
     world.expect_report(result.stdout)
-    expect run_command(command) == result
+    expect run_command("{command} --save groups.csv") == result
+    expect scenarios.read_file("groups.csv") == world.table_for(result.stdout)
   })
 }
 
@@ -1223,11 +1224,14 @@ FakeFinder is OldFinder {
   }
 }
 
+// This also checks the table against the report.
 fn faked_report(world: World) -> Text {
   marks = world.marks.map(((first, second)) => Mark { first, second })
   confirmations = world.confirmations.map(((first, second)) => Confirmation { first, second })
   register = Register.parse(register_text(world.rows))
-  with OldFinder = FakeFinder { world } { review(register, marks, confirmations).report }
+  findings = with OldFinder = FakeFinder { world } { review(register, marks, confirmations) }
+  expect group_table.text(findings.rows) == world.table_for(findings.report)
+  findings.report
 }
 
 test "the whole report agrees with the model, whatever the old module scores and links" (

@@ -1,5 +1,5 @@
-// A slow, plain model of the report, written from README.md and NOTES.md. It shares no code and no
-// constant with the program. The entry at position 3 has the id E3.
+// A slow, plain model of the report and the table, written from README.md and NOTES.md. It shares
+// no code and no constant with the program. The entry at position 3 has the id E3.
 
 pub data World {
   rows: List<List<Text>>,   // each entry's cells, with its id first
@@ -256,9 +256,28 @@ fn printed_labels(size: Size, lines: [Text]) -> List<Int> {
   labels
 }
 
+fn unpadded_lines(report: Str) -> List<Text> {
+  report.lines().filter(line => line != "").map(line => line.words().list().join(" "))
+}
+
+// The table that has to be saved with this report.
+pub fn World.table_for(self, report: Str) -> Text {
+  lines = unpadded_lines(report)
+  groups = groups_of(printed_labels(@rows.size, lines))
+  var text: Text = "id,group,status\n"
+  for entry in 0..@rows.size {
+    members = groups.first_where(group => group.has(entry)) else panic("it has a label")
+    is_settled = lines.has(id_list(members))
+    status = if is_settled { "settled" } else if members == [entry] { "alone" } else { "review" }
+    text.add("E{entry},E{members[0]},{status}\n")
+  }
+
+  text
+}
+
 // Expects the printed groups to keep the rules, and every other word to be what follows from them.
 pub fn World.expect_report(self, report: Str) {
-  lines = report.lines().filter(line => line != "").map(line => line.words().list().join(" "))
+  lines = unpadded_lines(report)
   labels = printed_labels(@rows.size, lines)
   expect lines == @report_lines(labels)
 
