@@ -1009,6 +1009,43 @@ test "a run that's refused for its input saves nothing" with scenarios {
   })
 }
 
+const save_sample: Str = "births.csv --different different.csv --save groups.csv"
+const last_table: Str = "id,group,status\nB01,B01,alone\n"
+
+test "nor is the last table touched if the run stops early" with scenarios {
+  (options, exit_code) = each(("--same births.csv", 1), ("--same none.csv", 2), ("", 3))
+  if exit_code == 3 { OldFinder.find.answer_next(:malformed) }
+  with_sample(() => {
+    write_file("groups.csv", last_table)
+    expect run_command("{save_sample} {options}").exit_code == exit_code
+    expect scenarios.read_file("groups.csv") == last_table
+  })
+}
+
+test "a disk that fills up leaves the last table, and no report is printed" with scenarios {
+  room = each(0, sample_table.size / 2, sample_table.size - 1)
+  with_sample(() => {
+    write_file("groups.csv", last_table)
+    names = io.list_names(".")
+    scenarios.main_host().edit_disk(disk => { disk.free_bytes = room })
+    expect run_command(save_sample) == refusal(3, "groups.csv can't be saved: the disk is full")
+    expect scenarios.read_file("groups.csv") == last_table
+    expect io.list_names(".") == names
+  })
+}
+
+test "a kill, a power cut or a failing disk never leaves half a table" with scenarios {
+  has_last_table = each(false, true)
+  with_sample(() => {
+    if has_last_table { write_file("groups.csv", last_table) }
+    scenarios.check_all_or_nothing(save_sample)
+  })
+}
+
+test "two runs that save to one file leave the whole table of one" with scenarios {
+  with_sample(() => scenarios.check_concurrent(save_sample, "births.csv --save groups.csv"))
+}
+
 // With so few values, generated entries are often duplicates, twins or cousins of each other.
 table GivenName | text: Str {
   jan           | "Jan"
