@@ -58,7 +58,7 @@ def start(rows, marks, same):
     save("births.csv", COLUMNS, rows)
     save("marks.csv", ["first", "second"], marks)
     save("same.csv", ["first", "second"], list(same))
-    command = [os.environ["PROGRAM"], "births.csv", "--different", "marks.csv"]
+    command = [os.environ["PROGRAM"], "births.csv", "--different", "marks.csv", "--save", "groups.csv"]
     return subprocess.run(command + (["--same", "same.csv"] if same else []), capture_output=True, text=True)
 
 
@@ -69,13 +69,30 @@ def run(rows, marks, same=()):
     report = result.stdout
 
     _, to_review, _, settled, _, alone = re.split(r"^==.*", report, flags=re.M)
-    groups = [ids(group) for group in to_review.split("\nGroup ")[1:]] + [[id] for id in ids(alone)]
-    groups += [listed.split(", ") for listed in re.findall(r"\[(.*)\]", settled)]
+    sections = {
+        "review": [ids(group) for group in to_review.split("\nGroup ")[1:]],
+        "alone": [[id] for id in ids(alone)],
+        "settled": [listed.split(", ") for listed in re.findall(r"\[(.*)\]", settled)],
+    }
+    groups = [group for section in sections.values() for group in section]
     assert sorted(id for group in groups for id in group) == sorted(row[0] for row in rows)
     group_of = {id: number for number, group in enumerate(groups) for id in group}
     assert all(group_of[a] != group_of[b] for a, b in marks)
     assert all(group_of[a] == group_of[b] for a, b in same)
+    check_table(rows, sections)
     return report, groups
+
+
+def check_table(rows, sections):
+    position = {row[0]: at for at, row in enumerate(rows)}
+    lines = [None] * len(rows)
+    for status, groups in sections.items():
+        for group in groups:
+            first = min(group, key=position.get)
+            for id in group:
+                lines[position[id]] = f"{id},{first},{status}\n"
+    with open("groups.csv", newline="") as file:
+        assert file.read() == "id,group,status\n" + "".join(lines)
 
 
 def ids(text):

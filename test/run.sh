@@ -7,6 +7,32 @@ cp "$sample/births.csv" "$sample/different.csv" .
 "$PROGRAM" births.csv --different different.csv > report
 diff "$sample/report.txt" report
 
+# Saving gives the same report, even if the register comes down a pipe.
+cat births.csv | "$PROGRAM" /dev/stdin --different different.csv --save groups.csv > report
+diff "$sample/report.txt" report
+cmp "$sample/groups.csv" groups.csv
+
+# None of these can be saved to. The first four are inputs.
+ln -s births.csv symbolic
+ln births.csv hard
+mkdir folder
+mkfifo pipe
+for file in births.csv ./different.csv symbolic hard folder pipe missing/groups.csv /dev/full; do
+  code=0
+  "$PROGRAM" births.csv --different different.csv --save "$file" > report 2> err || code=$?
+  test "$code" = 3
+  test ! -s report
+  grep -qF "$file can't be saved" err
+done
+test ! -e missing
+
+# A link stays one, and the file that it leads to is replaced.
+echo old > folder/groups.csv
+ln -s folder/groups.csv latest
+"$PROGRAM" births.csv --different different.csv --save latest > report
+test -L latest
+cmp "$sample/groups.csv" folder/groups.csv
+
 # The originals are unchanged.
 cmp births.csv "$sample/births.csv"
 cmp different.csv "$sample/different.csv"
@@ -25,3 +51,9 @@ test "$code" = 2
 code=0
 "$PROGRAM" births.csv > /dev/full 2> err || code=$?
 test "$code" = 3
+
+# The table has been saved by then.
+code=0
+"$PROGRAM" births.csv --different different.csv --save first.csv > /dev/full 2> err || code=$?
+test "$code" = 3
+cmp "$sample/groups.csv" first.csv
