@@ -109,7 +109,9 @@ fn unsaved(file: cli.File, reason: LogLine) -> Failure {
 
 fn save_table(file: cli.File, rows: [Row], inputs: [cli.File]) {
   {
-    for input in inputs {
+    for at, input in inputs {
+      invariant every done in inputs[..at] { is_known_apart(file.path(), done) }
+
       if io.is_same_file(file.path(), input.path()) {
         fail unsaved(file, "it would replace the input {input}")
       }
@@ -121,7 +123,30 @@ fn save_table(file: cli.File, rows: [Row], inputs: [cli.File]) {
   }
 }
 
+// Whether `path` has been compared with this input, and was found to be another file.
+spec fn is_known_apart(path: Path, input: cli.File) -> Bool {
+  io.is_same_file(path, input.path()) returned false
+}
+
 fn run(options: Options) {
+  // **No original is changed.**
+  claim before io.save(path, _, _) {
+    is_known_apart(path, options.births)
+      and every input in options.different + options.same { is_known_apart(path, input) }
+  }
+
+  // What's saved is the whole table, once and durably, and only for input that was accepted.
+  claim io.save.calls.size <= 1
+  claim before io.save(path, saved, is_durable) {
+    options.save is some(file)
+      and is_durable
+      and path == file.path()
+      and any review(_, _, _) returned found { saved == group_table.text(found.rows).bytes }
+  }
+
+  // **No report is printed unless the table that was asked for has been saved.**
+  claim before io.with_stdout(_) { options.save is none or io.save returned _ }
+
   births = read_register(options.births)
   marks = options.different.flat_map(file => read_marks(file, births))
   confirmations = options.same.flat_map(file => read_confirmations(file, births))
@@ -146,6 +171,7 @@ fn main() -> u8 {
   // **The table is the only file that's changed, and it's replaced whole or not at all.** The Go
   // code is granted no files at all.
   claim never uses files except [files.read, io.save]
+  claim never uses io.save except [run]
 
   options = cli.read<Options>("duplicates") catch e { return cli.report(e) }
   run(options) catch e { return io.report(e.exit_code, "duplicates: {e.message}") }

@@ -87,6 +87,41 @@ pub fn Report.text(self) -> Text {
 
 // The same groups, as the rows of a table.
 pub fn Report.rows(self) -> List<Row> {
+  proved require @new_grouping.group_of.size == @entries.size, @sets.group_of.size == @entries.size
+  proved require every b, later in @entries {
+    every a in 0..b { @entries[a].id != later.id }
+  }
+
+  // **The table has every entry exactly once,** in the register's order.
+  claim result.size == @entries.size
+  claim every entry, row in result { row.id == @entries[entry].id }
+
+  // **Two entries have the same `group` just when the report puts them in one group.**
+  claim every a, a_row in result {
+    every b, b_row in result { (a_row.group == b_row.group) == @new_grouping.joins(a, b) }
+  }
+
+  // A group is named after its first entry.
+  claim every entry, row in result {
+    any first in 0..=entry {
+      row.group == @entries[first].id
+        and @new_grouping.joins(first, entry)
+        and every earlier in 0..first { not @new_grouping.joins(earlier, entry) }
+    }
+  }
+
+  claim every entry, row in result {
+    (row.status is :alone)
+      == every other in 0..result.size { other == entry or not @new_grouping.joins(entry, other) }
+  }
+
+  // **No entry is saved as settled unless it's confirmed with all that share its `group`.**
+  claim every a, a_row in result {
+    every b, b_row in result {
+      if a_row.status is :settled and a_row.group == b_row.group { @sets.joins(a, b) }
+    }
+  }
+
   statuses = @new_grouping.groups.map(members => @status(members))
   List.filled_by(@entries.size, entry => {
     group = @new_grouping.group_of[entry]
