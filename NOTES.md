@@ -67,4 +67,5 @@ None.
 - A `--save` file that's also an input is one that can't be saved, so the exit code is 3. A mistake
   in the input is reported first.
 - A `--save` file that's a symbolic link stays one, and the file that it leads to is replaced. A
-  named pipe is refused, since it could be left with half a table.
+  named pipe is refused, since it could be left with half a table. A path under /dev, such as
+  /dev/stdout, can't be replaced, so it's written to directly.

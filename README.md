@@ -28,10 +28,12 @@ its old mergers:
   its own mark**, or it may be grouped with the wrong twin. "What a mark covers" has the rule.
 - **`--same`** names a CSV with the same two columns. Each row is a *confirmation*: the ids of two
   entries that are one person. It's optional too, and can be repeated.
+- **`--save`** names a file to write the groups to, as a table. It's optional, and doesn't change
+  the report. See "The saved table".
 - **The exit code** is 1 for a mistake in a file or for confirmations that contradict a mark, 2 for
   a wrong option or a file that can't be read as text, and 3 if the old module gives no usable
-  answer or the report can't be written. If the old module crashes, it's 101, and no report is
-  printed.
+  answer, the table can't be saved or the report can't be written. If the old module crashes, it's
+  101, and no report is printed.
 
 ## A clerk's round
 The files for this round are in sample/round/.
@@ -93,6 +95,29 @@ report, and the message shows the rows to look at. Take out the one that's wrong
 
     duplicates: B1 and B3 are marked as different people, but confirmed as one: B1 = B2 = B3
 
+## The saved table
+To load the groups into a spreadsheet or another system, add `--save`:
+
+    tmp/main sample/births.csv --different sample/different.csv --save groups.csv
+
+That writes [this table](sample/groups.csv) as UTF-8 CSV, with a row for each entry in the
+register's order:
+
+    id,group,status
+    B01,B01,review
+    B02,B02,alone
+    B03,B01,review
+
+- `group` is the id of the group's first entry. `status` is `review` for an entry under "Groups to
+  review", `settled` for one under "Settled groups", and `alone` for one in a group of its own.
+- Ids are exactly as in the register, and are quoted only if they hold a comma, a quote or a line
+  break. **Import the id columns as text,** or a spreadsheet may turn 007 into 7, and run an id that
+  starts with `=` as a formula.
+- A file that's already there is replaced without asking, whole or not at all. But the register, and
+  any marks or confirmations that the run reads, are never replaced.
+- If the table can't be saved, as when its folder is missing or it would replace an input, no report
+  is printed and the exit code is 3. A run that's refused for its input saves nothing.
+
 ## How it decides
 The old module, in oldfinder/, scores a pair from 0 to 100, and links it at 65 or more. It's a
 stand-in, since the office's own wasn't supplied, and only src/old_finder.go calls it.
@@ -152,7 +177,8 @@ limits the list: 1,000 identical entries with no given name make half a million 
 
 ## What's proved
 These hold whatever scores and links the Go code gives, on every run that prints a report. They're
-proved of the groups, totals and lists that the report is written from, and not of its text.
+proved of the groups, totals and lists that the report and the table are written from, and not of
+their text.
 - Every entry is in exactly one group.
 - Entries that confirmations chain share a group, however large their clump is.
 - No group holds two entries that a mark names. Nor does one hold two whose given names a mark tells
@@ -175,13 +201,20 @@ proved of the groups, totals and lists that the report is written from, and not 
   least, and has the most groups of any that do. Filling in those weights from the scores, the
   marks and the confirmed sets, and turning the division back into groups, are only tested.
 - No two entries have the same id, and an id leads to its own entry.
+- The table has each entry once, in the register's order. Two entries have the same `group` just
+  when they're in one group, and it's the id of that group's first entry.
+- An entry's status is `alone` just when no other is in its group, and `settled` only if its whole
+  group is in one confirmed set. That every such group of two or more is `settled` is only tested.
 
 The search of a larger clump isn't proved. Every clump's division goes through proved code on every
 run, which joins any confirmed set, parts any marked pair, and gives that clump its mended old
 grouping if that's better.
 
-No original is changed: the compiler checks that the command only reads files, and the Go code runs
-in a sandbox that is granted none.
+No original is changed: the compiler checks that the command changes files only by the library's
+all-or-nothing save, and the Go code runs in a sandbox that is granted none. It's proved that a run
+saves at most once, only to the file that `--save` names, and only after it has made the report and
+the system has said that this file is none of the inputs. With `--save`, the report is printed only
+after the save has succeeded.
 
 ## What's checked on every run
 Nothing is proved about the Go code, so the run stops with exit code 3 unless:
@@ -200,6 +233,11 @@ The proofs above rely on these checks. That a good answer passes them is only te
 - The report's text, and the number 85 itself, which the claims take from the code. A plain model,
   src/model.tests, works out both totals and every line from the printed groups. It's tried on drawn
   registers of up to 24 entries with the real Go code, and on drawn scores and links with a fake.
+- The table's text. The model works it out from each of those reports, and a CSV reader gets drawn
+  ids back unchanged.
+- That the library's save never leaves half a table. That's tried with a full disk, a second run at
+  the same time, and a kill, a power cut or a failing disk at each step. That the system knows an
+  input by another name is tried with symbolic and hard links.
 - That a clump of up to 12 entries ends up with the best division that obeys the marks and the
   confirmations. That's compared with the model in each drawn report, and with marks alone at every
   size from 2 to 12.
@@ -209,4 +247,5 @@ The proofs above rely on these checks. That a good answer passes them is only te
   100 drawn clumps of twins' copies.
 - That a run finishes. test/large.py tries 100,000 entries, a chain of 3,000 and clumps of 1,000.
   One of those is of twins' copies, with one mark and then with a mark for every pair. It also
-  takes the 100,000 through a clerk's round, and tries confirmed sets of 500.
+  takes the 100,000 through a clerk's round, and tries confirmed sets of 500. Each run's table is
+  compared with its report.
