@@ -113,8 +113,10 @@ register's order:
 - Ids are exactly as in the register, and are quoted only if they hold a comma, a quote or a line
   break. **Import the id columns as text,** or a spreadsheet may turn 007 into 7, and run an id that
   starts with `=` as a formula.
-- A file that's already there is replaced without asking, whole or not at all. But the register, and
-  any marks or confirmations that the run reads, are never replaced.
+- A file that's already there is replaced without asking, whole or not at all. A device such as
+  /dev/stdout is written to directly, so it can be left with half a table.
+- The register, marks and confirmations that the run opens are never replaced. **Any other file can
+  be,** even a register that you pipe in, or marks that you don't give on this run.
 - If the table can't be saved, as when its folder is missing or it would replace an input, no report
   is printed and the exit code is 3. A run that's refused for its input saves nothing.
 
@@ -176,45 +178,50 @@ the highest score, then the register's order of the earlier entry, and then of t
 limits the list: 1,000 identical entries with no given name make half a million close calls.
 
 ## What's proved
-These hold whatever scores and links the Go code gives, on every run that prints a report. They're
-proved of the groups, totals and lists that the report and the table are written from, and not of
-their text.
+These rules hold on every run that prints a report, whatever scores and links the Go code gives. The
+proofs start from the entries, marks and confirmations as they were read, and end at the groups,
+totals and lists. Reading the files, and writing the text of the report and the table, are only
+tested.
+
+**The groups**
 - Every entry is in exactly one group.
-- Entries that confirmations chain share a group, however large their clump is.
-- No group holds two entries that a mark names. Nor does one hold two whose given names a mark tells
-  apart in their clump, however large it is, unless they're in one confirmed set.
-- A contradiction is found just when a confirmed set holds both entries of a mark, and then no
-  report is written. The chain in its message is only tested.
-- The entries that are taken to be told apart are just those that "What a mark covers" gives. Which
-  spellings are the same name, or blank, is only tested.
-- If the old grouping is valid, the new one contradicts no more evidence than it does. If it isn't,
-  that holds of the mended old grouping.
+- No two entries have the same id, and an id leads to its own entry.
+- A confirmed set always shares a group.
+- No group holds both entries of a mark.
+- Entries whose names are told apart never share a group, unless they're in one confirmed set. Names
+  are told apart just as "What a mark covers" says. Which spellings count as the same name, or as
+  blank, is only tested.
+- A contradiction is found just when a confirmed set holds both entries of a mark, and then there's
+  no report. The chain in its message is only tested.
+- A group is always part of one clump. **Unmarked twins can still be merged** if they're in one
+  clump, as Jan and Jon are, or Jack and Jill with several entries for "J.".
+- If the old grouping misses no confirmation, each new group is part of one old group.
+
+**The evidence**
 - The pairs that count are the old links and every pair within a clump, each once, and no others.
-- A new group is part of one clump. So twins are never merged unless a chain of links above 85 and
-  confirmations connects them, whatever else is in the register. If the old grouping misses no
-  confirmation, a new group is part of one old group.
+- The new groups contradict no more evidence than a valid old grouping does. If the old grouping
+  isn't valid, they contradict no more than the mended one does (see "How it decides").
+- For a clump of up to 12 entries, the search finds a division that contradicts the least, and on a
+  tie, one with the most groups. That it's given the right scores, marks and confirmed sets, and
+  that its answer becomes the groups, are only tested.
+- A larger clump obeys all the other rules here, but may not get the best division.
+
+**The report and the table**
 - The close calls are just those that "Close calls" gives, each by its best link and in that order.
-- A group counts as settled only if all its entries are in one confirmed set.
 - An old group's weak links are just its links that are cut or that score 85 or less, each once and
   with the weakest first.
-- Given the weights between up to 12 entries, the search finds a division that contradicts the
-  least, and has the most groups of any that do. Filling in those weights from the scores, the
-  marks and the confirmed sets, and turning the division back into groups, are only tested.
-- No two entries have the same id, and an id leads to its own entry.
+- A group is settled only if all its entries are in one confirmed set. That every such group of two
+  or more is settled is only tested.
 - The table has each entry once, in the register's order. Two entries have the same `group` just
   when they're in one group, and it's the id of that group's first entry.
-- An entry's status is `alone` just when no other is in its group, and `settled` only if its whole
-  group is in one confirmed set. That every such group of two or more is `settled` is only tested.
+- An entry's status is `alone` just when no other entry is in its group.
 
-The search of a larger clump isn't proved. Every clump's division goes through proved code on every
-run, which joins any confirmed set, parts any marked pair, and gives that clump its mended old
-grouping if that's better.
-
-No original is changed: the compiler checks that the command changes files only by the library's
-all-or-nothing save, and the Go code runs in a sandbox that is granted none. It's proved that a run
-saves at most once, only to the file that `--save` names, and only after it has made the report and
-the system has said that this file is none of the inputs. With `--save`, the report is printed only
-after the save has succeeded.
+**The files**
+- A run saves at most once, and only to the file that `--save` names. It changes no other file, and
+  the Go code runs in a sandbox that is granted no files.
+- Before it saves, the system has said that this file isn't the register, marks or confirmations
+  that the run opened. That can't protect a file that you pipe in.
+- With `--save`, the report is printed only after the table has been saved.
 
 ## What's checked on every run
 Nothing is proved about the Go code, so the run stops with exit code 3 unless:
