@@ -68,3 +68,49 @@ Jill, and a "J." between marked twins goes with one of them and is no close call
   the register, ids with line breaks and control characters, and Greek, Turkish and Chinese names.
 - 1,000 clumps of 12 with marks, clumps of 1,000 to 3,000 with up to half a million marks, 50,000
   confirmed pairs, a confirmed set of 5,000, and 20,000 births on one date. The slowest took 13 s.
+
+## 2027-01-09: third independent review, of what the second left out
+
+**No bug was found.**
+
+### Gaps that were tried, for the owner to decide
+Each was seen in the built program, with exit code 0 and no warning. In 1 and 2, the entries are B1,
+B2 and so on, and differ only in the given name.
+1. **A clump of 13 or more can merge twins against the evidence, by the order of its rows.** The
+   owner let "a large clump can miss the best division" stand when the worst seen was 78 against 63.
+   It can be much worse, so it may be worth deciding again.
+   - 3 entries for Jack, 7 for "J." and 4 for Jill, in that order, become one group, contradicting
+     120. Parting the Jacks contradicts 105, and that's what is printed if the Jills come first.
+     README.md says that groups are split "until no step helps".
+   - 8 for "J.", 2 for Jack and 4 for Jill become one group on a tie, at 80. NOTES.md says "A tie
+     parts", and gives no limit of size.
+   - With 5 for "J.", 2 for Jack and 6 for Jill, and B6 marked against B8, every "J." goes to Jack,
+     contradicting 150. With Jill it would be 50. There's no close call.
+   - Every mix of those three names was tried, shuffled. All 220 of up to 12 entries got the best
+     division. Of the 9,660 of 13 to 40, 462 contradicted more than the least, and 145 merged the
+     twins where parting them was as good or better. With one mark, 524 contradicted more, and the
+     worst was 1,785 against 85.
+2. **A difference that can't be seen lets a copy escape a mark, and join the other twin.** Take Jan,
+   Jan, Jon and Jon, with B1 marked against B3. If B4's name ends in U+200F, a direction mark that
+   comes with pasted Arabic or Hebrew, the groups are [B1, B2, B4] and [B3]. The report leaves that
+   character out, so B3 and B4 print alike and score 100, and they're no close call. A zero-width
+   space or a soft hyphen gives the same groups. So do "Jon Erik" with a doubled or no-break space,
+   and D’Ina for D'Ina. README.md warns only of a name that's "spelt another way".
+3. **Two ids can look the same.** `B1`, `B1` with a space after it, and `B1` with U+200F after it are
+   three entries, which the report's tables all show as B1. A clerk can't tell which to mark.
+4. **With `--save` given twice, only the last file is saved,** though the other two options add up.
+
+### Also tried, with nothing found
+- 1,980 drawn registers of 15 to 300 noisy copies, with marks and confirmations. Each obeyed them,
+  and printed the right total for its groups. Simulated annealing did better in 26, as in gap 1.
+- The tickets' promises that earlier answers don't change, on 700 drawn registers, against builds
+  from before names were told apart, before `--same` and before `--save`.
+- Letters against their other cases and encodings, in 5,870 pairs of marked names. Only ı and I were
+  taken as different, as NOTES.md says.
+- During a run: killing the Go process, four signals, a pause, replacing the register, and turning
+  FILE into a link to it. Also a slow pipe in, a non-blocking pipe out, closed descriptors, an empty
+  environment, a missing main.foreign, and saving to an input through `..`, `/.` and /proc.
+- Stray quotes, lines of spaces, NUL, Ctrl-Z, semicolons and an empty file.
+- 100,000 entries with common names and no parents, 50 copies of a register of 2,000, 50,000 empty
+  rows, and 3,001 strangers confirmed in a chain. None took over 4 s. 20,000 rows with only a date,
+  all in one month, made a report of 312 MB, as placeholder names do.
