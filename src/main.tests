@@ -1009,6 +1009,52 @@ test "a run that's refused for its input saves nothing" with scenarios {
   })
 }
 
+fn not_a_table(file: Str) -> CommandResult {
+  refusal(
+    3,
+    "{file} can't be saved: it would replace a file whose first line isn't id,group,status",
+  )
+}
+
+test "marks that the run doesn't read aren't replaced, but a spreadsheet's table is"
+    with scenarios {
+  rows = """
+    B1,Jan,Okafor,M,2021-11-02,Westby,Ada Eze,Chidi Okafor
+    B2,Jon,Okafor,M,2021-11-02,Westby,Ada Eze,Chidi Okafor
+
+    """
+  report = """
+    Entries: 2
+    Contradicted evidence: 10 (0 in the old grouping, which breaks 1 mark)
+
+    == Groups to review: 0 ==
+
+    == Close calls: 0 ==
+
+    == Settled groups: 0 ==
+
+    == Old mergers: 1 ==
+
+    Split: [B1] [B2]
+      B1  B2  score 95  cut: marked as different people
+
+    == Entries in a group of their own: 2 ==
+
+      B1  Jan  Okafor  M  2021-11-02  Westby  Ada Eze  Chidi Okafor
+      B2  Jon  Okafor  M  2021-11-02  Westby  Ada Eze  Chidi Okafor
+
+    """
+  with_sample(() => {
+    write_file("births.csv", "{header}{rows}")
+    write_file("marks.csv", "first,second\nB1,B2\n")
+    write_file("groups.csv", "\u{feff}id,group,status\r\nB1,B1,review\r\nB2,B1,review\r\n")
+    expect run_command("births.csv --save marks.csv") == not_a_table("marks.csv")
+    expect run_command("births.csv --different marks.csv --save groups.csv")
+      == CommandResult { stdout: report }
+    expect scenarios.read_file("groups.csv") == "id,group,status\nB1,B1,alone\nB2,B2,alone\n"
+  })
+}
+
 const save_sample: Str = "births.csv --different different.csv --save groups.csv"
 const last_table: Str = "id,group,status\nB01,B01,alone\n"
 

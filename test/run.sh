@@ -26,6 +26,12 @@ for file in births.csv ./different.csv symbolic hard folder pipe missing/groups.
 done
 test ! -e missing
 
+# Nor can a register that's piped in.
+code=0
+cat births.csv | "$PROGRAM" /dev/stdin --save births.csv > report 2> err || code=$?
+test "$code" = 3
+test ! -s report
+
 # A link stays one, and the file that it leads to is replaced.
 echo old > folder/groups.csv
 ln -s folder/groups.csv latest
