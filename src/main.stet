@@ -128,12 +128,33 @@ spec fn is_known_apart(path: Path, input: cli.File) -> Bool {
   io.is_same_file(path, input.path()) returned false
 }
 
+// Whether all that was seen at `path` shows that saving there loses nothing but an earlier table.
+spec fn is_known_safe(path: Path) -> Bool {
+  path.display() is "/dev/stdout" | "/dev/stderr" | "/dev/fd/1" | "/dev/fd/2"
+    or any io.stat(looked_at) returned found {
+      looked_at == path and found?.kind is not some(:file)
+    }
+    or every contents: List<u8> {
+      if io.holds(path.display(), contents) { contents.is_empty() or begins_as_table(contents) }
+    }
+}
+
+spec fn begins_as_table(contents: [u8]) -> Bool {
+  text = contents.strip_prefix("\u{feff}") else contents
+  text == "id,group,status".bytes
+    or text.starts_with("id,group,status\n")
+    or text.starts_with("id,group,status\r\n")
+}
+
 fn run(options: Options) {
   // **No original is changed.**
   claim before io.save(path, _, _) {
     is_known_apart(path, options.births)
       and every input in options.different + options.same { is_known_apart(path, input) }
   }
+
+  // **Saving never replaces a file, unless it's empty or begins as a saved table does.**
+  claim before io.save(path, _, _) { is_known_safe(path) }
 
   // What's saved is the whole table, once and durably, and only for input that was accepted.
   claim io.save.calls.size <= 1

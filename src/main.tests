@@ -1058,7 +1058,57 @@ test "marks that the run doesn't read aren't replaced, but a spreadsheet's table
 const save_sample: Str = "births.csv --different different.csv --save groups.csv"
 const last_table: Str = "id,group,status\nB01,B01,alone\n"
 
-test "nor is the last table touched if the run stops early" with scenarios {
+// A table's header with anything before and after it, and at times with a byte changed or cut off.
+fn drawn_file(edit rng: random.Rng) -> List<u8> {
+  before: List<Text> = ["", "", "", "\u{feff}", "\u{feff}", "\u{feff}\u{feff}", " ", "\n"]
+  after: List<Text> = ["", "\n", "\r\n", "\r", "\r\r\n", " \n", ",note\n", "\nB1,B1,alone\n"]
+  var bytes = concat([one_of(edit rng, before), "id,group,status", one_of(edit rng, after)])
+  at = rng.below(bytes.size)
+  match rng.below(6) {
+    0 => bytes[at] = u8(rng.below(256))
+    1 => bytes.truncate(one_of(edit rng, [0, 3, at]))
+    2 => bytes.append(List.filled_by(rng.below(9000), _ => u8(rng.below(256))))
+    else => {}
+  }
+
+  bytes
+}
+
+test "a file is replaced just when it's empty or has a table's first line" (seed: u64)
+    with scenarios {
+  var rng = random.new(seed)
+  contents = drawn_file(edit rng)
+  first_line = contents.utf8_lossy().trim_prefix("\u{feff}").replace("\r\n", "\n").cut('\n').0
+  file = one_of(edit rng, ["groups.csv", "link.csv", "/dev/../here/groups.csv"])
+  with_sample(() => {
+    write_file("groups.csv", contents)
+    file_details.make_symlink("groups.csv", "link.csv")
+    result = run_command("births.csv --different different.csv --save {file}")
+    if contents.is_empty() or first_line == "id,group,status" {
+      expect result == CommandResult { stdout: sample_report }
+      expect scenarios.read_file("groups.csv") == sample_table
+    } else {
+      expect result == not_a_table(file)
+      expect scenarios.read_file_bytes("groups.csv") == contents
+    }
+  })
+}
+
+test "a file that may be written but not read is left alone" with scenarios {
+  contents = each(last_table, "")
+  with_sample(() => {
+    write_file("groups.csv", contents)
+    file_details.set_metadata(io.Folder.open_to_edit("."), "groups.csv", mode: 0o200)
+    expect run_command(save_sample) == refusal(
+      3,
+      "groups.csv can't be saved: the file that's there can't be read: access is denied",
+    )
+    file_details.set_metadata(io.Folder.open_to_edit("."), "groups.csv", mode: 0o600)
+    expect scenarios.read_file("groups.csv") == contents
+  })
+}
+
+test "the last table isn't touched if the run stops early" with scenarios {
   (options, exit_code) = each(("--same births.csv", 1), ("--same none.csv", 2), ("", 3))
   if exit_code == 3 { OldFinder.find.answer_next(:malformed) }
   with_sample(() => {

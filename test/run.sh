@@ -32,6 +32,22 @@ cat births.csv | "$PROGRAM" /dev/stdin --save births.csv > report 2> err || code
 test "$code" = 3
 test ! -s report
 
+# A name under /dev may lead to an ordinary file, which is protected as any other is.
+for file in /dev/stdin /dev/fd/3 "/dev/..$PWD/different.csv"; do
+  code=0
+  "$PROGRAM" births.csv --save "$file" < different.csv 3< different.csv > report 2> err || code=$?
+  test "$code" = 3
+  grep -qF "$file can't be saved: it would replace a file" err
+done
+
+# A device is written to, and so is the run's own output, even if that's added to a file.
+"$PROGRAM" births.csv --different different.csv --save /dev/null | diff "$sample/report.txt" -
+for file in /dev/stdout /dev/stderr /dev/fd/1 /dev/fd/2; do
+  echo earlier > log
+  "$PROGRAM" births.csv --different different.csv --save "$file" >> log 2>&1
+  echo earlier | cat - "$sample/groups.csv" "$sample/report.txt" | diff - log
+done
+
 # A link stays one, and the file that it leads to is replaced.
 echo old > folder/groups.csv
 ln -s folder/groups.csv latest
