@@ -25,6 +25,7 @@ None.
     the report puts them in one group.
 11. The file that `--save` names is either the whole new table or as it was before, never half
     written.
+12. Saving never replaces a file, unless it's empty or begins as a saved table does.
 
 ## Other rules
 - A tie parts, since merging two people is the greater harm. So if an entry has two copies that
@@ -69,3 +70,8 @@ None.
 - A `--save` file that's a symbolic link stays one, and the file that it leads to is replaced. A
   named pipe is refused, since it could be left with half a table. A path under /dev, such as
   /dev/stdout, can't be replaced, so it's written to directly.
+- /dev/stdout, /dev/stderr, /dev/fd/1 and /dev/fd/2 count as devices even when they've been sent to a
+  file, since the table is only added to the run's output. Any other name under /dev that leads to
+  an ordinary file, such as /dev/stdin or /dev/fd/3, is protected as that file is.
+- A table's header with no line break after it is a table. A file that holds only a byte-order mark
+  or a blank line isn't empty, so it's left alone.

@@ -113,12 +113,17 @@ register's order:
 - Ids are exactly as in the register, and are quoted only if they hold a comma, a quote or a line
   break. **Import the id columns as text,** or a spreadsheet may turn 007 into 7, and run an id that
   starts with `=` as a formula.
-- A file that's already there is replaced without asking, whole or not at all. A device such as
-  /dev/stdout is written to directly, so it can be left with half a table.
-- The register, marks and confirmations that the run opens are never replaced. **Any other file can
-  be,** even a register that you pipe in, or marks that you don't give on this run.
-- If the table can't be saved, as when its folder is missing or it would replace an input, no report
-  is printed and the exit code is 3. A run that's refused for its input saves nothing.
+- A file that's already there is replaced only if it's empty, or its first line is exactly
+  `id,group,status`. A byte-order mark or CRLF is fine. Any other file, or one that can't be read,
+  is left alone, and so are the register, marks and confirmations that the run opens.
+- Only the first line is looked at, so **an earlier table is replaced without asking,** even if
+  you've edited its rows. It's looked at just before the save, so a file that another program writes
+  during the save isn't protected.
+- A file is replaced whole or not at all. A device such as /dev/stdout is written to directly, so it
+  can be left with half a table.
+- If the table can't be saved, as when its folder is missing or the file has to be left alone, no
+  report is printed, the message says why, and the exit code is 3. A run that's refused for its
+  input saves nothing.
 
 ## How it decides
 The old module, in oldfinder/, scores a pair from 0 to 100, and links it at 65 or more. It's a
@@ -220,7 +225,11 @@ tested.
 - A run saves at most once, and only to the file that `--save` names. It changes no other file, and
   the Go code runs in a sandbox that is granted no files.
 - Before it saves, the system has said that this file isn't the register, marks or confirmations
-  that the run opened. That can't protect a file that you pipe in.
+  that the run opened.
+- Before it saves, it has read that the file is empty or has a table's first line, or the system has
+  said that there's no ordinary file there. The exception is the run's own output, named as
+  /dev/stdout, /dev/stderr, /dev/fd/1 or /dev/fd/2. That a save only adds to those, and that an
+  empty file or an earlier table does get replaced, are only tested.
 - With `--save`, the report is printed only after the table has been saved.
 
 ## What's checked on every run

@@ -22,7 +22,7 @@ data Options {
   births: cli.File,           // the register, as CSV
   different: List<cli.File>,  // pairs of ids that are different people, as CSV
   same: List<cli.File>,       // pairs of ids that are one person, as CSV
-  save: cli.File?,            // save the groups to this file as CSV, replacing what's there
+  save: cli.File?,            // save the groups to this file as CSV, replacing an earlier table
 }
 
 Options is cli.Cli {
@@ -117,9 +117,31 @@ fn save_table(file: cli.File, rows: [Row], inputs: [cli.File]) {
       }
     }
 
-    io.save(file.path(), group_table.text(rows))
+    text = group_table.text(rows)
+    check_replaceable(file)
+    io.save(file.path(), text)
   } catch io.Error(e) {
     fail unsaved(file, "{e.reason}")
+  }
+}
+
+// io.save adds to these, even if they've been sent to a file. Any other name under /dev that leads
+// to a file, such as /dev/stdin, replaces it.
+const own_outputs: List<Text> = ["/dev/stdout", "/dev/stderr", "/dev/fd/1", "/dev/fd/2"]
+
+// Fails if saving would replace a file that's neither empty nor a table. What isn't a file is left
+// to io.save, which writes to a device and refuses the rest.
+fn check_replaceable(file: cli.File) {
+  path = file.path()
+  if own_outputs.has(path.display()) or io.stat(path)?.kind is not some(:file) { return }
+
+  var start = List.filled(group_table.max_header_size, u8(0))
+  size = io.open(path).read_at(0, edit start) catch e {
+    fail unsaved(file, "the file that's there can't be read: {e.reason}")
+  }
+
+  if size > 0 and not group_table.has_header(start[..size]) {
+    fail unsaved(file, "it would replace a file whose first line isn't id,group,status")
   }
 }
 

@@ -812,7 +812,7 @@ test "nothing is printed if it fails to score a clump" with scenarios {
 
 test "saving replaces the file with the table, and prints the same report" with scenarios {
   with_sample(() => {
-    write_file("groups.csv", "last round's table\n".repeat(100))
+    write_file("groups.csv", "id,group,status\n" + "last round's table\n".repeat(100))
     expect run_command("births.csv --different different.csv --save groups.csv")
       == CommandResult { stdout: sample_report }
     expect scenarios.read_file("groups.csv") == sample_table

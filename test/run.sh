@@ -49,7 +49,7 @@ for file in /dev/stdout /dev/stderr /dev/fd/1 /dev/fd/2; do
 done
 
 # A link stays one, and the file that it leads to is replaced.
-echo old > folder/groups.csv
+echo id,group,status > folder/groups.csv
 ln -s folder/groups.csv latest
 "$PROGRAM" births.csv --different different.csv --save latest > report
 test -L latest
