@@ -111,6 +111,37 @@ test "confirmations that can't be used are refused as marks are" with scenarios 
   })
 }
 
+fn ditto_marks_in(file: Str, line: Int) -> CommandResult {
+  refusal(1, "{file}: line {line}: a quote opens a cell that swallows a line, as ditto marks do")
+}
+
+test "ditto marks can't swallow a mark or a confirmation" with scenarios {
+  rows = """
+    B1,Jan,Okafor,M,2021-11-02,Westby,Ada Eze,Chidi Okafor
+    B2,Jon,Okafor,M,2021-11-02,Westby,Ada Eze,Chidi Okafor
+    B3,Ana,Lund,F,2018-04-20,Easton,Eva Holm,Nils Lund
+    B4,Ina,Lund,F,2018-04-20,Easton,Eva Holm,Nils Lund
+    B5,Tim,Moss,M,2017-07-09,Northam,Rosa Vidal,Anton Moss
+    B6,Tom,Moss,M,2017-07-09,Northam,Rosa Vidal,Anton Moss
+
+    """
+  option = each("--different", "--same")
+  with_sample(() => {
+    write_file("births.csv", "{header}{rows}")
+    write_file("pairs.csv", "first,second,note\nB1,B2,twins\nB3,B4,\"\nB5,B6,\"\n")
+    expect run_command("births.csv {option} pairs.csv") == ditto_marks_in("pairs.csv", 3)
+  })
+}
+
+test "nor can they swallow an entry" with scenarios {
+  rows = """
+    B1,Jan,Okafor,M,2021-11-02,Westby,Ada Eze,Chidi Okafor
+    B2,Eva,Okafor,F,2021-11-02,",Ada Eze,Chidi Okafor
+    B3,Ola,Lund,F,2021-11-03,",Ida Holm,Per Lund
+    """
+  expect_answered(rows, marks: "", same: "", expected: ditto_marks_in("made_up.csv", 3))
+}
+
 test "confirmations chain across files, and the old grouping misses each pair once" with scenarios {
   with_sample(() => {
     write_file("one.csv", "first,second\nB02,B12\nB01,B02\n")
