@@ -26,6 +26,7 @@ pub type Register { pub readonly entries: List<Entry>, positions: Map<Text, Size
 
 pub type Mistake =
   | missing_column(name: Text)
+  | ditto_marks(line: Size)
   | blank_id(line: Size)
   | repeated_id(line: Size, id: Text)
   | unknown_id(line: Size, id: Text)
@@ -36,6 +37,8 @@ pub Mistake is Shown {
   fn text(self) -> LogLine {
     match self {
       :missing_column(name) => "the header has no column named {name}"
+      :ditto_marks(line) =>
+        "line {line}: a quote opens a cell that swallows a line, as ditto marks do"
       :blank_id(line) => "line {line}: the id is blank"
       :repeated_id(line, id) => "line {line}: an earlier entry has the id {id}"
       :unknown_id(line, id) => "line {line}: no entry has the id {id}"

@@ -119,3 +119,82 @@ test "a column that's read can't be there twice" (seed: u64) {
   text = with_extra_columns(edit rng, cells + [copy cells[rng.below(cells.size)]])
   expect Register.parse(text) fails csv.ParseError { line: 1, kind: :duplicate_column }
 }
+
+fn one_of(edit rng: random.Rng, choices: [Text]) -> Text { choices[rng.below(choices.size)] }
+
+fn quoted(cell: Str) -> Text { "\"{cell.replace("\"", "\"\"")}\"" }
+
+// Returns a file that has these cells, as they're to be written, and the line on which each opens.
+fn laid_out(edit rng: random.Rng, rows: [List<Text>]) -> (Text, List<Int>) {
+  var text = one_of(edit rng, ["", "\u{feff}"]), lines = List<Int>()
+  for number, cells in rows {
+    if number > 0 { text.add(one_of(edit rng, ["\n", "\r\n", "\n\n"])) }
+    for at, cell in cells {
+      lines.push(1 + text.count("\n"))
+      text.add(if at == cells.size - 1 { cell } else { "{cell}," })
+    }
+  }
+
+  (text + one_of(edit rng, ["", "\n", "\r\n"]), lines)
+}
+
+// A header and a few rows that serve both as a register and as marks. The first and last columns
+// are extra.
+fn plain_rows(edit rng: random.Rng) -> List<List<Text>> {
+  columns = "note,first,second,{header.trim()},remark".split(',').map(name => copy name)
+  [columns] + List.filled_by(1 + rng.below(4), number => {
+    ["", "B1", "B2", "E{number}"] + List.filled(8, Text("x"))
+  })
+}
+
+test "no ditto mark, in any cell, lets a row go missing" (seed: u64) {
+  var rng = random.new(seed)
+  var rows = plain_rows(edit rng)
+  var column = free_column(edit rng)
+  for _ in 0..1 + rng.below(4) {
+    if rng.below(4) == 0 { column = free_column(edit rng) }
+    spaces = if rng.below(3) == 0 { one_of(edit rng, [" ", "\t", "\u{a0}"]) } else { "" }
+    rows[rng.below(rows.size)][column] = "\"{spaces}"
+  }
+
+  (text, _) = laid_out(edit rng, rows)
+  expect Register.parse(text) fails _
+  expect marks_in(text) fails _
+}
+
+// An extra column or a given name, which may all hold anything.
+fn free_column(edit rng: random.Rng) -> Size { [0, 4, 11][rng.below(3)] }
+
+// The line at which a file is refused for ditto marks, as a register and as marks, or else 0.
+fn ditto_lines(text: Str) -> (Int, Int) {
+  var lines = (0, 0)
+  _ = Register.parse(text) catch Mistake.ditto_marks(line) { lines.0 = line }
+  _ = marks_in(text) catch Mistake.ditto_marks(line) { lines.1 = line }
+  lines
+}
+
+test "a quoted cell is refused just when it spans lines and begins as a ditto mark's does" (
+  seed: u64,
+) {
+  var rng = random.new(seed)
+  var rows = plain_rows(edit rng)
+  pieces: List<Text> = ["a", "é", "b c", " ", " ", ",", "\"", "\n", "\r\n"]
+  for _ in 0..1 + rng.below(4) {
+    row = rng.below(rows.size)
+    column = if row == 0 { 0 } else { free_column(edit rng) }
+    rows[row][column] = List.filled_by(rng.below(5), _ => one_of(edit rng, pieces)).join("")
+  }
+
+  (text, lines) = laid_out(edit rng, rows.map(cells => cells.map(cell => quoted(cell))))
+  refused = rows.flat_map(cells => cells).find_where(cell => {
+    cell.contains("\n") and [",", "\n", "\r"].any(start => cell.replace(" ", "").starts_with(start))
+  })
+
+  if refused is some(at) {
+    expect ditto_lines(text) == (lines[at], lines[at])
+  } else {
+    expect Register.parse(text).entries.map(entry => entry.given_name)
+      == rows[1..].map(cells => cells[4])
+    expect marks_in(text).size == rows.size - 1
+  }
+}
