@@ -53,6 +53,8 @@ None.
 - Ids are compared exactly. A blank or repeated id, a needed column that's missing or repeated, or a
   mark or a confirmation that names an unknown id or the same id twice, stops the run before
   anything is printed.
+- Ditto marks are reported before any other mistake in their file but an earlier stray quote, and
+  even if there's only one. Any white space may follow one, and a lone CR counts as a line break.
 - If confirmations contradict several marks, the message is about the first that was written.
 - A confirmation may bring a mark's two entries into one clump. The mark then tells their names
   apart in all of that clump, so a confirmation can also split a group.

@@ -30,6 +30,10 @@ its old mergers:
   entries that are one person. It's optional too, and can be repeated.
 - **`--save`** names a file to write the groups to, as a table. It's optional, and doesn't change
   the report. See "The saved table".
+- **Don't use `"` as a ditto mark** in any of these files. To CSV, all that's between two of them is
+  one cell, so rows would vanish. A quoted cell is therefore refused, with the line where it opens,
+  if it spans lines and its text begins, spaces aside, with a comma or a line break. Other cells may
+  span lines, so two stray quotes with text right after the first can still hide a row.
 - **The exit code** is 1 for a mistake in a file or for confirmations that contradict a mark, 2 for
   a wrong option or a file that can't be read as text, and 3 if the old module gives no usable
   answer, the table can't be saved or the report can't be written. If the old module crashes, it's
@@ -242,7 +246,7 @@ The proofs above rely on these checks. That a good answer passes them is only te
 
 ## What's only tested
 - Reading the files, including that every row becomes an entry, a mark or a confirmation, and is
-  passed on.
+  passed on, and that ditto marks are refused.
 - The Go code, that it's asked about the right entries, and that its links and scores are passed on
   unchanged.
 - That telling names apart in one clump changes no other clump's division.

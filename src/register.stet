@@ -1,6 +1,7 @@
 // Reads the register of births and the clerks' marks and confirmations. Everywhere else, an entry
 // is known by its position in the register.
 import csv
+import unicode
 import ./evidence { Confirmation, Mark }
 
 // Every cell is kept as it was written, since even an impossible date may be a duplicate's slip.
@@ -53,6 +54,7 @@ type Table { reader: csv.Reader, header: List<Text> }
 
 // The header is checked first, so that a wrong file is refused even if it has no other row.
 fn Table.open(text: Str, columns: [Text]) -> Table {
+  if find_ditto_marks(text) is some(line) { fail Mistake.ditto_marks(line) }
   var reader = csv.reader(text, ',')
   header: List<Text> = if reader.next() { copy reader.row } else { [] }
   for name in columns {
@@ -64,6 +66,40 @@ fn Table.open(text: Str, columns: [Text]) -> Table {
   }
 
   Table { reader, header }
+}
+
+// To CSV, all that's between two ditto marks is one quoted cell. This returns the line on which the
+// first such cell opens. It doesn't use the reader, which gives no cells if a later one in the row
+// is wrong, as it is when ditto marks don't pair up.
+fn find_ditto_marks(file: Str) -> Size? {
+  text = file.trim_prefix("\u{feff}")
+  var at = 0
+  loop {
+    quote = at + (try text[at..].find('"'))
+    if quote > 0 and text[quote - 1] is not ',' | '\n' { return none }  // The reader refuses this.
+
+    (cell, rest) = cut_at_closing_quote(text[quote + 1..])
+    if is_between_ditto_marks(cell) { return 1 + text[..quote].count("\n") }
+    at = text.size - rest.size
+  }
+}
+
+// Two quotes in a row don't close a cell, and one that's never closed runs to the end.
+fn cut_at_closing_quote(text: Str) -> (Str, Str) {
+  var at = 0
+  loop {
+    quote = at + (text[at..].find('"') else return (text, ""))
+    if text.get(quote + 1) != '"' { return (text[..quote], text[quote + 1..]) }
+    at = quote + 2
+  }
+}
+
+const line_breaks = ascii_set("\r\n")
+
+// A ditto mark is all of its cell, so what follows it is the end of that cell or of its row.
+fn is_between_ditto_marks(cell: Str) -> Bool {
+  first_line = unicode.trim(cell[..cell.find_in(line_breaks) else return false])
+  first_line.is_empty() or first_line.starts_with(",")
 }
 
 fn Table.next(edit self) -> Bool {

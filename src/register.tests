@@ -83,6 +83,15 @@ test "a file that could hide a mark is refused" {
   expect marks_in(text) fails csv.ParseError { .. }
 }
 
+test "ditto marks are named even if they don't pair up" {
+  rows = each("B1,B2,\"\nB2,B3,x\n", "B1,\",x\nB2,\",\"\n", "B1,B2,\"\nB2,B3,\"twins\"\n")
+  expect marks_in("first,second,why\n{rows}") fails Mistake.ditto_marks(2)
+}
+
+test "a stray quote isn't taken for one" {
+  expect marks_in("first,second,why\nB1,B2,5\"\nB2,B3,x\n") fails csv.ParseError { line: 2, .. }
+}
+
 // A header and one row, which have these cells and up to four extra columns, in a drawn order.
 fn with_extra_columns(edit rng: random.Rng, take cells: List<(Text, Text)>) -> Text {
   names: List<Text> = ["note", "witness", "", "ID", " first"]
