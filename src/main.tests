@@ -726,6 +726,12 @@ test "the old grouping may both break a mark and miss a confirmation" with scena
     Entries: 5
     Contradicted evidence: 45 (0 in the old grouping, which breaks 1 mark and misses 1 confirmation)
 
+    == Confirmations to check: 1 ==
+
+    Confirmation 1: score 55
+      B4  Luis  Ortega  M  2022-01-30  Northam  Rosa Vidal  Hugo Ortega
+      B5  Luis  Marsh   M  2022-01-30  Easton   Kate Marsh  Tom Marsh
+
     == Groups to review: 0 ==
 
     == Close calls: 0 ==
@@ -747,6 +753,67 @@ test "the old grouping may both break a mark and miss a confirmation" with scena
     """
   expect_answered(rows, marks: "B1,B2", same: "B3,B2\nB4,B5\nB5,B4", expected: CommandResult {
     stdout: "{report}\n",
+  })
+}
+
+test "a mistyped confirmation is obeyed, but its strangers are shown in full" with scenarios {
+  rows = """
+    B3,Nora,Lund,F,2018-04-20,Easton,Eva Holm,Nils Lund
+    B4,Nora,Berg,F,2018-04-20,Easton,Ida Kral,Per Berg
+    B1,Anna,Berg,F,2019-03-04,Northam,Eva Lind,Olof Berg
+    B2,Tom,Novak,M,2020-05-06,Westby,Ida Kral,Jan Novak
+    B21,Anna,Berg,F,2019-03-04,Northam,Eva Lind,Olof Berg
+    B5,Jan,Okafor,M,2021-11-02,Westby,Ada Eze,Chidi Okafor
+    B6,Eva,Okafor,F,2021-11-02,Westby,Ada Eze,Chidi Okafor
+    B7,Eva,Okafor,F,2021-11-02,Easton,Ada Eze,Chidi Okafor
+
+    """
+  report = """
+    Entries: 8
+    Contradicted evidence: 170 (45 in the old grouping, which misses 2 confirmations)
+
+    == Confirmations to check: 2 ==
+
+    Confirmation 1: score 0
+      B1  Anna  Berg   F  2019-03-04  Northam  Eva Lind  Olof Berg
+      B2  Tom   Novak  M  2020-05-06  Westby   Ida Kral  Jan Novak
+
+    Confirmation 2: score 60
+      B3  Nora  Lund  F  2018-04-20  Easton  Eva Holm  Nils Lund
+      B4  Nora  Berg  F  2018-04-20  Easton  Ida Kral  Per Berg
+
+    == Groups to review: 0 ==
+
+    == Close calls: 1 ==
+
+    Close call 1: score 100
+      B1   Anna  Berg  F  2019-03-04  Northam  Eva Lind  Olof Berg
+      B21  Anna  Berg  F  2019-03-04  Northam  Eva Lind  Olof Berg
+
+    == Settled groups: 3 ==
+
+      [B3, B4]
+      [B1, B2]
+      [B5, B6, B7]
+
+    == Old mergers: 2 ==
+
+    Split: [B1] [B21]
+      B1  B21  score 100  cut: outweighed by other scores or a mark
+
+    Kept: [B5, B6, B7]
+      B5  B6  score 65  kept: confirmed as one person
+
+    == Entries in a group of their own: 1 ==
+
+      B21  Anna  Berg  F  2019-03-04  Northam  Eva Lind  Olof Berg
+
+    """
+  same = "first,second,note\nB3,B4,\"adopted,\nsee the papers\"\nB1,B2,\nB2,B1,\nB5,B6,\nB6,B7,\n"
+  with_sample(() => {
+    write_file("births.csv", "{header}{rows}")
+    write_file("same.csv", same)
+    expect run_command("births.csv --same same.csv") == CommandResult { stdout: report }
   })
 }
 
