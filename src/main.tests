@@ -1264,7 +1264,7 @@ fn printed_groups(report: Str) -> List<List<Text>> {
     if line.starts_with("==") { section = line }
     if line.starts_with("Group ") { groups.push([]) }
     if not line.starts_with("  ") or line.starts_with("  confirmed: ") { continue }
-    if section.contains("Close calls") or section.contains("Old mergers") { continue }
+    if ["to check", "Close calls", "Old mergers"].any(title => section.contains(title)) { continue }
     if section.contains("Settled groups") {
       groups.push(line[3..line.size - 1].replace(",", "").words().map(id => copy id))
       continue
@@ -1426,7 +1426,7 @@ fn drawn_scores(edit rng: random.Rng) -> World {
   var scores = List.filled(size, List.filled(size, 0)), links = List<(Int, Int)>()
   links_per_entry = 1 + rng.below(5)
   for (a, b) in all_pairs(size) {
-    scores[a][b] = one_of(edit rng, [0, 64, 75, 79, 80, 84, 85, 85, 86, 86, 90, 95, 100, 100])
+    scores[a][b] = one_of(edit rng, [0, 64, 65, 75, 79, 80, 84, 85, 85, 86, 86, 90, 95, 100, 100])
     if rng.below(size) < links_per_entry { links.push((a, b)) }
   }
 

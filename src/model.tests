@@ -207,6 +207,14 @@ fn World.report_lines(self, labels: [Int]) -> List<Text> {
       + " ({@contradicted(old_labels)} in the old grouping{remark})",
   ]
 
+  doubtful = all_pairs(@rows.size)
+    .filter(((a, b)) => @confirmations.has((a, b)) and @scores[a][b] < 65)
+    .sorted_by(((a, b)) => (@scores[a][b], a, b))
+  if not doubtful.is_empty() { lines.push("== Confirmations to check: {doubtful.size} ==") }
+  for index, (a, b) in doubtful {
+    lines += ["Confirmation {index + 1}: score {@scores[a][b]}", @entry_line(a), @entry_line(b)]
+  }
+
   sets = groups_of(@set_labels()).filter(members => members.size > 1)
   to_review = groups_of(labels).filter(members => members.size > 1 and not sets.has(members))
   lines.push("== Groups to review: {to_review.size} ==")
