@@ -26,6 +26,7 @@ None.
 11. The file that `--save` names is either the whole new table or as it was before, never half
     written.
 12. Saving never replaces a file, unless it's empty or begins as a saved table does.
+13. Every written confirmation that scores under 65 is shown with both its entries in full.
 
 ## Other rules
 - A tie parts, since merging two people is the greater harm. So if an entry has two copies that

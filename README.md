@@ -179,6 +179,20 @@ group, whatever the scores, even if the old module never linked it.
   confirmations" counts the distinct pairs written that it parts.
 - A group that's exactly one confirmed set is *settled*, and is listed by its ids alone.
 
+A mistyped id can confirm two strangers, and that's obeyed too. So each written pair that scores
+under 65 is shown in full, once, just before "Groups to review":
+
+    == Confirmations to check: 1 ==
+
+    Confirmation 1: score 0
+      B1  Anna  Berg   F  2019-03-04  Northam  Eva Lind  Olof Berg
+      B2  Tom   Novak  M  2020-05-06  Westby   Ida Kral  Jan Novak
+
+The lowest score comes first, then the register's order of the earlier entry, and then of the later.
+The section is left out if it's empty, and a pair stays in it on every run, even if it's right. It
+has no pair that's only chained, and **it misses a slip that names someone who scores 65 or more,**
+such as a twin.
+
 ## Close calls
 Two groups, even of one entry, make a close call if an old link of 80 or more runs between them.
 Links between names told apart are ignored, and so are two groups with a written mark between them.
@@ -217,6 +231,9 @@ tested.
 
 **The report and the table**
 - The close calls are just those that "Close calls" gives, each by its best link and in that order.
+- The confirmations to check are just the written pairs that score under 65, each once and in the
+  order that "What a confirmation covers" gives. That both entries are printed in full is only
+  tested.
 - An old group's weak links are just its links that are cut or that score 85 or less, each once and
   with the weakest first.
 - A group is settled only if all its entries are in one confirmed set. That every such group of two
@@ -267,5 +284,5 @@ The proofs above rely on these checks. That a good answer passes them is only te
   100 drawn clumps of twins' copies.
 - That a run finishes. test/large.py tries 100,000 entries, a chain of 3,000 and clumps of 1,000.
   One of those is of twins' copies, with one mark and then with a mark for every pair. It also
-  takes the 100,000 through a clerk's round, and tries confirmed sets of 500. Each run's table is
-  compared with its report.
+  takes the 100,000 through a clerk's round, and tries confirmed sets of 500 and 10,000 mistyped
+  confirmations. Each run's table is compared with its report.

@@ -11,6 +11,7 @@ import ./group_table { Row, Status }
 import ./grouping { Grouping, is_within }
 import ./names { ToldApart, keeps_names_apart }
 import ./register { Entry }
+import ./weak_confirmations
 import ./weak_links
 
 pub data Report {
@@ -78,6 +79,7 @@ pub fn Report.text(self) -> Text {
   )
 
   @summary()
+    + @confirmations_to_check(weak_confirmations.find(@evidence.pairs, @evidence.confirmations))
     + @groups_to_review()
     + @close_calls()
     + @settled_groups()
@@ -151,6 +153,11 @@ fn Report.summary(self) -> Text {
     + " ({@evidence.cost(@old_grouping)} in the old grouping{remark})\n"
 }
 
+fn Report.confirmations_to_check(self, pairs: [Pair]) -> Text {
+  if pairs.is_empty() { return "" }
+  "\n== Confirmations to check: {pairs.size} ==\n" + @scored_pairs("Confirmation", pairs)
+}
+
 fn Report.groups_to_review(self) -> Text {
   groups = @new_grouping.groups.filter(members => @status(members) is :review)
   var text = "\n== Groups to review: {groups.size} ==\n"
@@ -176,10 +183,14 @@ fn Report.is_settled(self, members: [Size]) -> Bool {
 
 fn Report.close_calls(self) -> Text {
   calls = close_calls.find(@old_links, @new_grouping, @marks, @told_apart)
-  var text = "\n== Close calls: {calls.size} ==\n"
-  for index, link in calls {
-    text.add("\nClose call {index + 1}: score {link.score}\n")
-    text.add(@entry_table([link.first, link.second]))
+  "\n== Close calls: {calls.size} ==\n" + @scored_pairs("Close call", calls)
+}
+
+fn Report.scored_pairs(self, heading: Str, pairs: [Pair]) -> Text {
+  var text = ""
+  for index, pair in pairs {
+    text.add("\n{heading} {index + 1}: score {pair.score}\n")
+    text.add(@entry_table([pair.first, pair.second]))
   }
 
   text

@@ -68,7 +68,7 @@ def run(rows, marks, same=()):
     assert result.returncode == 0, result.stderr
     report = result.stdout
 
-    _, to_review, _, settled, _, alone = re.split(r"^==.*", report, flags=re.M)
+    to_review, _, settled, _, alone = re.split(r"^==.*", report, flags=re.M)[-5:]
     sections = {
         "review": [ids(group) for group in to_review.split("\nGroup ")[1:]],
         "alone": [[id] for id in ids(alone)],
@@ -196,6 +196,16 @@ def keeps_large_confirmed_sets_whole(copies):
     assert "== Groups to review: 1 ==" in report and "== Settled groups: 1 ==" in report
 
 
+def shows_every_mistyped_confirmation(count):
+    """Each confirmation is of two strangers, and is written in both orders."""
+    rows = [[f"C{number}"] + child_of(rng.choice(FAMILY)) for number in range(2 * count)]
+    same = [(f"C{number}", f"C{number + count}") for number in range(count)]
+    report, _ = run(rows, [], same + [(b, a) for a, b in same])
+    shown = re.findall(r"^Confirmation .*\n(.*)\n(.*)", report, re.M)
+    expected = [(" ".join(a), " ".join(b)) for a, b in zip(rows, rows[count:])]
+    assert sorted(tuple(" ".join(line.split()) for line in pair) for pair in shown) == sorted(expected)
+
+
 def prints_all_of_a_long_contradiction(length):
     rows = [[f"C{number}"] + child_of("Berg") for number in range(length)]
     in_order = [row[0] for row in rows]
@@ -210,3 +220,4 @@ divides_one_large_clump(1000)
 keeps_many_copies_of_twins_apart(500)
 keeps_large_confirmed_sets_whole(500)
 prints_all_of_a_long_contradiction(100_000)
+shows_every_mistyped_confirmation(10_000)
