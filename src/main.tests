@@ -349,6 +349,94 @@ test "it does so when the copies differ in case, or have a blank cell" with scen
   expect_printed(rows, "B2,B1", report)
 }
 
+test "and when a copy's name has a character that can't be seen" with scenarios {
+  var register: Text = header
+  for index, name in ["Jan", "Jan", "Jon", "Jon\u{200f}"] {
+    register.add("B{index + 1},{name},Okafor,M,2021-11-02,Westby,Ada Eze,Chidi Okafor\n")
+  }
+
+  with_sample(() => {
+    write_file("twins.csv", register)
+    write_file("marks.csv", "first,second\nB1,B3\n")
+    expect printed_groups(run_command("twins.csv --different marks.csv").stdout)
+      == [["B1", "B2"], ["B3", "B4"]]
+  })
+}
+
+test "and when it has other punctuation or spaces" with scenarios {
+  rows = """
+    B1,Jan,Okafor,M,2021-11-02,Westby,Ada Eze,Chidi Okafor
+    B2,Jan,Okafor,M,2021-11-02,Westby,Ada Eze,Chidi Okafor
+    B3,Jon,Okafor,M,2021-11-02,Westby,Ada Eze,Chidi Okafor
+    B4,Jon.,Okafor,M,2021-11-02,Westby,Ada Eze,Chidi Okafor
+    B5,D'Ana,Lund,F,2018-04-20,Easton,Eva Holm,Nils Lund
+    B6,D'Ana,Lund,F,2018-04-20,Easton,Eva Holm,Nils Lund
+    B7,D'Ina,Lund,F,2018-04-20,Easton,Eva Holm,Nils Lund
+    B8,D’Ina,Lund,F,2018-04-20,Easton,Eva Holm,Nils Lund
+    B9,Tim Erik,Moss,M,2017-07-09,Northam,Rosa Vidal,Anton Moss
+    B10,Tim Erik,Moss,M,2017-07-09,Northam,Rosa Vidal,Anton Moss
+    B11,Tom Erik,Moss,M,2017-07-09,Northam,Rosa Vidal,Anton Moss
+    B12,Tom  Erik,Moss,M,2017-07-09,Northam,Rosa Vidal,Anton Moss
+    """
+  report = """
+    Entries: 12
+    Contradicted evidence: 120 (0 in the old grouping, which breaks 3 marks)
+
+    == Groups to review: 6 ==
+
+    Group 1
+      B1  Jan  Okafor  M  2021-11-02  Westby  Ada Eze  Chidi Okafor
+      B2  Jan  Okafor  M  2021-11-02  Westby  Ada Eze  Chidi Okafor
+
+    Group 2
+      B3  Jon   Okafor  M  2021-11-02  Westby  Ada Eze  Chidi Okafor
+      B4  Jon.  Okafor  M  2021-11-02  Westby  Ada Eze  Chidi Okafor
+
+    Group 3
+      B5  D'Ana  Lund  F  2018-04-20  Easton  Eva Holm  Nils Lund
+      B6  D'Ana  Lund  F  2018-04-20  Easton  Eva Holm  Nils Lund
+
+    Group 4
+      B7  D'Ina  Lund  F  2018-04-20  Easton  Eva Holm  Nils Lund
+      B8  D’Ina  Lund  F  2018-04-20  Easton  Eva Holm  Nils Lund
+
+    Group 5
+      B9   Tim Erik  Moss  M  2017-07-09  Northam  Rosa Vidal  Anton Moss
+      B10  Tim Erik  Moss  M  2017-07-09  Northam  Rosa Vidal  Anton Moss
+
+    Group 6
+      B11  Tom Erik   Moss  M  2017-07-09  Northam  Rosa Vidal  Anton Moss
+      B12  Tom  Erik  Moss  M  2017-07-09  Northam  Rosa Vidal  Anton Moss
+
+    == Close calls: 0 ==
+
+    == Settled groups: 0 ==
+
+    == Old mergers: 3 ==
+
+    Split: [B1, B2] [B3, B4]
+      B1  B3  score 95  cut: marked as different people
+      B1  B4  score 95  cut: a mark tells these names apart
+      B2  B3  score 95  cut: a mark tells these names apart
+      B2  B4  score 95  cut: a mark tells these names apart
+
+    Split: [B5, B6] [B7, B8]
+      B5  B7  score 95  cut: marked as different people
+      B5  B8  score 95  cut: a mark tells these names apart
+      B6  B7  score 95  cut: a mark tells these names apart
+      B6  B8  score 95  cut: a mark tells these names apart
+
+    Split: [B9, B10] [B11, B12]
+      B9   B11  score 95  cut: marked as different people
+      B9   B12  score 95  cut: a mark tells these names apart
+      B10  B11  score 95  cut: a mark tells these names apart
+      B10  B12  score 95  cut: a mark tells these names apart
+
+    == Entries in a group of their own: 0 ==
+    """
+  expect_printed(rows, "B1,B3\nB5,B7\nB9,B11", report)
+}
+
 test "a mark says nothing of the same names in another clump" with scenarios {
   rows = """
     B1,Jan,Okafor,M,2021-11-02,Westby,Ada Eze,Chidi Okafor
