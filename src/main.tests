@@ -3,7 +3,7 @@ import file_details
 import random
 import server/scenarios { CommandResult, run_command, write_file }
 import ./evidence { Pair }
-import ./model { World, all_pairs, chain_labels, plain_name }
+import ./model { World, all_pairs, chain_labels, plain_words }
 import ./old_finder { OldAnswer, OldFinder }
 import ./register { Entry }
 
@@ -1424,7 +1424,22 @@ fn register_text(rows: [List<Text>]) -> Text {
 }
 
 const given_names: List<Text> = [
-  "Jan", "Jon", "J.", "Erik", "", "JAN", " jon ", "Jön", "JÖN", "Jan Erik", " ",
+  "Jan",
+  "Jon",
+  "J.",
+  "Erik",
+  "",
+  "JAN",
+  " jon ",
+  "Jön",
+  "JÖN",
+  "Jan Erik",
+  " ",
+  "Jon.",
+  "J’an",
+  "Jan-Erik",
+  "Jo\u{200b}n",
+  "?",
 ]
 
 // Each entry is a copy of an earlier one, with a few cells changed.
@@ -1460,7 +1475,7 @@ fn drawn_rows(edit rng: random.Rng, size: Size) -> List<List<Text>> {
 // Whether two rows share a birth date, or two of given name, family name and mother.
 fn are_scored(a: [Text], b: [Text]) -> Bool {
   shared = List.filled_by(a.size, column => {
-    not a[column].is_blank() and plain_name(a[column]) == plain_name(b[column])
+    not plain_words(a[column]).is_empty() and plain_words(a[column]) == plain_words(b[column])
   })
 
   shared[4] or [1, 2, 6].count(column => shared[column]) >= 2

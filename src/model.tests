@@ -42,13 +42,17 @@ pub fn World.clump_labels(self) -> List<Int> {
 
 fn World.set_labels(self) -> List<Int> { chain_labels(@rows.size, @confirmations) }
 
-// This knows only the capitals that the tests draw.
-pub fn plain_name(name: Str) -> Text { name.trim().lower_ascii().replace("Ö", "ö") }
+// The runs of letters and numerals in a cell. This knows only those that the tests draw.
+pub fn plain_words(cell: Str) -> List<Text> {
+  chars = cell.lower_ascii().replace("Ö", "ö").char_list()
+  spaced = chars.map(c => if c is 'a'..='z' | '0'..='9' | 'ö' { "{c}" } else { " " }).join("")
+  spaced.words().map(word => copy word)
+}
 
 // The pairs of entries whose given names a mark tells apart.
 pub fn World.told_apart(self) -> List<(Int, Int)> {
   clumps = @clump_labels()
-  names = @rows.map(row => plain_name(row[1]))
+  names = @rows.map(row => plain_words(row[1]).join(""))
   var pairs = List<(Int, Int)>()
   for (a, b) in @marks {
     if clumps[a] != clumps[b] or names[a] == names[b] or names[a] == "" or names[b] == "" {
