@@ -44,9 +44,10 @@ None.
   85. A duplicate that the module misses stays missed, and is no close call, until a clerk confirms
   it. The module only scores entries that share a birth date, or two of given name, family name and
   mother.
-- For a mark, an accent counts, but not whether it's encoded as one character or two, and any white
-  space at either end is ignored. ß is ss. I and İ are both capitals of i, and ı is another letter,
-  so "ALİ" is Ali but "AYDIN" isn't Aydın.
+- For a mark, an accent counts, but not whether it's encoded as one character or two. ß is ss. I and
+  İ are both capitals of i, and ı is another letter, so "ALİ" is Ali but "AYDIN" isn't Aydın.
+- Unicode decides what's a letter, a numeral or an accent. So ʻ and ʼ (U+02BB and U+02BC) are letters,
+  though they look like apostrophes, and a ´ that stands by itself is a symbol.
 - The same files always give the same report.
 - Two identical entries with no given name score 85, so they're parted, as unnamed twins should be.
 - Groups and their entries are printed in the register's order. A blank cell is shown as `-`, and a

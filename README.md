@@ -158,8 +158,11 @@ When a mark's two entries are in one clump and have different given names, neith
 the mark *tells those two names apart* in that clump. No entry of the clump with the one name shares
 a group with an entry that has the other, unless the two are in one confirmed set. Any other mark
 covers only its own two entries.
-- Given names are compared whole, ignoring case and spaces at either end. "JAN" is Jan. "J.", "Jna"
-  and "Jan Erik" aren't, and go where the scores put them.
+- Given names are compared whole, by their letters, numerals and accents alone, ignoring case.
+  Spaces, punctuation, symbols and invisible characters don't count, wherever they are. So Jo-Ann is
+  Joann, D’Ina is D'Ina, and a name with nothing left, such as "?", is blank. Scores aren't affected.
+- "JAN" and "Jan." are Jan. "J.", "Jna", "Ján" and "Jan Erik" aren't, and go where the scores put
+  them. So does a name with a letter that only looks the same, such as a Cyrillic а.
 - A mark says nothing of any other clump. Nor do marks chain: telling Jan from Jon, and Jon from
   Jen, doesn't tell Jan from Jen.
 - A mark on a misspelt copy tells that spelling apart. So marking one twin's "J." against Jon also

@@ -12,7 +12,21 @@ import ./register { Entry }
 
 // A given name as it's compared. A blank one is empty. name_key turns the Turkish capital İ into an
 // i and a separate dot, which would make ALİ and Ali two names.
-fn name_of(entry: Entry) -> Text { unicode.name_key(entry.given_name).replace("i\u{307}", "i") }
+fn name_of(entry: Entry) -> Text {
+  var kept = ""
+  for c in unicode.nfc(entry.given_name).chars {
+    if is_part_of_name(c) { kept.push_char(c) }
+  }
+
+  unicode.name_key(kept).replace("i\u{307}", "i")
+}
+
+// Whether this is a letter, a numeral or an accent. Unicode has invisible ones, which don't count.
+fn is_part_of_name(c: Char) -> Bool {
+  is_numeral = unicode.category(c) is :decimal_number | :letter_number | :other_number
+  is_accent = unicode.category(c) is :nonspacing_mark | :spacing_mark
+  (unicode.is_letter(c) or is_numeral or is_accent) and not unicode.is_default_ignorable(c)
+}
 
 // Whether a mark in these two entries' own clump has their given names, and those differ and aren't
 // blank.
