@@ -63,6 +63,20 @@ pub spec fn Clump.is_as_good(self, labels: [Size], other: [Size]) -> Bool {
       and count_groups(labels) >= count_groups(other))
 }
 
+// Whether the evidence is for joining two entries, and is the same between each and every other.
+spec fn Clump.are_copies(self, a: Int, b: Int) -> Bool {
+  @weight(a, b) > 0 and every other in 0..@weights.size {
+    other == a or other == b or @weight(a, other) == @weight(b, other)
+  }
+}
+
+// Whether this gives each entry one of 12 numbers, and only copies share a number.
+spec fn Clump.counts_to_12(self, numbers: [Size]) -> Bool {
+  numbers.size == @weights.size and every b, number in numbers {
+    number < 12 and every a in 0..b { numbers[a] != number or @are_copies(a, b) }
+  }
+}
+
 // The evidence that's contradicted between an entry with this label and the entries before it.
 fn Clump.cost_of_entry(self, earlier: [Size], label: Size) -> Int {
   claim result == @contradicted_by(earlier, label)
@@ -103,6 +117,13 @@ pub fn Clump.divide(self) -> List<Size> {
   claim if @size() <= 12 {
     every other: List<Size> {
       if other.size == @size() { @is_as_good(result, other) }
+    }
+  }
+
+  // **Exact copies, however many, never cost a clump its best division.**
+  claim every numbers: List<Size> {
+    every other: List<Size> {
+      if @counts_to_12(numbers) and other.size == @size() { @is_as_good(result, other) }
     }
   }
 

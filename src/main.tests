@@ -1708,9 +1708,13 @@ fn are_scored(a: [Text], b: [Text]) -> Bool {
   shared[4] or [1, 2, 6].count(column => shared[column]) >= 2
 }
 
-// Takes only the scores from the Go code, so its links and its groups are checked as well.
 fn drawn_register(edit rng: random.Rng) -> World {
   rows = drawn_rows(edit rng, rng.below(25))
+  scored_by_go(edit rng, rows)
+}
+
+// Takes only the scores from the Go code, so its links and its groups are checked as well.
+fn scored_by_go(edit rng: random.Rng, rows: [List<Text>]) -> World {
   answer = OldFinder.score_all(Register.parse(register_text(rows)).entries)
   :ok(pairs) = answer else panic("the Go code answers")
   var scores = List.filled(rows.size, List.filled(rows.size, 0))
@@ -1747,6 +1751,26 @@ test "it agrees on drawn registers with confirmations" (seed: u64) with scenario
   var rng = random.new(seed)
   unconfirmed = drawn_register(edit rng)
   world = with_drawn_confirmations(edit rng, unconfirmed)
+  expect_modeled(edit rng, world)
+}
+
+// Copies of two twins, and about enough for "J." to join them, with a few other entries.
+fn drawn_copies(edit rng: random.Rng) -> List<List<Text>> {
+  var names = List.filled(2 + rng.below(4), Text("Jack"))
+  names.grow_by(4 + rng.below(5), "Jill")
+  names.grow_by(7 + rng.below(6), "J.")
+  for _ in 0..one_of(edit rng, [0, 0, 2, 6]) { names.push(one_of(edit rng, given_names)) }
+  rng.shuffle(edit names)
+  List.filled_by(names.size, entry => {
+    ["E{entry}", names[entry], "Okafor", "M", "2021-11-02", "Westby", "Ada Eze", "Chidi Okafor"]
+  })
+}
+
+test "it agrees on drawn registers that are mostly copies" (seed: u64) with scenarios {
+  var rng = random.new(seed)
+  rows = drawn_copies(edit rng)
+  var world = scored_by_go(edit rng, rows)
+  if rng.below(3) == 0 { world = with_drawn_confirmations(edit rng, world) }
   expect_modeled(edit rng, world)
 }
 

@@ -135,6 +135,36 @@ pub fn World.best_merit(self, members: [Int]) -> (Int, Int) {
   best[best.size - 1] else panic("each confirmed set can be a group")
 }
 
+// Whether two entries count as one toward the 12. The real module gives identical entries the same
+// scores with every other entry, but a fake may not.
+fn World.are_copies(self, a: Int, b: Int) -> Bool {
+  named = (@marks + @confirmations).flat_map(((first, second)) => [first, second])
+  @rows[a][1..] == @rows[b][1..]
+    and @scores[a][b] > 85
+    and not named.has(a)
+    and not named.has(b)
+    and List.filled_by(@rows.size, entry => Int(entry)).all(other => {
+      other == a
+        or other == b
+        or @scores[min(a, other)][max(a, other)] == @scores[min(b, other)][max(b, other)]
+    })
+}
+
+// The highest merit of a division that keeps each of these units whole, and obeys the marks.
+fn World.best_merit_of_units(self, units: [List<Int>]) -> (Int, Int) {
+  var scores = List.filled(units.size, List.filled(units.size, 85)), marks = List<(Int, Int)>()
+  for (x, y) in all_pairs(units.size) {
+    between = units[x].flat_map(a => units[y].map(b => (min(a, b), max(a, b))))
+    scores[x][y] += between.sum(((a, b)) => @scores[a][b] - 85)
+    if between.any(pair => @marks.has(pair)) { marks.push((x, y)) }
+  }
+
+  inside = units.sum(unit => all_pairs(unit.size).sum(((a, b)) => @scores[unit[a]][unit[b]] - 85))
+  (gain, group_count) =
+    World { rows: [], scores, links: [], marks }.best_merit(List.filled_by(units.size, x => Int(x)))
+  (inside + gain, group_count)
+}
+
 fn World.entry_line(self, entry: Int) -> Text {
   @rows[entry].map(cell => if cell.is_blank() { "-" } else { cell.trim() }).join(" ")
 }
@@ -302,9 +332,14 @@ pub fn World.expect_report(self, report: Str) {
   old_labels = @old_labels()
   is_old_valid = @marks_broken(old_labels) == 0 and @confirmations_missed(old_labels) == 0
   expect not is_old_valid or @contradicted(labels) <= @contradicted(old_labels)
+  copies = all_pairs(@rows.size).filter(((a, b)) => @are_copies(a, b))
+  unit_of = chain_labels(@rows.size, copies + @confirmations)
   for members in groups_of(clumps) {
+    units = members.group_by(member => unit_of[member]).values()
     if members.size <= 12 {
       expect @merit(members, labels) == fully_marked.best_merit(members)
+    } else if units.size <= 12 {
+      expect @merit(members, labels) == fully_marked.best_merit_of_units(units)
     }
   }
 }

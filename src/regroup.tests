@@ -181,6 +181,25 @@ test "every size up to 12 gets the best of all valid groupings" {
   for _ in 0..25 { expect_best_by_subsets(balanced_evidence(edit rng, size)) }
 }
 
+// The model here doesn't count copies as one, so it also shows that doing so loses nothing.
+test "12 entries with a copy or two get the best of all valid groupings too" {
+  var rng = random.new(1)
+  for round in 0..40 {
+    // The marks are among the first eight, and the copies are of the rest.
+    balanced = balanced_evidence(edit rng, 12)
+    originals = List.filled_by(13 + round % 2, at => if at < 12 { at } else { 8 + rng.below(4) })
+    with_copy = NearScore(86 + rng.below(15))
+    scores = all_pairs(originals.size).map(((a, b)) => {
+      (first, second) = (min(originals[a], originals[b]), max(originals[a], originals[b]))
+      pair = balanced.pairs.first_where(pair => pair.first == first and pair.second == second)
+      NearScore(pair?.score else with_copy)
+    })
+
+    marks = balanced.marks.filter(mark => mark.second < 8)
+    expect_best_by_subsets(Evidence { ..evidence_of(originals.size, scores), marks })
+  }
+}
+
 // Copies of a few children whose names are nearly the same. Each copy has lost some points to slips
 // and blanks of its own, which may be none.
 fn copies(edit rng: random.Rng, size: Size, children: Size, max_loss: Size) -> Evidence {
