@@ -27,11 +27,15 @@ None.
     written.
 12. Saving never replaces a file, unless it's empty or begins as a saved table does.
 13. Every written confirmation that scores under 65 is shown with both its entries in full.
+14. Exact copies, however many, never cost a clump its best division, if it has up to 12 entries when
+    they and each confirmed set count as one.
 
 ## Other rules
-- A tie parts, since merging two people is the greater harm. So if an entry has two copies that
-  misspell its given name in different places, they score as twins do, and one is left out. The
-  report shows that as a close call with a high score.
+- Within the 12, a tie parts, since merging two people is the greater harm. So if an entry has two
+  copies that misspell its given name in different places, they score as twins do, and one is left
+  out. The report shows that as a close call with a high score.
+- Copies are found by their scores and marks, and not by their cells. So entries that the evidence
+  can't tell apart, such as Jack and JACK, count as one toward the 12 as well.
 - Many vague copies may outweigh a clear difference. Twins Jack and Jill, with the same sex and
   three entries for "J.", become one group. The clerk sees the weak link, and can mark it.
 - An entry that fits two marked twins equally goes with one of them, by the register's order. Only
@@ -60,7 +64,6 @@ None.
 - If confirmations contradict several marks, the message is about the first that was written.
 - A confirmation may bring a mark's two entries into one clump. The mark then tells their names
   apart in all of that clump, so a confirmation can also split a group.
-- A confirmed set moves as one, so it counts as one entry toward the 12 that are searched in full.
 - Names are told apart only within a clump. So a link from a Jan to a Jon of another clump can still
   be a close call.
 - No other cell is checked, so an impossible date is compared as it's written. Extra columns are

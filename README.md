@@ -138,13 +138,18 @@ against. A grouping *contradicts* the evidence against the pairs that it joins, 
 those that it parts. The pairs that count are the old links, and every pair within a *clump*, which
 is a set of entries that links above 85 and confirmations connect.
 
-Each clump is divided by moving entries, and splitting and merging groups, until no step helps. A
-clump of up to 12 entries is then searched in full, so it gets the best division there is. A larger
-one may not. It gets a limited number of trials, each of which forces an entry into another group,
-lets the rest settle, and is kept if that helped. It gets the *mended* old grouping if that's better
-still: the old one, with each confirmed set moved to its first entry, and then its marked pairs
-parted. Here and below, two entries whose names are told apart are a marked pair too, unless they're
-in one confirmed set.
+A clump of up to 12 entries is searched in full, so it gets the best division there is, and a tie
+parts. Toward the 12, a confirmed set counts as one entry, and so do any number of *exact copies*.
+Those are entries that are identical in every cell that's read but the id, that score above 85 with
+each other, and that no written mark or confirmation names.
+
+**A larger clump may miss the best division, even by far.** It may merge twins against the evidence
+or on a tie, the order of its rows may matter, and the report doesn't warn of it. Its search moves
+entries, and tries some splits and merges of groups. It then makes a limited number of trials, each
+of which forces an entry into another group, lets the rest settle, and is kept if that helped. The
+clump gets the *mended* old grouping if that's better still: the old one, with each confirmed set
+moved to its first entry, and then its marked pairs parted. Here and below, two entries whose names
+are told apart are a marked pair too, unless they're in one confirmed set.
 
 A made-up register of 100,000 entries takes about 2 seconds. A million take about 100 seconds and
 700 MB, with most of that time in the old module. A clump costs by the square of its size: 5,000
@@ -278,9 +283,10 @@ The proofs above rely on these checks. That a good answer passes them is only te
 - That the library's save never leaves half a table. That's tried with a full disk, a second run at
   the same time, and a kill, a power cut or a failing disk at each step. That the system knows an
   input by another name is tried with symbolic and hard links.
-- That a clump of up to 12 entries ends up with the best division that obeys the marks and the
-  confirmations. That's compared with the model in each drawn report, and with marks alone at every
-  size from 2 to 12.
+- That a clump of up to 12 entries, with copies and confirmed sets counted as one, ends up with the
+  best division that obeys the marks and the confirmations. That's compared with the model in each
+  drawn report, and with marks alone at every size from 2 to 12, and for 12 with a copy or two. It
+  relies on the old module giving identical entries the same scores, as the stand-in does.
 - That a contradiction's chain is made of confirmations, and that none is shorter.
 - How good a larger clump's division is. No move or merge improves it at 13 to 20 entries. At 13 and
   14, with marks, it's the best for every drawn clump of identical entries, and for at least 97 in

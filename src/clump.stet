@@ -106,8 +106,9 @@ fn Clump.rank(self, labels: [Size]) -> (Int, Int) {
   (cost, -used.size)
 }
 
-// A clump of up to this many entries gets the best division there is. The work grows faster than
-// exponentially, so a larger one gets the best that moves, splits, merges and trials can reach.
+// A clump of up to this many entries, with copies counted as one, gets the best division there is.
+// The work grows faster than exponentially, so a larger one gets the best that moves, splits,
+// merges and trials can reach.
 const max_exact_size = 12
 
 pub fn Clump.divide(self) -> List<Size> {
@@ -127,12 +128,66 @@ pub fn Clump.divide(self) -> List<Size> {
     }
   }
 
+  if @size() <= max_exact_size { return @best_division() }
+  searched = @after_trials(@local_search())
+  kinds = @kinds() else return searched
+  best = kinds.spread(@with_copies_as_one(kinds).best_division())
+
+  // If both are as good, the groups that a clerk has already seen stay.
+  if @rank(best) < @rank(searched) { best } else { searched }
+}
+
+fn Clump.best_division(self) -> List<Size> {
+  claim result.size == @size()
+  claim every other: List<Size> {
+    if other.size == @size() { @is_as_good(result, other) }
+  }
+
   labels = @local_search()
-  if @size() > max_exact_size { return @after_trials(labels) }
   var best = Best { rank: @rank(labels), labels }, start = List<Size>()
   @try_all(edit start, 0, 0, edit best)
   best.labels
 }
+
+// An entry and its copies are of one kind. The best division never parts them, since one of any two
+// would do better by joining the other.
+type Kinds { kind_of: List<Size>, firsts: List<Size> }
+
+// Returns none if there are too many kinds to search in full.
+fn Clump.kinds(self) -> Kinds? {
+  var kind_of = List<Size>(), firsts = List<Size>()
+  for entry in 0..@size() {
+    kind = firsts.find_where(first => @is_copy(first, entry)) else firsts.size
+    if kind == max_exact_size { return none }
+    if kind == firsts.size { firsts.push(entry) }
+    kind_of.push(kind)
+  }
+
+  Kinds { kind_of, firsts }
+}
+
+fn Clump.is_copy(self, a: Size, b: Size) -> Bool {
+  for other, weight in @weights[a] {
+    if other != a and other != b and weight != @weights[b][other] { return false }
+  }
+
+  @weights[a][b] > 0
+}
+
+// A clump with one entry for each kind, which has all of that kind's evidence.
+fn Clump.with_copies_as_one(self, kinds: Kinds) -> Clump {
+  var merged = Clump.new(kinds.firsts.size)
+  for b, b_kind in kinds.kind_of {
+    for a, a_kind in kinds.kind_of[..b] {
+      if a_kind != b_kind { merged.add_weight(b_kind, a_kind, @weights[b][a]) }
+    }
+  }
+
+  merged
+}
+
+// Gives each entry the label of its kind.
+fn Kinds.spread(self, labels: [Size]) -> List<Size> { @kind_of.map(kind => labels[kind]) }
 
 type Best { rank: (Int, Int), labels: List<Size> }
 

@@ -183,6 +183,16 @@ def keeps_many_copies_of_twins_apart(copies):
         assert report.count("cut: a mark tells these names apart") == copies * copies - len(marks)
 
 
+def weighs_many_copies_against_each_other(scale):
+    """The entries for "J." fit both marked twins, and the evidence is for the one with more copies."""
+    child = child_of("Berg")
+    counts = {"J.": 5 * scale, "Jack": 2 * scale, "Jill": 6 * scale}
+    vague, jacks, jills = ([f"{name}{number}" for number in range(count)] for name, count in counts.items())
+    rows = [[id, id.rstrip("0123456789")] + child[1:] for id in vague + jacks + jills]
+    _, groups = run(rows, [["Jack0", "Jill0"]])
+    assert groups == [vague + jills, jacks]
+
+
 def keeps_large_confirmed_sets_whole(copies):
     """The twins' copies are confirmed, with one misspelt as the other twin and one unlike either."""
     child = child_of("Berg")
@@ -218,6 +228,7 @@ finds_the_true_people(int(sys.argv[1]) if len(sys.argv) > 1 else 70_000)
 takes_apart_one_long_chain(3000)
 divides_one_large_clump(1000)
 keeps_many_copies_of_twins_apart(500)
+weighs_many_copies_against_each_other(80)
 keeps_large_confirmed_sets_whole(500)
 prints_all_of_a_long_contradiction(100_000)
 shows_every_mistyped_confirmation(10_000)
