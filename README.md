@@ -233,8 +233,10 @@ tested.
 - The new groups contradict no more evidence than a valid old grouping does. If the old grouping
   isn't valid, they contradict no more than the mended one does (see "How it decides").
 - For a clump of up to 12 entries, the search finds a division that contradicts the least, and on a
-  tie, one with the most groups. That it's given the right scores, marks and confirmed sets, and
-  that its answer becomes the groups, are only tested.
+  tie, one with the most groups. So it does for a clump of any size that comes to 12 or fewer, when
+  entries count as one if the evidence is for joining them and is the same with every other entry.
+  That exact copies are such entries, that the search is given the right scores, marks and confirmed
+  sets, and that its answer becomes the groups, are only tested.
 - A larger clump obeys all the other rules here, but may not get the best division.
 
 **The report and the table**
@@ -292,6 +294,7 @@ The proofs above rely on these checks. That a good answer passes them is only te
   14, with marks, it's the best for every drawn clump of identical entries, and for at least 97 in
   100 drawn clumps of twins' copies.
 - That a run finishes. test/large.py tries 100,000 entries, a chain of 3,000 and clumps of 1,000.
-  One of those is of twins' copies, with one mark and then with a mark for every pair. It also
-  takes the 100,000 through a clerk's round, and tries confirmed sets of 500 and 10,000 mistyped
-  confirmations. Each run's table is compared with its report.
+  One of those is of twins' copies, with one mark and then with a mark for every pair, and another
+  is of copies of Jack, Jill and "J.". It also takes the 100,000 through a clerk's round, and tries
+  confirmed sets of 500, and 10,000 mistyped confirmations. Each run's table is compared with its
+  report.

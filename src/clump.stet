@@ -1,11 +1,15 @@
 // Correlation clustering of one clump. Its entries are numbered from 0, and a division of it is a
 // label for each entry, which is less than the clump's size. A confirmed set is one entry here.
-part proofs/clump
+part proofs/clump, proofs/copies
 
 import ./evidence { max_score }
 
 // The evidence between each two entries, which is positive if it's for joining them.
 pub type Clump { weights: List<List<Int>> }
+  claim every row in @weights { row.size == @weights.size }
+  claim every a, row in @weights {
+    every b, weight in row { @weights[b][a] == weight }
+  }
 
 pub fn Clump.new(size: Size) -> Clump { Clump { weights: List.filled(size, List.filled(size, 0)) } }
 
@@ -13,6 +17,7 @@ pub fn Clump.size(self) -> Size { @weights.size }
 
 pub fn Clump.add_weight(edit self, a: Size, b: Size, weight: Int) {
   require a != b
+  claim is_added(old self, self, a, b, weight)
 
   @set_weight(a, b, @weights[a][b] + weight)
 }
@@ -33,6 +38,8 @@ pub fn Clump.forbid(edit self, a: Size, b: Size, pair_count: Int) {
 
 // The evidence that's contradicted among the entries that have these labels.
 pub spec fn Clump.contradicted(self, labels: [Size]) -> Int {
+  claim result >= 0
+
   last = labels.last() else return 0
   earlier = labels[..labels.size - 1]
   @contradicted(earlier) + @contradicted_by(earlier, last)
@@ -131,7 +138,14 @@ pub fn Clump.divide(self) -> List<Size> {
   if @size() <= max_exact_size { return @best_division() }
   searched = @after_trials(@local_search())
   kinds = @kinds() else return searched
-  best = kinds.spread(@with_copies_as_one(kinds).best_division())
+  merged = @with_copies_as_one(kinds)
+  division = merged.best_division()
+  best = kinds.kind_of.map(kind => division[kind])
+  prove every other: List<Size> {
+    if other.size == @size() { @is_as_good(best, other) }
+  } by {
+    spread_is_best(self, kinds, merged, division, best, other)
+  }
 
   // If both are as good, the groups that a clerk has already seen stay.
   if @rank(best) < @rank(searched) { best } else { searched }
@@ -155,11 +169,23 @@ type Kinds { kind_of: List<Size>, firsts: List<Size> }
 
 // Returns none if there are too many kinds to search in full.
 fn Clump.kinds(self) -> Kinds? {
+  claim if result is some(kinds) { @has_kinds(kinds) }
+  claim every numbers: List<Size> {
+    if @counts_to_12(numbers) { result is not none }
+  }
+
   var kind_of = List<Size>(), firsts = List<Size>()
   for entry in 0..@size() {
+    invariant kind_of.size == entry and @begins_with_kinds(kind_of, firsts)
+    invariant @has_no_copies(firsts)
+
     kind = firsts.find_where(first => @is_copy(first, entry)) else firsts.size
-    if kind == max_exact_size { return none }
     if kind == firsts.size { firsts.push(entry) }
+    if firsts.size > max_exact_size {
+      proof too_many_kinds(self, firsts)
+      return none
+    }
+
     kind_of.push(kind)
   }
 
@@ -167,6 +193,8 @@ fn Clump.kinds(self) -> Kinds? {
 }
 
 fn Clump.is_copy(self, a: Size, b: Size) -> Bool {
+  claim result == @are_copies(a, b)
+
   for other, weight in @weights[a] {
     if other != a and other != b and weight != @weights[b][other] { return false }
   }
@@ -176,18 +204,28 @@ fn Clump.is_copy(self, a: Size, b: Size) -> Bool {
 
 // A clump with one entry for each kind, which has all of that kind's evidence.
 fn Clump.with_copies_as_one(self, kinds: Kinds) -> Clump {
+  proved require @has_kinds(kinds)
+  claim result.size() == kinds.firsts.size and @is_merged_up_to(kinds, result, @size(), 0)
+
   var merged = Clump.new(kinds.firsts.size)
+  prove every labels: List<Size> { merged.gain(labels, labels.size) == 0 } by {
+    nothing_to_gain(merged, labels, labels.size)
+  }
+
   for b, b_kind in kinds.kind_of {
+    invariant merged.size() == kinds.firsts.size and @is_merged_up_to(kinds, merged, b, 0)
+
     for a, a_kind in kinds.kind_of[..b] {
+      invariant merged.size() == kinds.firsts.size and @is_merged_up_to(kinds, merged, b, a)
+
+      spec before = merged
       if a_kind != b_kind { merged.add_weight(b_kind, a_kind, @weights[b][a]) }
+      proof one_more_pair(self, kinds, before, merged, b, a)
     }
   }
 
   merged
 }
-
-// Gives each entry the label of its kind.
-fn Kinds.spread(self, labels: [Size]) -> List<Size> { @kind_of.map(kind => labels[kind]) }
 
 type Best { rank: (Int, Int), labels: List<Size> }
 

@@ -13,12 +13,8 @@ import ./register { Entry }
 // A given name as it's compared. A blank one is empty. name_key turns the Turkish capital İ into an
 // i and a separate dot, which would make ALİ and Ali two names.
 fn name_of(entry: Entry) -> Text {
-  var kept = ""
-  for c in unicode.nfc(entry.given_name).chars {
-    if is_part_of_name(c) { kept.push_char(c) }
-  }
-
-  unicode.name_key(kept).replace("i\u{307}", "i")
+  kept = unicode.nfc(entry.given_name).char_list().filter(c => is_part_of_name(c))
+  unicode.name_key(Text.from_chars(kept)).replace("i\u{307}", "i")
 }
 
 // Whether this is a letter, a numeral or an accent. Unicode has invisible ones, which don't count.
