@@ -177,6 +177,8 @@ fn Clump.kinds(self) -> Kinds? {
   var kind_of = List<Size>(), firsts = List<Size>()
   for entry in 0..@size() {
     invariant kind_of.size == entry and @begins_with_kinds(kind_of, firsts)
+
+    // So there's no way to count the entries as fewer kinds than this.
     invariant @has_no_copies(firsts)
 
     kind = firsts.find_where(first => @is_copy(first, entry)) else firsts.size
@@ -213,8 +215,6 @@ fn Clump.with_copies_as_one(self, kinds: Kinds) -> Clump {
   }
 
   for b, b_kind in kinds.kind_of {
-    invariant merged.size() == kinds.firsts.size and @is_merged_up_to(kinds, merged, b, 0)
-
     for a, a_kind in kinds.kind_of[..b] {
       invariant merged.size() == kinds.firsts.size and @is_merged_up_to(kinds, merged, b, a)
 

@@ -284,6 +284,7 @@ proof fn spread_keeps_groups(clump: Clump, kinds: Kinds, labels: [Size], divisio
   require clump.has_kinds(kinds), kinds.is_spread(labels, division)
   claim count_groups(labels) == count_groups(division)
 
+  // Each kind has an entry, so both use the same labels.
   prove every kind, label in division { labels[kinds.firsts[kind]] == label }
 
   pigeonhole(labels_in_use(labels), label => label, labels_in_use(division))
@@ -323,7 +324,6 @@ proof fn spread_is_best(
     }
   } else {
     spec rival = kinds.firsts.map(first => other[first])
-    prove kinds.is_spread(other, rival)
     gain_is_saved(clump, best, other, best.size)
     gain_is_saved(merged, division, rival, division.size)
     spread_keeps_groups(clump, kinds, best, division)
