@@ -27,8 +27,8 @@ None.
     written.
 12. Saving never replaces a file, unless it's empty or begins as a saved table does.
 13. Every written confirmation that scores under 65 is shown with both its entries in full.
-14. Exact copies, however many, never cost a clump its best division, if it has up to 12 entries when
-    they and each confirmed set count as one.
+14. Exact copies, however many, never cost a clump its best division, if it has up to 12 entries
+    when they and each confirmed set count as one.
 
 ## Other rules
 - Within the 12, a tie parts, since merging two people is the greater harm. So if an entry has two
@@ -50,8 +50,8 @@ None.
   mother.
 - For a mark, an accent counts, but not whether it's encoded as one character or two. ß is ss. I and
   İ are both capitals of i, and ı is another letter, so "ALİ" is Ali but "AYDIN" isn't Aydın.
-- Unicode decides what's a letter, a numeral or an accent. So ʻ and ʼ (U+02BB and U+02BC) are letters,
-  though they look like apostrophes, and a ´ that stands by itself is a symbol.
+- Unicode decides what's a letter, a numeral or an accent. So ʻ and ʼ (U+02BB and U+02BC) are
+  letters, though they look like apostrophes, and a ´ that stands by itself is a symbol.
 - The same files always give the same report.
 - Two identical entries with no given name score 85, so they're parted, as unnamed twins should be.
 - Groups and their entries are printed in the register's order. A blank cell is shown as `-`, and a
@@ -77,8 +77,8 @@ None.
 - A `--save` file that's a symbolic link stays one, and the file that it leads to is replaced. A
   named pipe is refused, since it could be left with half a table. A path under /dev, such as
   /dev/stdout, can't be replaced, so it's written to directly.
-- /dev/stdout, /dev/stderr, /dev/fd/1 and /dev/fd/2 count as devices even when they've been sent to a
-  file, since the table is only added to the run's output. Any other name under /dev that leads to
+- /dev/stdout, /dev/stderr, /dev/fd/1 and /dev/fd/2 count as devices even when they've been sent to
+  a file, since the table is only added to the run's output. Any other name under /dev that leads to
   an ordinary file, such as /dev/stdin or /dev/fd/3, is protected as that file is.
 - A table's header with no line break after it is a table. A file that holds only a byte-order mark
   or a blank line isn't empty, so it's left alone.

@@ -123,8 +123,8 @@ register's order:
 - Only the first line is looked at, so **an earlier table is replaced without asking,** even if
   you've edited its rows. It's looked at just before the save, so a file that another program writes
   during the save isn't protected.
-- A file is replaced whole or not at all. A device such as /dev/stdout is written to directly, so it
-  can be left with half a table.
+- A file is replaced whole or not at all. A path under /dev, such as /dev/stdout, is written to
+  directly, so it can be left with half a table.
 - If the table can't be saved, as when its folder is missing or the file has to be left alone, no
   report is printed, the message says why, and the exit code is 3. A run that's refused for its
   input saves nothing.
@@ -165,7 +165,7 @@ a group with an entry that has the other, unless the two are in one confirmed se
 covers only its own two entries.
 - Given names are compared whole, by their letters, numerals and accents alone, ignoring case.
   Spaces, punctuation, symbols and invisible characters don't count, wherever they are. So Jo-Ann is
-  Joann, D’Ina is D'Ina, and a name with nothing left, such as "?", is blank. Scores aren't affected.
+  Joann, D’Ina is D'Ina, and a name with nothing left, such as "?", is blank. Scores don't change.
 - "JAN" and "Jan." are Jan. "J.", "Jna", "Ján" and "Jan Erik" aren't, and go where the scores put
   them. So does a name with a letter that only looks the same, such as a Cyrillic а.
 - A mark says nothing of any other clump. Nor do marks chain: telling Jan from Jon, and Jon from

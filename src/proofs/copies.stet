@@ -49,6 +49,7 @@ spec fn moved(labels: [Size], entry: Int, label: Size) -> [Size] {
   range_list(0, labels.size).map(at => if at == entry { label } else { labels[at] })
 }
 
+// Moving an entry gains the pull of its new group, and loses that of its old one.
 proof fn gain_of_move(clump: Clump, labels: [Size], entry: Int, label: Size, count: Int) {
   require 0 <= entry < labels.size, 0 <= count <= labels.size
   claim clump.gain(moved(labels, entry, label), count) - clump.gain(labels, count)
@@ -180,21 +181,18 @@ proof fn one_more_pair(clump: Clump, kinds: Kinds, before: Clump, after: Clump, 
   claim clump.is_merged_up_to(kinds, after, b, a + 1)
 
   if a_kind == b_kind { return }
+  spec weight = clump.weight(b, a)
   prove every division: List<Size> {
-    after.gain(division, division.size)
-      == before.gain(division, division.size)
-        + if a_kind < division.size
-            and b_kind < division.size
-            and division[a_kind] == division[b_kind] {
-              clump.weight(b, a)
-            } else {
-              0
-            }
+    if max(a_kind, b_kind) < division.size {
+      after.gain(division, division.size) - before.gain(division, division.size)
+        == if division[a_kind] == division[b_kind] { weight } else { 0 }
+    }
   } by {
-    gain_of_added(before, after, b_kind, a_kind, clump.weight(b, a), division, division.size)
+    gain_of_added(before, after, b_kind, a_kind, weight, division, division.size)
   }
 }
 
+// Whether these entries are in order, and no two of them are copies.
 spec fn Clump.has_no_copies(self, entries: [Size]) -> Bool {
   every at, b in entries {
     b < @weights.size and every a in entries[..at] { a < b and not @are_copies(a, b) }
@@ -212,6 +210,7 @@ proof fn too_many_kinds(clump: Clump, firsts: [Size]) {
   }
 }
 
+// Whether the only change is this much more evidence between two entries.
 spec fn is_added(before: Clump, after: Clump, a: Int, b: Int, weight: Int) -> Bool {
   every x: Int {
     every y: Int {
