@@ -168,7 +168,18 @@ test "no ditto mark, in any cell, lets a row go missing" (seed: u64) {
 
   (text, _) = laid_out(edit rng, rows)
   expect Register.parse(text) fails _
-  expect marks_in(text) fails _
+
+  // If they pair up alike on every line, the header's too, they only join columns that marks
+  // ignore.
+  if rows.all(cells => cells[4].starts_with("\"") and cells[11] == "\"") {
+    expect marks_in(text).size == rows.size - 1
+  } else {
+    expect marks_in(text) fails _
+  }
+}
+
+test "two quotes on one line hide no row, so they're an ordinary cell" {
+  expect marks_in("first,second,\",why,\"\nB1,B2,\",x,\"\n") == [Mark { first: 0, second: 1 }]
 }
 
 // An extra column or a given name, which may all hold anything.
