@@ -4,31 +4,27 @@
 None.
 
 ## Rules that must always hold
-1. Every entry appears in exactly one group.
-2. No original is changed. So `--save` never replaces the register, or a file of marks or
-   confirmations that the run reads, by any name.
+1. Every entry appears in exactly one group. The saved table has it exactly once too, and two
+   entries have the same `group` there just when the report puts them in one group.
+2. No original is changed. `--save` replaces a file only if it's empty or begins as a saved table
+   does, and never one that the run reads, by any name. The file is then either the whole new table
+   or as it was before, never half written.
 3. Two entries never share a group if a mark names them, or tells their given names apart in their
    clump, even through a third entry, and however large the clump is. The one exception is for
    names told apart, between two entries of one confirmed set.
-4. The new groups never contradict more evidence than a valid old grouping does. One is valid if it
+4. Entries confirmed as one person always share a group, even through a third entry, and however
+   large the clump is. If a confirmed set holds both entries of a mark, no report is printed.
+5. The new groups never contradict more evidence than a valid old grouping does. One is valid if it
    breaks no mark and joins every confirmed pair. If it isn't, the clerks' answers win, whatever
    evidence that contradicts.
-5. When an old merger is split, the clerk sees every link that was cut.
 6. A new group is always part of one clump, which links above 85 and confirmations connect. So it
    spans old groups only where a confirmation does.
 7. A clump in which no mark tells two names apart is divided by the scores and the clerks' own marks
    and confirmations alone, whatever names are told apart in other clumps.
-8. Entries confirmed as one person always share a group, even through a third entry, and however
-   large the clump is.
-9. If a confirmed set holds both entries of a mark, no report is printed.
-10. The saved table has every entry exactly once, and two entries have the same `group` just when
-    the report puts them in one group.
-11. The file that `--save` names is either the whole new table or as it was before, never half
-    written.
-12. Saving never replaces a file, unless it's empty or begins as a saved table does.
-13. Every written confirmation that scores under 65 is shown with both its entries in full.
-14. Exact copies, however many, never cost a clump its best division, if it has up to 12 entries
-    when they and each confirmed set count as one.
+8. Exact copies, however many, never cost a clump its best division, if it has up to 12 entries
+   when they and each confirmed set count as one.
+9. When an old merger is split, the clerk sees every link that was cut.
+10. Every written confirmation that scores under 65 is shown with both its entries in full.
 
 ## Other rules
 - Within the 12, a tie parts, since merging two people is the greater harm. So if an entry has two
@@ -42,12 +38,9 @@ None.
   its cut link shows that it was a toss-up.
 - Only links and the pairs within a clump are scored. So two entries that would score 90, but that
   the old module joined only through weak links to a third, are parted, and neither total counts it.
-- A weak link is an old link that scores 85 or less, or that the new groups cut. Every old merger is
-  listed, even one that's kept, with its weakest links first.
-- The stand-in module stays, with its scores and its threshold, and so does the break-even score of
-  85. A duplicate that the module misses stays missed, and is no close call, until a clerk confirms
-  it. The module only scores entries that share a birth date, or two of given name, family name and
-  mother.
+- Every old merger is listed, even one that's kept.
+- The stand-in module only links entries that share a birth date, or two of given name, family name
+  and mother. A duplicate that it misses is no close call, and stays missed until it's confirmed.
 - For a mark, an accent counts, but not whether it's encoded as one character or two. ß is ss. I and
   İ are both capitals of i, and ı is another letter, so "ALİ" is Ali but "AYDIN" isn't Aydın.
 - Unicode decides what's a letter, a numeral or an accent. So ʻ and ʼ (U+02BB and U+02BC) are
@@ -69,14 +62,11 @@ None.
 - No other cell is checked, so an impossible date is compared as it's written. Extra columns are
   ignored.
 - The old module may give its pairs in any order.
-- The table is saved before the report is printed. So a run whose report can't be written exits with
-  3 and has still saved the table. A run that's refused for its input, or for the old module's
-  answer, saves nothing.
-- A `--save` file that's also an input is one that can't be saved, so the exit code is 3. A mistake
-  in the input is reported first.
+- A run whose report can't be written has still saved the table. A run that's refused for the old
+  module's answer saves nothing.
+- A mistake in the input is reported before any reason why the table can't be saved.
 - A `--save` file that's a symbolic link stays one, and the file that it leads to is replaced. A
-  named pipe is refused, since it could be left with half a table. A path under /dev, such as
-  /dev/stdout, can't be replaced, so it's written to directly.
+  named pipe is refused, since it could be left with half a table.
 - /dev/stdout, /dev/stderr, /dev/fd/1 and /dev/fd/2 count as devices even when they've been sent to
   a file, since the table is only added to the run's output. Any other name under /dev that leads to
   an ordinary file, such as /dev/stdin or /dev/fd/3, is protected as that file is.
