@@ -1,4 +1,4 @@
-fn pair(first: Size, second: Size, score: Score) -> Pair { Pair { first, second, score } }
+import ./helpers { pair }
 
 test "a late pair joins two chains" {
   pairs = [pair(3, 4, 90), pair(2, 3, 90), pair(0, 1, 90), pair(1, 4, 90)]

@@ -1,4 +1,4 @@
-fn pair(first: Size, second: Size, score: Score) -> Pair { Pair { first, second, score } }
+import ./helpers { pair }
 
 // Entries 0 and 2 are twins, and 1 resembles them both.
 fn bridged_twins() -> Evidence {

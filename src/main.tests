@@ -3,6 +3,7 @@ import file_details
 import random
 import server/scenarios { CommandResult, run_command, write_file }
 import ./evidence { Pair }
+import ./helpers { header, one_of }
 import ./model { World, all_pairs, chain_labels, plain_words }
 import ./old_finder { OldAnswer, OldFinder }
 import ./register { Entry }
@@ -195,8 +196,6 @@ test "an id can't forge a line in a settled group or a chain" with scenarios {
       .ends_with(`: B12 = B13\x0a\x1b` + "\n")
   })
 }
-
-const header = "id,given_name,family_name,sex,birth_date,birthplace,mother,father\n"
 
 test "a weak link inside a group that's kept is shown too" with scenarios {
   with_sample(() => {
@@ -1616,8 +1615,6 @@ test "the printed report has each entry once, and keeps marked entries apart" (
     expect marks.all(((a, b)) => not groups.any(group => group.has(a) and group.has(b)))
   })
 }
-
-fn one_of<T: Copy>(edit rng: random.Rng, choices: [T]) -> T { choices[rng.below(choices.size)] }
 
 // Some marks may be repeated.
 fn drawn_marks(edit rng: random.Rng, size: Size) -> List<(Int, Int)> {

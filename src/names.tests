@@ -1,17 +1,5 @@
 import random
-
-fn entry_named(given_name: Str) -> Entry {
-  Entry {
-    id: "",
-    given_name,
-    family_name: "",
-    sex: "",
-    birth_date: "",
-    birthplace: "",
-    mother: "",
-    father: "",
-  }
-}
+import ./helpers { entry_named }
 
 // In one clump, an entry named `marked` is marked against one named `twin`. Returns whether that
 // keeps a third entry, named `other`, away from the twin.

@@ -1,5 +1,5 @@
 // These tests call the real Go code, unless they set its answer.
-import ./evidence { Score }
+import ./helpers { pair }
 
 fn anna() -> Entry {
   Entry {
@@ -48,10 +48,8 @@ test "a blank name costs more than a blank detail" {
 test "the old module joins a whole chain, though its ends aren't linked" {
   cousin = Entry { ..anna(), mother: "Siv Holm", father: "Nils Berg" }
   stranger = Entry { ..cousin, given_name: "Mei", family_name: "Tanaka", mother: "Yui Sato" }
-  expect find([named("Clara"), stranger, cousin, anna()]) == OldAnswer {
-    links: [Pair { first: 0, second: 3, score: 75 }, Pair { first: 2, second: 3, score: 75 }],
-    labels: [0, 1, 0, 0],
-  }
+  expect find([named("Clara"), stranger, cousin, anna()])
+    == OldAnswer { links: [pair(0, 3, 75), pair(2, 3, 75)], labels: [0, 1, 0, 0] }
 }
 
 test "a duplicate is found with slips in any two of the fields that are looked up" {
@@ -88,8 +86,8 @@ test "an answer that doesn't fit the entries is refused" {
       each(
         OldAnswer { links: [], labels: [0] },
         OldAnswer { links: [], labels: [0, 2] },
-        OldAnswer { links: [Pair { first: 0, second: 2, score: 90 }], labels: [0, 0] },
-        OldAnswer { links: [Pair { first: 0, second: 1, score: 90 }], labels: [0, 1] },
+        OldAnswer { links: [pair(0, 2, 90)], labels: [0, 0] },
+        OldAnswer { links: [pair(0, 1, 90)], labels: [0, 1] },
       )
     )
   )
@@ -97,11 +95,9 @@ test "an answer that doesn't fit the entries is refused" {
 }
 
 test "scores that don't fit the entries are refused" {
-  OldFinder.score_all.answer_next(:ok(each([], [Pair { first: 0, second: 2, score: 90 }])))
+  OldFinder.score_all.answer_next(:ok(each([], [pair(0, 2, 90)])))
   expect score_all([anna(), anna()]) fails WrongAnswer {}
 }
-
-fn pair(first: Size, second: Size, score: Score = 90) -> Pair { Pair { first, second, score } }
 
 fn find_given(links: [Pair], labels: [Size]) -> OldAnswer {
   OldFinder.find.answer_next(:ok(OldAnswer { links, labels }))

@@ -1,6 +1,5 @@
 import random
-
-const header = "id,given_name,family_name,sex,birth_date,birthplace,mother,father\n"
+import ./helpers { header, one_of }
 
 test "cells are kept as they were written" {
   register = Register.parse("{header}B1, Åsa ,\"Berg, jr\",,2019-02-31,,'Eva',\n")
@@ -129,13 +128,11 @@ test "a column that's read can't be there twice" (seed: u64) {
   expect Register.parse(text) fails csv.ParseError { line: 1, kind: :duplicate_column }
 }
 
-fn one_of(edit rng: random.Rng, choices: [Text]) -> Text { choices[rng.below(choices.size)] }
-
 fn quoted(cell: Str) -> Text { "\"{cell.replace("\"", "\"\"")}\"" }
 
 // Returns a file that has these cells, as they're to be written, and the line on which each opens.
 fn laid_out(edit rng: random.Rng, rows: [List<Text>]) -> (Text, List<Int>) {
-  var text = one_of(edit rng, ["", "\u{feff}"]), lines = List<Int>()
+  var text: Text = one_of(edit rng, ["", "\u{feff}"]), lines = List<Int>()
   for number, cells in rows {
     if number > 0 { text.add(one_of(edit rng, ["\n", "\r\n", "\n\n"])) }
     for at, cell in cells {
