@@ -13,14 +13,37 @@ const different: Str = embed "../sample/different.csv"
 const sample_report: Str = embed "../sample/report.txt"
 const sample_table: Str = embed "../sample/groups.csv"
 
+fn with_files(files: [(Str, [u8])], scene: fn()) {
+  scenarios.run(main, autostart: false, files: files, scene)
+}
+
 fn with_sample(scene: fn()) {
-  scenarios.run(
-    main,
-    autostart: false,
-    files: [("births.csv", births), ("different.csv", different)],
+  with_files([("births.csv", births), ("different.csv", different)], scene)
+}
+
+// Puts these rows in births.csv, marks.csv and same.csv, each under its header.
+fn with_inputs(rows: Str, marks: Str = "", same: Str = "", scene: fn()) {
+  with_files(
+    [
+      ("births.csv", "{header}{rows}\n"),
+      ("marks.csv", "first,second\n{marks}\n"),
+      ("same.csv", "first,second\n{same}\n"),
+    ],
     scene,
   )
 }
+
+// Runs the command once on these rows. Each option is given only if its file has a row.
+fn run_on(rows: Str, marks: Str = "", same: Str = "") -> CommandResult {
+  var command: Text = "births.csv", result = CommandResult {}
+  if marks != "" { command.add(" --different marks.csv") }
+  if same != "" { command.add(" --same same.csv") }
+  with_inputs(rows, marks, same, () => { result = run_command(command) })
+  result
+}
+
+// A multi-line string drops its last line break, so this puts it back.
+fn printed(report: Str) -> CommandResult { CommandResult { stdout: "{report}\n" } }
 
 fn refusal(exit_code: u8, message: Str) -> CommandResult {
   CommandResult { exit_code, stderr: "duplicates: {message}\n" }
@@ -68,10 +91,7 @@ test "nor can an id in an old merger's lines" with scenarios {
 }
 
 test "a cell of only spaces is shown as blank" with scenarios {
-  with_sample(() => {
-    write_file("spaces.csv", "{header}B1, ,Berg,,,,,  \n")
-    expect run_command("spaces.csv").stdout.ends_with("  B1  -  Berg  -  -  -  -  -\n")
-  })
+  expect run_on("B1, ,Berg,,,,,  ").stdout.ends_with("  B1  -  Berg  -  -  -  -  -\n")
 }
 
 test "the marks in every file are obeyed" with scenarios {
@@ -124,11 +144,9 @@ test "ditto marks can't swallow a mark or a confirmation" with scenarios {
     B4,Ina,Lund,F,2018-04-20,Easton,Eva Holm,Nils Lund
     B5,Tim,Moss,M,2017-07-09,Northam,Rosa Vidal,Anton Moss
     B6,Tom,Moss,M,2017-07-09,Northam,Rosa Vidal,Anton Moss
-
     """
   option = each("--different", "--same")
-  with_sample(() => {
-    write_file("births.csv", "{header}{rows}")
+  with_inputs(rows, () => {
     write_file("pairs.csv", "first,second,note\nB1,B2,twins\nB3,B4,\"\nB5,B6,\"\n")
     expect run_command("births.csv {option} pairs.csv") == ditto_marks_in("pairs.csv", 3)
   })
@@ -140,7 +158,7 @@ test "nor can they swallow an entry" with scenarios {
     B2,Eva,Okafor,F,2021-11-02,",Ada Eze,Chidi Okafor
     B3,Ola,Lund,F,2021-11-03,",Ida Holm,Per Lund
     """
-  expect_answered(rows, marks: "", same: "", expected: ditto_marks_in("made_up.csv", 3))
+  expect run_on(rows) == ditto_marks_in("births.csv", 3)
 }
 
 test "confirmations chain across files, and the old grouping misses each pair once" with scenarios {
@@ -198,18 +216,13 @@ test "an id can't forge a line in a settled group or a chain" with scenarios {
 }
 
 test "a weak link inside a group that's kept is shown too" with scenarios {
-  with_sample(() => {
-    write_file(
-      "slips.csv",
-      header
-        + "A,Ana,Bergh,F,2019-03-04,Northam,Eva Lind,Olof Berg\n"
-        + "B,Anna,Berg,F,2019-03-04,Northam,Eva Lind,Olof Berg\n"
-        + "C,Anna,Berg,F,2019-03-04,Easton,Eva Lund,Olof Berg\n",
-    )
-    expect run_command("slips.csv").stdout.contains(
-      "Kept: [A, B, C]\n  A  C  score 84  weak, but other links hold the group together\n"
-    )
-  })
+  rows = """
+    A,Ana,Bergh,F,2019-03-04,Northam,Eva Lind,Olof Berg
+    B,Anna,Berg,F,2019-03-04,Northam,Eva Lind,Olof Berg
+    C,Anna,Berg,F,2019-03-04,Easton,Eva Lund,Olof Berg
+    """
+  expect run_on(rows).stdout
+    .contains("Kept: [A, B, C]\n  A  C  score 84  weak, but other links hold the group together\n")
 }
 
 test "a large clump that's hard to divide doesn't merge twins elsewhere" with scenarios {
@@ -264,14 +277,6 @@ test "twins are kept apart if every copy of one is marked against every copy of 
   })
 }
 
-fn expect_printed(rows: Str, marks: Str, report: Str) {
-  with_sample(() => {
-    write_file("twins.csv", "{header}{rows}\n")
-    write_file("marks.csv", "first,second\n{marks}\n")
-    expect run_command("twins.csv --different marks.csv") == CommandResult { stdout: "{report}\n" }
-  })
-}
-
 test "one mark keeps twins apart, and each keeps its copy" with scenarios {
   rows = """
     B1,Jan,Okafor,M,2021-11-02,Westby,Ada Eze,Chidi Okafor
@@ -307,7 +312,7 @@ test "one mark keeps twins apart, and each keeps its copy" with scenarios {
 
     == Entries in a group of their own: 0 ==
     """
-  expect_printed(rows, "B1,B3", report)
+  expect run_on(rows, marks: "B1,B3") == printed(report)
 }
 
 test "it does so when the copies differ in case, or have a blank cell" with scenarios {
@@ -345,7 +350,7 @@ test "it does so when the copies differ in case, or have a blank cell" with scen
 
     == Entries in a group of their own: 0 ==
     """
-  expect_printed(rows, "B2,B1", report)
+  expect run_on(rows, marks: "B2,B1") == printed(report)
 }
 
 test "and when a copy's name has a character that can't be seen" with scenarios {
@@ -433,7 +438,7 @@ test "and when it has other punctuation or spaces" with scenarios {
 
     == Entries in a group of their own: 0 ==
     """
-  expect_printed(rows, "B1,B3\nB5,B7\nB9,B11", report)
+  expect run_on(rows, marks: "B1,B3\nB5,B7\nB9,B11") == printed(report)
 }
 
 test "a mark says nothing of the same names in another clump" with scenarios {
@@ -470,7 +475,7 @@ test "a mark says nothing of the same names in another clump" with scenarios {
       B1  Jan  Okafor  M  2021-11-02  Westby  Ada Eze  Chidi Okafor
       B2  Jon  Okafor  M  2021-11-02  Westby  Ada Eze  Chidi Okafor
     """
-  expect_printed(rows, "B1,B2", report)
+  expect run_on(rows, marks: "B1,B2") == printed(report)
 }
 
 test "a mark between two clumps tells no names apart" with scenarios {
@@ -503,7 +508,7 @@ test "a mark between two clumps tells no names apart" with scenarios {
 
       B3  Jon  Okafor  M  2021-11-02  Westby  Ngozi Obi  Emeka Okafor
     """
-  expect_printed(rows, "B1,B3", report)
+  expect run_on(rows, marks: "B1,B3") == printed(report)
 }
 
 test "a mark between two entries of one name covers only those two" with scenarios {
@@ -536,7 +541,7 @@ test "a mark between two entries of one name covers only those two" with scenari
 
       B2  JAN  Okafor  M  2021-11-02  Easton  Ada Eze  Chidi Okafor
     """
-  expect_printed(rows, "B1,B2", report)
+  expect run_on(rows, marks: "B1,B2") == printed(report)
 }
 
 test "an initial isn't either of the names, and goes where the scores put it" with scenarios {
@@ -572,7 +577,7 @@ test "an initial isn't either of the names, and goes where the scores put it" wi
 
       B3  Jon  Okafor  M  2021-11-02  Westby  Ada Eze  Chidi Okafor
     """
-  expect_printed(rows, "B1,B3", report)
+  expect run_on(rows, marks: "B1,B3") == printed(report)
 }
 
 test "marks don't chain, and only those that the clerk wrote are counted" with scenarios {
@@ -614,20 +619,7 @@ test "marks don't chain, and only those that the clerk wrote are counted" with s
 
     == Entries in a group of their own: 0 ==
     """
-  expect_printed(rows, "B1,B3\nB4,B5\nB2,B4", report)
-}
-
-// Each option is given only if its file has a row.
-fn expect_answered(rows: Str, marks: Str, same: Str, expected: CommandResult) {
-  var command: Text = "made_up.csv"
-  if marks != "" { command.add(" --different marks.csv") }
-  if same != "" { command.add(" --same same.csv") }
-  with_sample(() => {
-    write_file("made_up.csv", "{header}{rows}\n")
-    write_file("marks.csv", "first,second\n{marks}\n")
-    write_file("same.csv", "first,second\n{same}\n")
-    expect run_command(command) == expected
-  })
+  expect run_on(rows, marks: "B1,B3\nB4,B5\nB2,B4") == printed(report)
 }
 
 test "close calls are listed from 80 up, once for each two groups" with scenarios {
@@ -689,7 +681,7 @@ test "close calls are listed from 80 up, once for each two groups" with scenario
       B8  Mei    Tanaka  F  2018-05-09  Southey           Yui Sato    Ken Tanaka
       B9  -      Tanaka  F  2018-09-05  Southey           Yui Sato    -
     """
-  expect_answered(rows, marks: "", same: "", expected: CommandResult { stdout: "{report}\n" })
+  expect run_on(rows) == printed(report)
 }
 
 test "a chain of confirmations settles a group, and a mark ends a close call" with scenarios {
@@ -727,9 +719,7 @@ test "a chain of confirmations settles a group, and a mark ends a close call" wi
       B4  -  Berg  F  2019-03-04  Northam  Eva Lind  Olof Berg
       B5  -  Berg  F  2019-03-04  Northam  Eva Lind  Olof Berg
     """
-  expect_answered(rows, marks: "B4,B5", same: "B2,B1\nB2,B3\nB1,B2", expected: CommandResult {
-    stdout: "{report}\n",
-  })
+  expect run_on(rows, marks: "B4,B5", same: "B2,B1\nB2,B3\nB1,B2") == printed(report)
 }
 
 test "a group with an entry that isn't confirmed stays to be reviewed" with scenarios {
@@ -762,7 +752,7 @@ test "a group with an entry that isn't confirmed stays to be reviewed" with scen
 
     == Entries in a group of their own: 0 ==
     """
-  expect_answered(rows, marks: "", same: "B1,B2", expected: CommandResult { stdout: "{report}\n" })
+  expect run_on(rows, same: "B1,B2") == printed(report)
 }
 
 test "a confirmation joins entries that the old module never linked" with scenarios {
@@ -798,7 +788,7 @@ test "a confirmation joins entries that the old module never linked" with scenar
 
       B4  Rin  Tanaka  F  2018-05-09  Southey  Yui Sato  Ken Tanaka
     """
-  expect_answered(rows, marks: "", same: "B1,B2", expected: CommandResult { stdout: "{report}\n" })
+  expect run_on(rows, same: "B1,B2") == printed(report)
 }
 
 test "the old grouping may both break a mark and miss a confirmation" with scenarios {
@@ -838,9 +828,7 @@ test "the old grouping may both break a mark and miss a confirmation" with scena
 
       B1  Jan  Okafor  M  2021-11-02  Westby  Ada Eze  Chidi Okafor
     """
-  expect_answered(rows, marks: "B1,B2", same: "B3,B2\nB4,B5\nB5,B4", expected: CommandResult {
-    stdout: "{report}\n",
-  })
+  expect run_on(rows, marks: "B1,B2", same: "B3,B2\nB4,B5\nB5,B4") == printed(report)
 }
 
 test "a mistyped confirmation is obeyed, but its strangers are shown in full" with scenarios {
@@ -853,7 +841,6 @@ test "a mistyped confirmation is obeyed, but its strangers are shown in full" wi
     B5,Jan,Okafor,M,2021-11-02,Westby,Ada Eze,Chidi Okafor
     B6,Eva,Okafor,F,2021-11-02,Westby,Ada Eze,Chidi Okafor
     B7,Eva,Okafor,F,2021-11-02,Easton,Ada Eze,Chidi Okafor
-
     """
   report = """
     Entries: 8
@@ -894,13 +881,11 @@ test "a mistyped confirmation is obeyed, but its strangers are shown in full" wi
     == Entries in a group of their own: 1 ==
 
       B21  Anna  Berg  F  2019-03-04  Northam  Eva Lind  Olof Berg
-
     """
   same = "first,second,note\nB3,B4,\"adopted,\nsee the papers\"\nB1,B2,\nB2,B1,\nB5,B6,\nB6,B7,\n"
-  with_sample(() => {
-    write_file("births.csv", "{header}{rows}")
+  with_inputs(rows, () => {
     write_file("same.csv", same)
-    expect run_command("births.csv --same same.csv") == CommandResult { stdout: report }
+    expect run_command("births.csv --same same.csv") == printed(report)
   })
 }
 
@@ -941,9 +926,7 @@ test "a confirmation outranks names told apart, but only within its set" with sc
       B2  Jan  Okafor  M  2021-11-02  Westby  Ada Eze  Chidi Okafor
       B3  Jon  Okafor  M  2021-11-02  Westby  Ada Eze  -
     """
-  expect_answered(rows, marks: "B1,B3", same: "B1,B4", expected: CommandResult {
-    stdout: "{report}\n",
-  })
+  expect run_on(rows, marks: "B1,B3", same: "B1,B4") == printed(report)
 }
 
 test "twins who are both confirmed with a third entry stop the run" with scenarios {
@@ -953,7 +936,7 @@ test "twins who are both confirmed with a third entry stop the run" with scenari
     B3,Jon,Okafor,M,2021-11-02,Westby,Ada Eze,Chidi Okafor
     """
   message = "B1 and B3 are marked as different people, but confirmed as one: B1 = B2 = B3"
-  expect_answered(rows, marks: "B3,B1", same: "B1,B2\nB3,B2", expected: refusal(1, message))
+  expect run_on(rows, marks: "B3,B1", same: "B1,B2\nB3,B2") == refusal(1, message)
 }
 
 test "so does a confirmation of an unknown id" with scenarios {
@@ -963,7 +946,7 @@ test "so does a confirmation of an unknown id" with scenarios {
     B3,,Moss,F,2019-01-24,Northam,Rosa Vidal,Anton Moss
     """
   message = "same.csv: line 3: no entry has the id B9"
-  expect_answered(rows, marks: "", same: "B1,B2\nB3,B9", expected: refusal(1, message))
+  expect run_on(rows, same: "B1,B2\nB3,B9") == refusal(1, message)
 }
 
 test "many copies don't merge twins against the evidence" with scenarios {
@@ -1054,7 +1037,7 @@ test "many copies don't merge twins against the evidence" with scenarios {
 
     == Entries in a group of their own: 0 ==
     """
-  expect_answered(rows, marks: "", same: "", expected: CommandResult { stdout: "{report}\n" })
+  expect run_on(rows) == printed(report)
 }
 
 test "nor do they go to the wrong one of two marked twins, or join twins on a tie" with scenarios {
@@ -1190,12 +1173,11 @@ test "nor do they go to the wrong one of two marked twins, or join twins on a ti
 
     == Entries in a group of their own: 0 ==
     """
-  expect_printed(rows, "B6,B8", report)
+  expect run_on(rows, marks: "B6,B8") == printed(report)
 }
 
 test "an empty register has an empty report" with scenarios {
-  with_sample(() => {
-    write_file("empty.csv", header)
+  with_files([("empty.csv", header)], () => {
     expect run_command("empty.csv").stdout.lines().filter(line => line != "") == [
       "Entries: 0",
       "Contradicted evidence: 0 (0 in the old grouping)",
@@ -1242,7 +1224,7 @@ test "the table never replaces an input, by any name" with scenarios {
   command = "births.csv --different different.csv --different more.csv --same same.csv"
   input = inputs[each(0..4)].0
   file = each(copy input, "./{input}", "/here/{input}", "link.csv")
-  with_sample(() => {
+  with_files([], () => {
     for (name, text) in inputs { write_file(name, text) }
     file_details.make_symlink(system.any_path(input), "link.csv")
     expect run_command("{command} --save {file}")
@@ -1260,7 +1242,6 @@ test "the table has each entry's group and status, in the register's order" with
     B5,Ella,Moss,F,2019-01-24,General Hospital,Rosa Moss,Anton Moss
     B1,Ivan,Petrow,M,2020-12-27,Westby,Ada Kral,Luis Petrov
     B7,Ivan,Petrov,M,2020-12-27,Westby,Ada Kral,
-
     """
   report = """
     Entries: 7
@@ -1295,7 +1276,6 @@ test "the table has each entry's group and status, in the register's order" with
 
       B3  Jan  Okafor  M  2021-11-02  Westby  Ada Eze  Chidi Okafor
       B4  Jon  Okafor  M  2021-11-02  Westby  Ada Eze  Chidi Okafor
-
     """
   saved = """
     id,group,status
@@ -1306,15 +1286,11 @@ test "the table has each entry's group and status, in the register's order" with
     B5,B6,settled
     B1,B2,review
     B7,B2,review
-
     """
-  with_sample(() => {
-    write_file("births.csv", "{header}{rows}")
-    write_file("marks.csv", "first,second\nB3,B4\n")
-    write_file("same.csv", "first,second\nB5,B6\nB1,B2\n")
+  with_inputs(rows, marks: "B3,B4", same: "B5,B6\nB1,B2", () => {
     expect run_command("births.csv --different marks.csv --same same.csv --save groups.csv")
-      == CommandResult { stdout: report }
-    expect scenarios.read_file("groups.csv") == saved
+      == printed(report)
+    expect scenarios.read_file("groups.csv") == "{saved}\n"
     expect run_command("groups.csv")
       == refusal(1, "groups.csv: the header has no column named given_name")
   })
@@ -1325,7 +1301,6 @@ test "ids are saved as they were written, over a longer table" with scenarios {
     "12,a",Nora,Lund,F,2018-04-20,Easton,Eva Holm,Nils Lund
     "Ö""7",Nora,Lund,F,2018-04-20,Easton,Eva Holm,Nils Lund
     007,Erik,Lund,M,2018-04-20,Easton,Eva Holm,Nils Lund
-
     """
   report = """
     Entries: 3
@@ -1350,21 +1325,18 @@ test "ids are saved as they were written, over a longer table" with scenarios {
     == Entries in a group of their own: 1 ==
 
       007  Erik  Lund  M  2018-04-20  Easton  Eva Holm  Nils Lund
-
     """
   saved = """
     id,group,status
     "12,a","12,a",review
     "Ö""7","12,a",review
     007,007,alone
-
     """
   old_rows = List.filled_by(9, index => "B{index + 1},B{index + 1},alone\n")
-  with_sample(() => {
-    write_file("births.csv", "{header}{rows}")
+  with_inputs(rows, () => {
     write_file("groups.csv", "id,group,status\n{old_rows.join("")}")
-    expect run_command("births.csv --save groups.csv") == CommandResult { stdout: report }
-    expect scenarios.read_file("groups.csv") == saved
+    expect run_command("births.csv --save groups.csv") == printed(report)
+    expect scenarios.read_file("groups.csv") == "{saved}\n"
   })
 }
 
@@ -1382,11 +1354,9 @@ test "an empty register's table is the header alone" with scenarios {
     == Old mergers: 0 ==
 
     == Entries in a group of their own: 0 ==
-
     """
-  with_sample(() => {
-    write_file("births.csv", header)
-    expect run_command("births.csv --save groups.csv") == CommandResult { stdout: report }
+  with_files([("births.csv", header)], () => {
+    expect run_command("births.csv --save groups.csv") == printed(report)
     expect scenarios.read_file("groups.csv") == "id,group,status\n"
   })
 }
@@ -1395,10 +1365,8 @@ test "no report is printed if the table's folder is missing, and none is made" w
   rows = """
     B6,Ella,Moss,F,2019-01-24,Northam,Rosa Vidal,Anton Moss
     B2,Ivan,Petrov,M,2020-12-27,Westby,Ada Kral,Luis Petrov
-
     """
-  with_sample(() => {
-    write_file("births.csv", "{header}{rows}")
+  with_inputs(rows, () => {
     expect run_command("births.csv --save missing/groups.csv")
       == refusal(3, "missing/groups.csv can't be saved: no such file or folder")
     expect not io.exists("missing")
@@ -1409,12 +1377,8 @@ test "a run that's refused for its input saves nothing" with scenarios {
   rows = """
     B3,Jan,Okafor,M,2021-11-02,Westby,Ada Eze,Chidi Okafor
     B4,Jon,Okafor,M,2021-11-02,Westby,Ada Eze,Chidi Okafor
-
     """
-  with_sample(() => {
-    write_file("births.csv", "{header}{rows}")
-    write_file("marks.csv", "first,second\nB3,B4\n")
-    write_file("same.csv", "first,second\nB3,B4\n")
+  with_inputs(rows, marks: "B3,B4", same: "B3,B4", () => {
     expect run_command("births.csv --different marks.csv --same same.csv --save groups.csv")
       == refusal(1, "B3 and B4 are marked as different people, but confirmed as one: B3 = B4")
     expect run_command("groups.csv") == refusal(2, `"groups.csv": no such file or folder`)
@@ -1433,7 +1397,6 @@ test "marks that the run doesn't read aren't replaced, but a spreadsheet's table
   rows = """
     B1,Jan,Okafor,M,2021-11-02,Westby,Ada Eze,Chidi Okafor
     B2,Jon,Okafor,M,2021-11-02,Westby,Ada Eze,Chidi Okafor
-
     """
   report = """
     Entries: 2
@@ -1454,15 +1417,11 @@ test "marks that the run doesn't read aren't replaced, but a spreadsheet's table
 
       B1  Jan  Okafor  M  2021-11-02  Westby  Ada Eze  Chidi Okafor
       B2  Jon  Okafor  M  2021-11-02  Westby  Ada Eze  Chidi Okafor
-
     """
-  with_sample(() => {
-    write_file("births.csv", "{header}{rows}")
-    write_file("marks.csv", "first,second\nB1,B2\n")
+  with_inputs(rows, marks: "B1,B2", () => {
     write_file("groups.csv", "\u{feff}id,group,status\r\nB1,B1,review\r\nB2,B1,review\r\n")
     expect run_command("births.csv --save marks.csv") == not_a_table("marks.csv")
-    expect run_command("births.csv --different marks.csv --save groups.csv")
-      == CommandResult { stdout: report }
+    expect run_command("births.csv --different marks.csv --save groups.csv") == printed(report)
     expect scenarios.read_file("groups.csv") == "id,group,status\nB1,B1,alone\nB2,B2,alone\n"
   })
 }
@@ -1607,7 +1566,7 @@ test "the printed report has each entry once, and keeps marked entries apart" (
     .map(((a, b)) => (copy ids[a % ids.size], copy ids[b % ids.size]))
     .filter(((a, b)) => a != b)
 
-  with_sample(() => {
+  with_files([], () => {
     write_file("made_up.csv", register)
     write_file("marks.csv", "first,second\n" + marks.map(((a, b)) => "{a},{b}\n").join(""))
     groups = printed_groups(run_command("made_up.csv --different marks.csv").stdout)
@@ -1726,7 +1685,7 @@ fn expect_modeled(edit rng: random.Rng, world: World) {
   confirmations = pairs_text(edit rng, world.confirmations)
   command = "made_up.csv --different marks.csv"
     + if world.confirmations.is_empty() { "" } else { " --same same.csv" }
-  with_sample(() => {
+  with_files([], () => {
     write_file("made_up.csv", register_text(world.rows))
     write_file("marks.csv", marks)
     write_file("same.csv", confirmations)
