@@ -45,6 +45,34 @@ fn run_on(rows: Str, marks: Str = "", same: Str = "") -> CommandResult {
 // A multi-line string drops its last line break, so this puts it back.
 fn printed(report: Str) -> CommandResult { CommandResult { stdout: "{report}\n" } }
 
+// Gives the rows the ids B1, B2 and so on.
+fn numbered(rows: [Text], prefix: Str = "B") -> Text {
+  List.filled_by(rows.size, at => "{prefix}{at + 1},{rows[at]}").join("\n")
+}
+
+// A row without its id. A family's children have the same birth date and the same parents.
+fn okafor(
+  given_name: Str,
+  birthplace: Str = "Westby",
+  mother: Str = "Ada Eze",
+  father: Str = "Chidi Okafor",
+) -> Text {
+  "{given_name},Okafor,M,2021-11-02,{birthplace},{mother},{father}"
+}
+
+fn lund(given_name: Str, sex: Str = "M", father: Str = "Nils Lund") -> Text {
+  "{given_name},Lund,{sex},2018-04-20,Easton,Eva Holm,{father}"
+}
+
+fn moss(given_name: Str) -> Text {
+  "{given_name},Moss,M,2017-07-09,Northam,Rosa Vidal,Anton Moss"
+}
+
+// Numbered rows that differ only in their given names.
+fn okafors(names: [Str]) -> Text { numbered(names.map(name => okafor(name))) }
+
+fn copies(count: Size, row: Str) -> List<Text> { List.filled(count, Text(row)) }
+
 fn refusal(exit_code: u8, message: Str) -> CommandResult {
   CommandResult { exit_code, stderr: "duplicates: {message}\n" }
 }
@@ -137,14 +165,14 @@ fn ditto_marks_in(file: Str, line: Int) -> CommandResult {
 }
 
 test "ditto marks can't swallow a mark or a confirmation" with scenarios {
-  rows = """
-    B1,Jan,Okafor,M,2021-11-02,Westby,Ada Eze,Chidi Okafor
-    B2,Jon,Okafor,M,2021-11-02,Westby,Ada Eze,Chidi Okafor
-    B3,Ana,Lund,F,2018-04-20,Easton,Eva Holm,Nils Lund
-    B4,Ina,Lund,F,2018-04-20,Easton,Eva Holm,Nils Lund
-    B5,Tim,Moss,M,2017-07-09,Northam,Rosa Vidal,Anton Moss
-    B6,Tom,Moss,M,2017-07-09,Northam,Rosa Vidal,Anton Moss
-    """
+  rows = numbered([
+    okafor("Jan"),
+    okafor("Jon"),
+    lund("Ana", sex: "F"),
+    lund("Ina", sex: "F"),
+    moss("Tim"),
+    moss("Tom"),
+  ])
   option = each("--different", "--same")
   with_inputs(rows, () => {
     write_file("pairs.csv", "first,second,note\nB1,B2,twins\nB3,B4,\"\nB5,B6,\"\n")
@@ -185,20 +213,15 @@ test "confirmations that contradict a mark are refused, with a shortest chain" w
 }
 
 test "a group that's one confirmed set is settled, and any other shows its sets" with scenarios {
-  var register: Text = header
-  for id in ["A", "B", "C", "D", "E"] {
-    register.add("{id},Jan,Okafor,M,2021-11-02,Westby,Ada,Chidi\n")
-  }
-
-  with_sample(() => {
-    write_file("copies.csv", register)
-    write_file("some.csv", "first,second\nB,C\nE,A\n")
-    write_file("rest.csv", "first,second\nD,C\nD,E\n")
-    expect run_command("copies.csv --same some.csv").stdout.contains(
-      "Chidi\n  confirmed: [A, E]\n  confirmed: [B, C]\n\n== Close calls: 0 ==\n\n== Settled groups: 0 ==\n"
+  with_inputs(okafors(["Jan", "Jan", "Jan", "Jan", "Jan"]), same: "B2,B3\nB5,B1", () => {
+    write_file("rest.csv", "first,second\nB4,B3\nB4,B5\n")
+    expect run_command("births.csv --same same.csv").stdout.contains(
+      "Chidi Okafor\n  confirmed: [B1, B5]\n  confirmed: [B2, B3]\n\n"
+        + "== Close calls: 0 ==\n\n== Settled groups: 0 ==\n"
     )
-    expect run_command("copies.csv --same some.csv --same rest.csv").stdout.contains(
-      "review: 0 ==\n\n== Close calls: 0 ==\n\n== Settled groups: 1 ==\n\n  [A, B, C, D, E]\n\n=="
+    expect run_command("births.csv --same same.csv --same rest.csv").stdout.contains(
+      "review: 0 ==\n\n== Close calls: 0 ==\n\n"
+        + "== Settled groups: 1 ==\n\n  [B1, B2, B3, B4, B5]\n\n=="
     )
   })
 }
@@ -226,64 +249,32 @@ test "a weak link inside a group that's kept is shown too" with scenarios {
 }
 
 test "a large clump that's hard to divide doesn't merge twins elsewhere" with scenarios {
-  var register: Text = header
-  for number in 0..13 {
-    birthplace = if number == 0 or number == 8 { "" } else { "Westby" }
-    register.add("J{number},Jan,Okafor,M,2021-11-02,{birthplace},Ada Eze,Chidi Okafor\n")
-  }
-
-  register.add("T1,Anna,Berg,F,2019-03-04,Northam,Eva Lind,Olof Berg\n")
-  register.add("T2,Clara,Berg,F,2019-03-04,Northam,Eva Lind,Olof Berg\n")
-  with_sample(() => {
-    write_file("large.csv", register)
-    write_file("marks.csv", "first,second\nJ0,J3\nJ3,J5\n")
-    report = run_command("large.csv --different marks.csv").stdout
-    expect report.contains("Split: [T1] [T2]\n")
-    expect report.contains("Split: [J0, J1, J2, J4, J5, J6, J7, J8, J9, J10, J11, J12] [J3]\n")
-  })
+  var jans = copies(13, okafor("Jan"))
+  for at in [0, 8] { jans[at] = okafor("Jan", birthplace: "") }
+  rows = numbered(jans + [lund("Anna", sex: "F"), lund("Clara", sex: "F")])
+  lines = run_on(rows, marks: "B1,B4\nB4,B6").stdout.lines()
+  expect lines.has("Split: [B14] [B15]")
+  expect lines.has("Split: [B1, B2, B3, B5, B6, B7, B8, B9, B10, B11, B12, B13] [B4]")
 }
 
 test "an entry that's marked against three copies leaves a large group, and they stay"
     with scenarios {
-  var register: Text = header
-  for number in 0..15 {
-    register.add("J{number},Jan,Okafor,M,2021-11-02,Westby,Ada Eze,Chidi\n")
-  }
-
-  with_sample(() => {
-    write_file("large.csv", register)
-    write_file("marks.csv", "first,second\nJ1,J2\nJ1,J3\nJ1,J5\n")
-    lines = run_command("large.csv --different marks.csv").stdout.lines()
-    expect lines[1] == "Contradicted evidence: 210 (0 in the old grouping, which breaks 3 marks)"
-    expect lines.has("Split: [J0, J2, J3, J4, J5, J6, J7, J8, J9, J10, J11, J12, J13, J14] [J1]")
-  })
+  lines = run_on(numbered(copies(15, okafor("Jan"))), marks: "B2,B3\nB2,B4\nB2,B6").stdout.lines()
+  expect lines[1] == "Contradicted evidence: 210 (0 in the old grouping, which breaks 3 marks)"
+  expect lines.has("Split: [B1, B3, B4, B5, B6, B7, B8, B9, B10, B11, B12, B13, B14, B15] [B2]")
 }
 
 test "twins are kept apart if every copy of one is marked against every copy of the other"
     with scenarios {
-  var register: Text = header
-  for name in ["Jan", "Jon"] {
-    for number in 1..=2 {
-      register.add("{name}{number},{name},Okafor,M,2021-11-02,Westby,Ada Eze,Chidi\n")
-    }
-  }
-
-  with_sample(() => {
-    write_file("twins.csv", register)
-    write_file("one.csv", "first,second\nJan1,Jon1\n")
-    write_file("rest.csv", "first,second\nJan1,Jon2\nJan2,Jon1\nJan2,Jon2\n")
-    expect run_command("twins.csv --different one.csv --different rest.csv").stdout
-      .contains("Split: [Jan1, Jan2] [Jon1, Jon2]\n")
+  with_inputs(okafors(["Jan", "Jan", "Jon", "Jon"]), marks: "B1,B3", () => {
+    write_file("rest.csv", "first,second\nB1,B4\nB2,B3\nB2,B4\n")
+    expect run_command("births.csv --different marks.csv --different rest.csv").stdout
+      .contains("Split: [B1, B2] [B3, B4]\n")
   })
 }
 
 test "one mark keeps twins apart, and each keeps its copy" with scenarios {
-  rows = """
-    B1,Jan,Okafor,M,2021-11-02,Westby,Ada Eze,Chidi Okafor
-    B2,Jan,Okafor,M,2021-11-02,Westby,Ada Eze,Chidi Okafor
-    B3,Jon,Okafor,M,2021-11-02,Westby,Ada Eze,Chidi Okafor
-    B4,Jon,Okafor,M,2021-11-02,Westby,Ada Eze,Chidi Okafor
-    """
+  rows = okafors(["Jan", "Jan", "Jon", "Jon"])
   report = """
     Entries: 4
     Contradicted evidence: 40 (0 in the old grouping, which breaks 1 mark)
@@ -316,12 +307,7 @@ test "one mark keeps twins apart, and each keeps its copy" with scenarios {
 }
 
 test "it does so when the copies differ in case, or have a blank cell" with scenarios {
-  rows = """
-    B1,Jörn,Lund,M,2018-04-20,Easton,Eva Holm,Nils Lund
-    B2,Jern,Lund,M,2018-04-20,Easton,Eva Holm,Nils Lund
-    B3,JÖRN,Lund,M,2018-04-20,Easton,Eva Holm,Nils Lund
-    B4,jern,Lund,M,2018-04-20,Easton,Eva Holm,
-    """
+  rows = numbered([lund("Jörn"), lund("Jern"), lund("JÖRN"), lund("jern", father: "")])
   report = """
     Entries: 4
     Contradicted evidence: 36 (0 in the old grouping, which breaks 1 mark)
@@ -354,34 +340,16 @@ test "it does so when the copies differ in case, or have a blank cell" with scen
 }
 
 test "and when a copy's name has a character that can't be seen" with scenarios {
-  var register: Text = header
-  for index, name in ["Jan", "Jan", "Jon", "Jon\u{200f}"] {
-    register.add("B{index + 1},{name},Okafor,M,2021-11-02,Westby,Ada Eze,Chidi Okafor\n")
-  }
-
-  with_sample(() => {
-    write_file("twins.csv", register)
-    write_file("marks.csv", "first,second\nB1,B3\n")
-    expect printed_groups(run_command("twins.csv --different marks.csv").stdout)
-      == [["B1", "B2"], ["B3", "B4"]]
-  })
+  rows = okafors(["Jan", "Jan", "Jon", "Jon\u{200f}"])
+  expect printed_groups(run_on(rows, marks: "B1,B3").stdout) == [["B1", "B2"], ["B3", "B4"]]
 }
 
 test "and when it has other punctuation or spaces" with scenarios {
-  rows = """
-    B1,Jan,Okafor,M,2021-11-02,Westby,Ada Eze,Chidi Okafor
-    B2,Jan,Okafor,M,2021-11-02,Westby,Ada Eze,Chidi Okafor
-    B3,Jon,Okafor,M,2021-11-02,Westby,Ada Eze,Chidi Okafor
-    B4,Jon.,Okafor,M,2021-11-02,Westby,Ada Eze,Chidi Okafor
-    B5,D'Ana,Lund,F,2018-04-20,Easton,Eva Holm,Nils Lund
-    B6,D'Ana,Lund,F,2018-04-20,Easton,Eva Holm,Nils Lund
-    B7,D'Ina,Lund,F,2018-04-20,Easton,Eva Holm,Nils Lund
-    B8,D’Ina,Lund,F,2018-04-20,Easton,Eva Holm,Nils Lund
-    B9,Tim Erik,Moss,M,2017-07-09,Northam,Rosa Vidal,Anton Moss
-    B10,Tim Erik,Moss,M,2017-07-09,Northam,Rosa Vidal,Anton Moss
-    B11,Tom Erik,Moss,M,2017-07-09,Northam,Rosa Vidal,Anton Moss
-    B12,Tom  Erik,Moss,M,2017-07-09,Northam,Rosa Vidal,Anton Moss
-    """
+  rows = numbered(
+    ["Jan", "Jan", "Jon", "Jon."].map(name => okafor(name))
+      + ["D'Ana", "D'Ana", "D'Ina", "D’Ina"].map(name => lund(name, sex: "F"))
+      + ["Tim Erik", "Tim Erik", "Tom Erik", "Tom  Erik"].map(name => moss(name))
+  )
   report = """
     Entries: 12
     Contradicted evidence: 120 (0 in the old grouping, which breaks 3 marks)
@@ -442,12 +410,7 @@ test "and when it has other punctuation or spaces" with scenarios {
 }
 
 test "a mark says nothing of the same names in another clump" with scenarios {
-  rows = """
-    B1,Jan,Okafor,M,2021-11-02,Westby,Ada Eze,Chidi Okafor
-    B2,Jon,Okafor,M,2021-11-02,Westby,Ada Eze,Chidi Okafor
-    B3,Jan,Lund,M,2018-04-20,Easton,Eva Holm,Nils Lund
-    B4,Jon,Lund,M,2018-04-20,Easton,Eva Holm,Nils Lund
-    """
+  rows = numbered([okafor("Jan"), okafor("Jon"), lund("Jan"), lund("Jon")])
   report = """
     Entries: 4
     Contradicted evidence: 10 (0 in the old grouping, which breaks 1 mark)
@@ -479,11 +442,11 @@ test "a mark says nothing of the same names in another clump" with scenarios {
 }
 
 test "a mark between two clumps tells no names apart" with scenarios {
-  rows = """
-    B1,Jan,Okafor,M,2021-11-02,Westby,Ada Eze,Chidi Okafor
-    B2,Jon,Okafor,M,2021-11-02,Westby,Ada Eze,Chidi Okafor
-    B3,Jon,Okafor,M,2021-11-02,Westby,Ngozi Obi,Emeka Okafor
-    """
+  rows = numbered([
+    okafor("Jan"),
+    okafor("Jon"),
+    okafor("Jon", mother: "Ngozi Obi", father: "Emeka Okafor"),
+  ])
   report = """
     Entries: 3
     Contradicted evidence: 0 (25 in the old grouping, which breaks 1 mark)
@@ -512,11 +475,7 @@ test "a mark between two clumps tells no names apart" with scenarios {
 }
 
 test "a mark between two entries of one name covers only those two" with scenarios {
-  rows = """
-    B1,Jan,Okafor,M,2021-11-02,Westby,Ada Eze,Chidi Okafor
-    B2,JAN,Okafor,M,2021-11-02,Easton,Ada Eze,Chidi Okafor
-    B3,Jan,Okafor,M,2021-11-02,Westby,Ada Eze,Chidi Okafor
-    """
+  rows = numbered([okafor("Jan"), okafor("JAN", birthplace: "Easton"), okafor("Jan")])
   report = """
     Entries: 3
     Contradicted evidence: 20 (0 in the old grouping, which breaks 1 mark)
@@ -545,12 +504,7 @@ test "a mark between two entries of one name covers only those two" with scenari
 }
 
 test "an initial isn't either of the names, and goes where the scores put it" with scenarios {
-  rows = """
-    B1,Jan,Okafor,M,2021-11-02,Westby,Ada Eze,Chidi Okafor
-    B2,Jan,Okafor,M,2021-11-02,Westby,Ada Eze,Chidi Okafor
-    B3,Jon,Okafor,M,2021-11-02,Westby,Ada Eze,Chidi Okafor
-    B4,J.,Okafor,M,2021-11-02,Westby,Ada Eze,Chidi Okafor
-    """
+  rows = okafors(["Jan", "Jan", "Jon", "J."])
   report = """
     Entries: 4
     Contradicted evidence: 25 (0 in the old grouping, which breaks 1 mark)
@@ -581,13 +535,7 @@ test "an initial isn't either of the names, and goes where the scores put it" wi
 }
 
 test "marks don't chain, and only those that the clerk wrote are counted" with scenarios {
-  rows = """
-    B1,Jan,Okafor,M,2021-11-02,Westby,Ada Eze,Chidi Okafor
-    B2,Jan,Okafor,M,2021-11-02,Westby,Ada Eze,Chidi Okafor
-    B3,Jon,Okafor,M,2021-11-02,Westby,Ada Eze,Chidi Okafor
-    B4,Jon,Okafor,M,2021-11-02,Westby,Ada Eze,Chidi Okafor
-    B5,Jen,Okafor,M,2021-11-02,Westby,Ada Eze,Chidi Okafor
-    """
+  rows = okafors(["Jan", "Jan", "Jon", "Jon", "Jen"])
   report = """
     Entries: 5
     Contradicted evidence: 60 (0 in the old grouping, which breaks 3 marks)
@@ -890,12 +838,7 @@ test "a mistyped confirmation is obeyed, but its strangers are shown in full" wi
 }
 
 test "a confirmation outranks names told apart, but only within its set" with scenarios {
-  rows = """
-    B1,Jan,Okafor,M,2021-11-02,Westby,Ada Eze,Chidi Okafor
-    B2,Jan,Okafor,M,2021-11-02,Westby,Ada Eze,Chidi Okafor
-    B3,Jon,Okafor,M,2021-11-02,Westby,Ada Eze,
-    B4,Jon,Okafor,M,2021-11-02,Westby,Ada Eze,Chidi Okafor
-    """
+  rows = numbered([okafor("Jan"), okafor("Jan"), okafor("Jon", father: ""), okafor("Jon")])
   report = """
     Entries: 4
     Contradicted evidence: 54 (0 in the old grouping, which breaks 1 mark)
@@ -930,11 +873,7 @@ test "a confirmation outranks names told apart, but only within its set" with sc
 }
 
 test "twins who are both confirmed with a third entry stop the run" with scenarios {
-  rows = """
-    B1,Jan,Okafor,M,2021-11-02,Westby,Ada Eze,Chidi Okafor
-    B2,J.,Okafor,M,2021-11-02,Westby,Ada Eze,Chidi Okafor
-    B3,Jon,Okafor,M,2021-11-02,Westby,Ada Eze,Chidi Okafor
-    """
+  rows = okafors(["Jan", "J.", "Jon"])
   message = "B1 and B3 are marked as different people, but confirmed as one: B1 = B2 = B3"
   expect run_on(rows, marks: "B3,B1", same: "B1,B2\nB3,B2") == refusal(1, message)
 }
@@ -950,22 +889,7 @@ test "so does a confirmation of an unknown id" with scenarios {
 }
 
 test "many copies don't merge twins against the evidence" with scenarios {
-  rows = """
-    B1,Jack,Okafor,M,2021-11-02,Westby,Ada Eze,Chidi Okafor
-    B2,Jack,Okafor,M,2021-11-02,Westby,Ada Eze,Chidi Okafor
-    B3,Jack,Okafor,M,2021-11-02,Westby,Ada Eze,Chidi Okafor
-    B4,J.,Okafor,M,2021-11-02,Westby,Ada Eze,Chidi Okafor
-    B5,J.,Okafor,M,2021-11-02,Westby,Ada Eze,Chidi Okafor
-    B6,J.,Okafor,M,2021-11-02,Westby,Ada Eze,Chidi Okafor
-    B7,J.,Okafor,M,2021-11-02,Westby,Ada Eze,Chidi Okafor
-    B8,J.,Okafor,M,2021-11-02,Westby,Ada Eze,Chidi Okafor
-    B9,J.,Okafor,M,2021-11-02,Westby,Ada Eze,Chidi Okafor
-    B10,J.,Okafor,M,2021-11-02,Westby,Ada Eze,Chidi Okafor
-    B11,Jill,Okafor,M,2021-11-02,Westby,Ada Eze,Chidi Okafor
-    B12,Jill,Okafor,M,2021-11-02,Westby,Ada Eze,Chidi Okafor
-    B13,Jill,Okafor,M,2021-11-02,Westby,Ada Eze,Chidi Okafor
-    B14,Jill,Okafor,M,2021-11-02,Westby,Ada Eze,Chidi Okafor
-    """
+  rows = numbered(copies(3, okafor("Jack")) + copies(7, okafor("J.")) + copies(4, okafor("Jill")))
   report = """
     Entries: 14
     Contradicted evidence: 105 (120 in the old grouping)
@@ -1041,35 +965,9 @@ test "many copies don't merge twins against the evidence" with scenarios {
 }
 
 test "nor do they go to the wrong one of two marked twins, or join twins on a tie" with scenarios {
-  rows = """
-    B1,J.,Okafor,M,2021-11-02,Westby,Ada Eze,Chidi Okafor
-    B2,J.,Okafor,M,2021-11-02,Westby,Ada Eze,Chidi Okafor
-    B3,J.,Okafor,M,2021-11-02,Westby,Ada Eze,Chidi Okafor
-    B4,J.,Okafor,M,2021-11-02,Westby,Ada Eze,Chidi Okafor
-    B5,J.,Okafor,M,2021-11-02,Westby,Ada Eze,Chidi Okafor
-    B6,Jack,Okafor,M,2021-11-02,Westby,Ada Eze,Chidi Okafor
-    B7,Jack,Okafor,M,2021-11-02,Westby,Ada Eze,Chidi Okafor
-    B8,Jill,Okafor,M,2021-11-02,Westby,Ada Eze,Chidi Okafor
-    B9,Jill,Okafor,M,2021-11-02,Westby,Ada Eze,Chidi Okafor
-    B10,Jill,Okafor,M,2021-11-02,Westby,Ada Eze,Chidi Okafor
-    B11,Jill,Okafor,M,2021-11-02,Westby,Ada Eze,Chidi Okafor
-    B12,Jill,Okafor,M,2021-11-02,Westby,Ada Eze,Chidi Okafor
-    B13,Jill,Okafor,M,2021-11-02,Westby,Ada Eze,Chidi Okafor
-    C1,J.,Moss,M,2017-07-09,Northam,Rosa Vidal,Anton Moss
-    C2,J.,Moss,M,2017-07-09,Northam,Rosa Vidal,Anton Moss
-    C3,J.,Moss,M,2017-07-09,Northam,Rosa Vidal,Anton Moss
-    C4,J.,Moss,M,2017-07-09,Northam,Rosa Vidal,Anton Moss
-    C5,J.,Moss,M,2017-07-09,Northam,Rosa Vidal,Anton Moss
-    C6,J.,Moss,M,2017-07-09,Northam,Rosa Vidal,Anton Moss
-    C7,J.,Moss,M,2017-07-09,Northam,Rosa Vidal,Anton Moss
-    C8,J.,Moss,M,2017-07-09,Northam,Rosa Vidal,Anton Moss
-    C9,Jack,Moss,M,2017-07-09,Northam,Rosa Vidal,Anton Moss
-    C10,Jack,Moss,M,2017-07-09,Northam,Rosa Vidal,Anton Moss
-    C11,Jill,Moss,M,2017-07-09,Northam,Rosa Vidal,Anton Moss
-    C12,Jill,Moss,M,2017-07-09,Northam,Rosa Vidal,Anton Moss
-    C13,Jill,Moss,M,2017-07-09,Northam,Rosa Vidal,Anton Moss
-    C14,Jill,Moss,M,2017-07-09,Northam,Rosa Vidal,Anton Moss
-    """
+  marked = copies(5, okafor("J.")) + copies(2, okafor("Jack")) + copies(6, okafor("Jill"))
+  tied = copies(8, moss("J.")) + copies(2, moss("Jack")) + copies(4, moss("Jill"))
+  rows = numbered(marked) + "\n" + numbered(tied, prefix: "C")
   report = """
     Entries: 27
     Contradicted evidence: 130 (200 in the old grouping, which breaks 1 mark)
@@ -1374,13 +1272,9 @@ test "no report is printed if the table's folder is missing, and none is made" w
 }
 
 test "a run that's refused for its input saves nothing" with scenarios {
-  rows = """
-    B3,Jan,Okafor,M,2021-11-02,Westby,Ada Eze,Chidi Okafor
-    B4,Jon,Okafor,M,2021-11-02,Westby,Ada Eze,Chidi Okafor
-    """
-  with_inputs(rows, marks: "B3,B4", same: "B3,B4", () => {
+  with_inputs(okafors(["Jan", "Jon"]), marks: "B1,B2", same: "B1,B2", () => {
     expect run_command("births.csv --different marks.csv --same same.csv --save groups.csv")
-      == refusal(1, "B3 and B4 are marked as different people, but confirmed as one: B3 = B4")
+      == refusal(1, "B1 and B2 are marked as different people, but confirmed as one: B1 = B2")
     expect run_command("groups.csv") == refusal(2, `"groups.csv": no such file or folder`)
   })
 }
@@ -1394,10 +1288,7 @@ fn not_a_table(file: Str) -> CommandResult {
 
 test "marks that the run doesn't read aren't replaced, but a spreadsheet's table is"
     with scenarios {
-  rows = """
-    B1,Jan,Okafor,M,2021-11-02,Westby,Ada Eze,Chidi Okafor
-    B2,Jon,Okafor,M,2021-11-02,Westby,Ada Eze,Chidi Okafor
-    """
+  rows = okafors(["Jan", "Jon"])
   report = """
     Entries: 2
     Contradicted evidence: 10 (0 in the old grouping, which breaks 1 mark)
@@ -1717,9 +1608,8 @@ fn drawn_copies(edit rng: random.Rng) -> List<List<Text>> {
   names.grow_by(7 + rng.below(6), "J.")
   for _ in 0..one_of(edit rng, [0, 0, 2, 6]) { names.push(one_of(edit rng, given_names)) }
   rng.shuffle(edit names)
-  List.filled_by(names.size, entry => {
-    ["E{entry}", names[entry], "Okafor", "M", "2021-11-02", "Westby", "Ada Eze", "Chidi Okafor"]
-  })
+  rows = List.filled_by(names.size, entry => "E{entry},{okafor(names[entry])}")
+  rows.map(row => row.split(',').map(cell => copy cell))
 }
 
 test "it agrees on drawn registers that are mostly copies" (seed: u64) with scenarios {
