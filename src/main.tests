@@ -1404,23 +1404,6 @@ test "two runs that save to one file leave the whole table of one" with scenario
   with_sample(() => scenarios.check_concurrent(save_sample, "births.csv --save groups.csv"))
 }
 
-// With so few values, generated entries are often duplicates, twins or cousins of each other.
-table GivenName | text: Str {
-  jan           | "Jan"
-  jon           | "Jon"
-  initial       | "J."
-  erik          | "Erik"
-  blank         | ""
-}
-
-table Parents | text: Str {
-  own         | "Ada Eze,Chidi Okafor"
-  mother      | "Ada Eze,"
-  cousins     | "Ngozi Obi,Emeka Okafor"
-}
-
-type Births = List<(GivenName, Parents, Bool)> where it.size <= 20
-
 // The ids in each group that a report prints, including the groups of one.
 fn printed_groups(report: Str) -> List<List<Text>> {
   var groups = List<List<Text>>(), section = ""
@@ -1439,31 +1422,6 @@ fn printed_groups(report: Str) -> List<List<Text>> {
   }
 
   groups
-}
-
-test "the printed report has each entry once, and keeps marked entries apart" (
-  rows: Births,
-  marked: List<(u8, u8)>,
-) with scenarios {
-  ids = List.filled_by(rows.size, index => "E{index}")
-  var register: Text = header
-  for index, (name, parents, is_later) in rows {
-    day = if is_later { 3 } else { 2 }
-    register.add("{ids[index]},{name.text},Okafor,M,2021-11-0{day},Westby,{parents.text}\n")
-  }
-
-  marks = marked
-    .filter(_ => not ids.is_empty())
-    .map(((a, b)) => (copy ids[a % ids.size], copy ids[b % ids.size]))
-    .filter(((a, b)) => a != b)
-
-  with_files([], () => {
-    write_file("made_up.csv", register)
-    write_file("marks.csv", "first,second\n" + marks.map(((a, b)) => "{a},{b}\n").join(""))
-    groups = printed_groups(run_command("made_up.csv --different marks.csv").stdout)
-    expect groups.flat_map(group => group).sorted() == ids.sorted()
-    expect marks.all(((a, b)) => not groups.any(group => group.has(a) and group.has(b)))
-  })
 }
 
 // Some marks may be repeated.
@@ -1617,6 +1575,18 @@ test "it agrees on drawn registers that are mostly copies" (seed: u64) with scen
   rows = drawn_copies(edit rng)
   var world = scored_by_go(edit rng, rows)
   if rng.below(3) == 0 { world = with_drawn_confirmations(edit rng, world) }
+  expect_modeled(edit rng, world)
+}
+
+// The other drawn registers have at most eight marks.
+test "the whole report agrees with the model, on drawn registers with many marks" (seed: u64)
+    with scenarios {
+  var rng = random.new(seed)
+  size = 2 + rng.below(19)
+  rows = if rng.below(2) == 0 { drawn_rows(edit rng, size) } else { drawn_copies(edit rng) }
+  var world = scored_by_go(edit rng, rows)
+  pairs = all_pairs(rows.size)
+  world.marks = List.filled_by(one_of(edit rng, [12, 25, 60, 250]), _ => one_of(edit rng, pairs))
   expect_modeled(edit rng, world)
 }
 
