@@ -3,7 +3,7 @@ import file_details
 import random
 import server/scenarios { CommandResult, run_command, write_file }
 import ./evidence { Pair }
-import ./helpers { header, one_of }
+import ./helpers { header, one_of, printed_groups }
 import ./model { World, all_pairs, chain_labels, plain_words }
 import ./old_finder { OldAnswer, OldFinder }
 import ./register { Entry }
@@ -1402,26 +1402,6 @@ test "a kill, a power cut or a failing disk never leaves half a table" with scen
 
 test "two runs that save to one file leave the whole table of one" with scenarios {
   with_sample(() => scenarios.check_concurrent(save_sample, "births.csv --save groups.csv"))
-}
-
-// The ids in each group that a report prints, including the groups of one.
-fn printed_groups(report: Str) -> List<List<Text>> {
-  var groups = List<List<Text>>(), section = ""
-  for line in report.lines() {
-    if line.starts_with("==") { section = line }
-    if line.starts_with("Group ") { groups.push([]) }
-    if not line.starts_with("  ") or line.starts_with("  confirmed: ") { continue }
-    if ["to check", "Close calls", "Old mergers"].any(title => section.contains(title)) { continue }
-    if section.contains("Settled groups") {
-      groups.push(line[3..line.size - 1].replace(",", "").words().map(id => copy id))
-      continue
-    }
-
-    if section.contains("of their own") { groups.push([]) }
-    groups[groups.size - 1].push(line.trim().cut(' ').0)
-  }
-
-  groups
 }
 
 // Some marks may be repeated.

@@ -1,5 +1,6 @@
 // A slow, plain model of the report and the table, written from README.md and NOTES.md. It shares
 // no code and no constant with the program. The entry at position 3 has the id E3.
+import ./helpers { printed_groups }
 
 pub data World {
   rows: List<List<Text>>,   // each entry's cells, with its id first
@@ -277,25 +278,12 @@ fn World.report_lines(self, labels: [Int]) -> List<Text> {
   lines + alone.map(members => @entry_line(members[0]))
 }
 
-// Reads only which entries are under each "Group" line or in each settled group, since several
-// groupings may be as good.
-fn printed_labels(size: Size, lines: [Text]) -> List<Int> {
-  var labels = List.filled_by(size, entry => Int(entry)), group = size, section = ""
-  for line in lines {
-    if line.starts_with("==") { section = line }
-    if line.starts_with("Group ") or line.starts_with("[") { group += 1 }
-    var ids = List<Str>()
-    if section.starts_with("== Groups to review") { ids = [line.cut(' ').0] }
-    if section.starts_with("== Settled") and line.starts_with("[") {
-      ids = line[1..line.size - 1].split_text(", ")
-    }
-
-    for id in ids {
-      if id.trim_prefix("E").to_int() is some(entry) { labels[entry] = group }
-    }
-  }
-
-  labels
+// The model takes the groups from the report, since several groupings may be as good.
+fn World.labels_in(self, report: Str) -> List<Int> {
+  groups = printed_groups(report)
+  List.filled_by(@rows.size, entry => {
+    groups.find_where(ids => ids.has("E{entry}")) else panic("the report has every entry")
+  })
 }
 
 fn unpadded_lines(report: Str) -> List<Text> {
@@ -305,7 +293,7 @@ fn unpadded_lines(report: Str) -> List<Text> {
 // The table that has to be saved with this report.
 pub fn World.table_for(self, report: Str) -> Text {
   lines = unpadded_lines(report)
-  groups = groups_of(printed_labels(@rows.size, lines))
+  groups = groups_of(@labels_in(report))
   var text: Text = "id,group,status\n"
   for entry in 0..@rows.size {
     members = groups.first_where(group => group.has(entry)) else panic("it has a label")
@@ -320,7 +308,7 @@ pub fn World.table_for(self, report: Str) -> Text {
 // Expects the printed groups to keep the rules, and every other word to be what follows from them.
 pub fn World.expect_report(self, report: Str) {
   lines = unpadded_lines(report)
-  labels = printed_labels(@rows.size, lines)
+  labels = @labels_in(report)
   expect lines == @report_lines(labels)
 
   sets = @set_labels()
