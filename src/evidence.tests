@@ -20,12 +20,12 @@ test "a score at the break-even is evidence for nothing" {
   expect evidence.cost(Grouping.of([0, each(0, 1)])) == 0
 }
 
-test "only evidence for connects a clump" {
+test "a pair connects a clump only if it's evidence for" {
   pairs = [pair(0, 2, 86), pair(2, 4, 100), pair(0, 1, 85), pair(3, 4, 65)]
   expect clumps(5, pairs, []).groups == [[0, 2, 4], [1], [3]]
 }
 
-test "a confirmation connects one too, but only confirmations chain a confirmed set" {
+test "a confirmation connects a clump, but only confirmations chain a confirmed set" {
   confirmations = [(1, 4), (2, 4)].map(((first, second)) => Confirmation { first, second })
   expect clumps(5, [pair(0, 2, 86), pair(3, 4, 85)], confirmations).groups == [[0, 1, 2, 4], [3]]
   expect confirmed_sets(5, confirmations).groups == [[0], [1, 2, 4], [3]]

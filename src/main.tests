@@ -108,7 +108,7 @@ test "a cell can't forge a line of the report, or command the terminal" with sce
   })
 }
 
-test "nor can an id in an old merger's lines" with scenarios {
+test "an id can't forge a line in an old merger" with scenarios {
   with_sample(() => {
     twin = "Ana,Ortega,F,2022-01-30,Northam,Rosa Vidal,Hugo Ortega"
     write_file("forged.csv", "{births}\"B13\nKept: \x1b\",{twin}\n")
@@ -144,7 +144,7 @@ test "marks that can't be used are refused, and nothing is printed" with scenari
   })
 }
 
-test "confirmations that can't be used are refused as marks are" with scenarios {
+test "confirmations that can't be used are refused, and nothing is printed" with scenarios {
   with_sample(() => {
     write_file("typo.csv", "first,second\nB01,B02\nB07,B8\n")
     write_file("itself.csv", "first,second\nB07,B07\n")
@@ -180,7 +180,7 @@ test "ditto marks can't swallow a mark or a confirmation" with scenarios {
   })
 }
 
-test "nor can they swallow an entry" with scenarios {
+test "ditto marks can't swallow an entry" with scenarios {
   rows = """
     B1,Jan,Okafor,M,2021-11-02,Westby,Ada Eze,Chidi Okafor
     B2,Eva,Okafor,F,2021-11-02,",Ada Eze,Chidi Okafor
@@ -238,7 +238,7 @@ test "an id can't forge a line in a settled group or a chain" with scenarios {
   })
 }
 
-test "a weak link inside a group that's kept is shown too" with scenarios {
+test "a weak link inside a group that's kept is shown" with scenarios {
   rows = """
     A,Ana,Bergh,F,2019-03-04,Northam,Eva Lind,Olof Berg
     B,Anna,Berg,F,2019-03-04,Northam,Eva Lind,Olof Berg
@@ -306,7 +306,7 @@ test "one mark keeps twins apart, and each keeps its copy" with scenarios {
   expect run_on(rows, marks: "B1,B3") == printed(report)
 }
 
-test "it does so when the copies differ in case, or have a blank cell" with scenarios {
+test "one mark covers copies that differ in case, or have a blank cell" with scenarios {
   rows = numbered([lund("Jörn"), lund("Jern"), lund("JÖRN"), lund("jern", father: "")])
   report = """
     Entries: 4
@@ -339,12 +339,12 @@ test "it does so when the copies differ in case, or have a blank cell" with scen
   expect run_on(rows, marks: "B2,B1") == printed(report)
 }
 
-test "and when a copy's name has a character that can't be seen" with scenarios {
+test "one mark covers a copy whose name has a character that can't be seen" with scenarios {
   rows = okafors(["Jan", "Jan", "Jon", "Jon\u{200f}"])
   expect printed_groups(run_on(rows, marks: "B1,B3").stdout) == [["B1", "B2"], ["B3", "B4"]]
 }
 
-test "and when it has other punctuation or spaces" with scenarios {
+test "one mark covers a copy whose name has other punctuation or spaces" with scenarios {
   rows = numbered(
     ["Jan", "Jan", "Jon", "Jon."].map(name => okafor(name))
       + ["D'Ana", "D'Ana", "D'Ina", "D’Ina"].map(name => lund(name, sex: "F"))
@@ -503,7 +503,7 @@ test "a mark between two entries of one name covers only those two" with scenari
   expect run_on(rows, marks: "B1,B2") == printed(report)
 }
 
-test "an initial isn't either of the names, and goes where the scores put it" with scenarios {
+test "an initial is neither of two marked names, and goes where the scores put it" with scenarios {
   rows = okafors(["Jan", "Jan", "Jon", "J."])
   report = """
     Entries: 4
@@ -878,7 +878,7 @@ test "twins who are both confirmed with a third entry stop the run" with scenari
   expect run_on(rows, marks: "B3,B1", same: "B1,B2\nB3,B2") == refusal(1, message)
 }
 
-test "so does a confirmation of an unknown id" with scenarios {
+test "a confirmation of an unknown id stops the run" with scenarios {
   rows = """
     B1,Ella,Moss,F,2019-01-24,Northam,Rosa Vidal,Anton Moss
     B2,Ella,Moss,F,2019-01-24,General Hospital,Rosa Moss,Anton Moss
@@ -964,7 +964,8 @@ test "many copies don't merge twins against the evidence" with scenarios {
   expect run_on(rows) == printed(report)
 }
 
-test "nor do they go to the wrong one of two marked twins, or join twins on a tie" with scenarios {
+test "many copies don't go to the wrong one of two marked twins, or join twins on a tie"
+    with scenarios {
   marked = copies(5, okafor("J.")) + copies(2, okafor("Jack")) + copies(6, okafor("Jill"))
   tied = copies(8, moss("J.")) + copies(2, moss("Jack")) + copies(4, moss("Jill"))
   rows = numbered(marked) + "\n" + numbered(tied, prefix: "C")
@@ -1095,7 +1096,7 @@ test "nothing is printed if the old module's answer is wrong" with scenarios {
   })
 }
 
-test "nothing is printed if it fails to score a clump" with scenarios {
+test "nothing is printed if the old module fails to score a clump" with scenarios {
   OldFinder.score_all.answer_next(each(:ok([]), :malformed))
   with_sample(() => {
     expect run_command("births.csv") == refusal(3, "the old module gave no usable answer")
@@ -1532,7 +1533,8 @@ test "the whole report agrees with the model, on drawn registers" (seed: u64) wi
   expect_modeled(edit rng, world)
 }
 
-test "it agrees on drawn registers with confirmations" (seed: u64) with scenarios {
+test "the whole report agrees with the model, on drawn registers with confirmations" (seed: u64)
+    with scenarios {
   var rng = random.new(seed)
   unconfirmed = drawn_register(edit rng)
   world = with_drawn_confirmations(edit rng, unconfirmed)
@@ -1550,7 +1552,8 @@ fn drawn_copies(edit rng: random.Rng) -> List<List<Text>> {
   rows.map(row => row.split(',').map(cell => copy cell))
 }
 
-test "it agrees on drawn registers that are mostly copies" (seed: u64) with scenarios {
+test "the whole report agrees with the model, on drawn registers that are mostly copies" (seed: u64)
+    with scenarios {
   var rng = random.new(seed)
   rows = drawn_copies(edit rng)
   var world = scored_by_go(edit rng, rows)
@@ -1623,7 +1626,9 @@ test "the whole report agrees with the model, whatever the old module scores and
   world.expect_report(faked_report(world))
 }
 
-test "it agrees whatever is confirmed as well" (seed: u64) {
+test "the whole report agrees with the model, whatever is scored, linked and confirmed" (
+  seed: u64,
+) {
   var rng = random.new(seed)
   unconfirmed = drawn_scores(edit rng)
   world = with_drawn_confirmations(edit rng, unconfirmed)

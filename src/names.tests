@@ -20,7 +20,7 @@ test "case is ignored in any alphabet" {
   expect covers(marked, "Jon", other) and not covers(marked, other, marked)
 }
 
-test "so are spaces at either end, and how an accent is encoded" {
+test "spaces at either end are ignored, and so is how an accent is encoded" {
   expect covers("José", "Jon", each(" José", "José\t", "\u{a0}José\u{3000}", "Jose\u{301}"))
 }
 

@@ -87,7 +87,7 @@ test "ditto marks are named even if they don't pair up" {
   expect marks_in("first,second,why\n{rows}") fails Mistake.ditto_marks(2)
 }
 
-test "a stray quote isn't taken for one" {
+test "a stray quote isn't taken for a ditto mark" {
   expect marks_in("first,second,why\nB1,B2,5\"\nB2,B3,x\n") fails csv.ParseError { line: 2, .. }
 }
 

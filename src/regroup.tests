@@ -123,7 +123,7 @@ test "a few entries get the best of all valid groupings" (
   expect_best(with_marks(evidence_of(7, scores), marked))
 }
 
-test "they get it even when the evidence is finely balanced" {
+test "a few entries get the best grouping even when the evidence is finely balanced" {
   var rng = random.new(1)
   for _ in 0..150 {
     expect_best(evidence_of(7, List.filled_by(21, _ => NearScore(73 + rng.below(28)))))
@@ -168,7 +168,7 @@ fn balanced_evidence(edit rng: random.Rng, size: Size) -> Evidence {
   Evidence { ..evidence_of(size, scores), marks }
 }
 
-test "the two models agree" (seed: u64) {
+test "the model that lists every division agrees with the one that goes by subsets" (seed: u64) {
   var rng = random.new(seed)
   evidence = balanced_evidence(edit rng, 6)
   expect_best(evidence)
@@ -182,7 +182,7 @@ test "every size up to 12 gets the best of all valid groupings" {
 }
 
 // The model here doesn't count copies as one, so it also shows that doing so loses nothing.
-test "12 entries with a copy or two get the best of all valid groupings too" {
+test "12 entries with a copy or two get the best of all valid groupings" {
   var rng = random.new(1)
   for round in 0..40 {
     // The marks are among the first eight, and the copies are of the rest.
@@ -229,7 +229,7 @@ test "13 or 14 identical entries get the best grouping that their marks allow" {
   expect count_missed(children: 1, max_loss: 0) == 0
 }
 
-test "as many copies of twins, with slips and marks, nearly always get it" {
+test "13 or 14 entries for twins, with slips and marks, nearly always get the best grouping" {
   expect count_missed(children: 2, max_loss: 5) <= 3
 }
 
