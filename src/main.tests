@@ -1,4 +1,5 @@
-// These tests run the real main on a simulated machine.
+// Runs the real main on a simulated machine. The tests in tests/ use these helpers, and have a file
+// for each topic.
 import file_details
 import random
 import server/scenarios { CommandResult, run_command, write_file }
@@ -7,22 +8,23 @@ import ./helpers { header, one_of, printed_groups }
 import ./model { World, all_pairs, chain_labels, plain_words }
 import ./old_finder { OldAnswer, OldFinder }
 import ./register { Entry }
+import ./tests/rows { copies, lund, moss, numbered, okafor, okafors }
 
-const births: Str = embed "../sample/births.csv"
-const different: Str = embed "../sample/different.csv"
-const sample_report: Str = embed "../sample/report.txt"
-const sample_table: Str = embed "../sample/groups.csv"
+pub const births: Str = embed "../sample/births.csv"
+pub const different: Str = embed "../sample/different.csv"
+pub const sample_report: Str = embed "../sample/report.txt"
+pub const sample_table: Str = embed "../sample/groups.csv"
 
-fn with_files(files: [(Str, [u8])], scene: fn()) {
+pub fn with_files(files: [(Str, [u8])], scene: fn()) {
   scenarios.run(main, autostart: false, files: files, scene)
 }
 
-fn with_sample(scene: fn()) {
+pub fn with_sample(scene: fn()) {
   with_files([("births.csv", births), ("different.csv", different)], scene)
 }
 
 // Puts these rows in births.csv, marks.csv and same.csv, each under its header.
-fn with_inputs(rows: Str, marks: Str = "", same: Str = "", scene: fn()) {
+pub fn with_inputs(rows: Str, marks: Str = "", same: Str = "", scene: fn()) {
   with_files(
     [
       ("births.csv", "{header}{rows}\n"),
@@ -34,7 +36,7 @@ fn with_inputs(rows: Str, marks: Str = "", same: Str = "", scene: fn()) {
 }
 
 // Runs the command once on these rows. Each option is given only if its file has a row.
-fn run_on(rows: Str, marks: Str = "", same: Str = "") -> CommandResult {
+pub fn run_on(rows: Str, marks: Str = "", same: Str = "") -> CommandResult {
   var command: Text = "births.csv", result = CommandResult {}
   if marks != "" { command.add(" --different marks.csv") }
   if same != "" { command.add(" --same same.csv") }
@@ -43,37 +45,9 @@ fn run_on(rows: Str, marks: Str = "", same: Str = "") -> CommandResult {
 }
 
 // A multi-line string drops its last line break, so this puts it back.
-fn printed(report: Str) -> CommandResult { CommandResult { stdout: "{report}\n" } }
+pub fn printed(report: Str) -> CommandResult { CommandResult { stdout: "{report}\n" } }
 
-// Gives the rows the ids B1, B2 and so on.
-fn numbered(rows: [Text], prefix: Str = "B") -> Text {
-  List.filled_by(rows.size, at => "{prefix}{at + 1},{rows[at]}").join("\n")
-}
-
-// A row without its id. A family's children have the same birth date and the same parents.
-fn okafor(
-  given_name: Str,
-  birthplace: Str = "Westby",
-  mother: Str = "Ada Eze",
-  father: Str = "Chidi Okafor",
-) -> Text {
-  "{given_name},Okafor,M,2021-11-02,{birthplace},{mother},{father}"
-}
-
-fn lund(given_name: Str, sex: Str = "M", father: Str = "Nils Lund") -> Text {
-  "{given_name},Lund,{sex},2018-04-20,Easton,Eva Holm,{father}"
-}
-
-fn moss(given_name: Str) -> Text {
-  "{given_name},Moss,M,2017-07-09,Northam,Rosa Vidal,Anton Moss"
-}
-
-// Numbered rows that differ only in their given names.
-fn okafors(names: [Str]) -> Text { numbered(names.map(name => okafor(name))) }
-
-fn copies(count: Size, row: Str) -> List<Text> { List.filled(count, Text(row)) }
-
-fn refusal(exit_code: u8, message: Str) -> CommandResult {
+pub fn refusal(exit_code: u8, message: Str) -> CommandResult {
   CommandResult { exit_code, stderr: "duplicates: {message}\n" }
 }
 
@@ -81,22 +55,6 @@ test "the sample's report" with scenarios {
   with_sample(() => {
     expect run_command("births.csv --different different.csv")
       == CommandResult { stdout: sample_report }
-  })
-}
-
-test "a register that can't be used is refused, and nothing is printed" with scenarios {
-  with_sample(() => {
-    write_file("twice.csv", "{births}B01,,,,,,,\n")
-    write_file("short.csv", "{births}B13,Ida\n")
-    write_file("blank.csv", "{births},Ida,,,,,,\n")
-    expect run_command("blank.csv") == refusal(1, "blank.csv: line 14: the id is blank")
-    expect run_command("different.csv")
-      == refusal(1, "different.csv: the header has no column named id")
-    expect run_command("twice.csv")
-      == refusal(1, `twice.csv: line 14: an earlier entry has the id B01`)
-    expect run_command("short.csv")
-      == refusal(1, "short.csv: a row has a different number of cells than the header, on line 14")
-    expect run_command("none.csv") == refusal(2, `"none.csv": no such file or folder`)
   })
 }
 
@@ -131,64 +89,6 @@ test "the marks in every file are obeyed" with scenarios {
   })
 }
 
-test "marks that can't be used are refused, and nothing is printed" with scenarios {
-  with_sample(() => {
-    write_file("typo.csv", "first,second\nB07,B8\n")
-    write_file("same.csv", "first,second\nB07,B07\n")
-    expect run_command("births.csv --different same.csv")
-      == refusal(1, "same.csv: line 2: B07 is marked as different from itself")
-    expect run_command("births.csv --different typo.csv")
-      == refusal(1, "typo.csv: line 2: no entry has the id B8")
-    expect run_command("births.csv --different none.csv")
-      == refusal(2, `"none.csv": no such file or folder`)
-  })
-}
-
-test "confirmations that can't be used are refused, and nothing is printed" with scenarios {
-  with_sample(() => {
-    write_file("typo.csv", "first,second\nB01,B02\nB07,B8\n")
-    write_file("itself.csv", "first,second\nB07,B07\n")
-    write_file("bare.csv", "B01,B02\n")
-    expect run_command("births.csv --same typo.csv")
-      == refusal(1, "typo.csv: line 3: no entry has the id B8")
-    expect run_command("births.csv --same itself.csv")
-      == refusal(1, "itself.csv: line 2: B07 is confirmed as the same as itself")
-    expect run_command("births.csv --same bare.csv")
-      == refusal(1, "bare.csv: the header has no column named first")
-    expect run_command("births.csv --same none.csv")
-      == refusal(2, `"none.csv": no such file or folder`)
-  })
-}
-
-fn ditto_marks_in(file: Str, line: Int) -> CommandResult {
-  refusal(1, "{file}: line {line}: a quote opens a cell that swallows a line, as ditto marks do")
-}
-
-test "ditto marks can't swallow a mark or a confirmation" with scenarios {
-  rows = numbered([
-    okafor("Jan"),
-    okafor("Jon"),
-    lund("Ana", sex: "F"),
-    lund("Ina", sex: "F"),
-    moss("Tim"),
-    moss("Tom"),
-  ])
-  option = each("--different", "--same")
-  with_inputs(rows, () => {
-    write_file("pairs.csv", "first,second,note\nB1,B2,twins\nB3,B4,\"\nB5,B6,\"\n")
-    expect run_command("births.csv {option} pairs.csv") == ditto_marks_in("pairs.csv", 3)
-  })
-}
-
-test "ditto marks can't swallow an entry" with scenarios {
-  rows = """
-    B1,Jan,Okafor,M,2021-11-02,Westby,Ada Eze,Chidi Okafor
-    B2,Eva,Okafor,F,2021-11-02,",Ada Eze,Chidi Okafor
-    B3,Ola,Lund,F,2021-11-03,",Ida Holm,Per Lund
-    """
-  expect run_on(rows) == ditto_marks_in("births.csv", 3)
-}
-
 test "confirmations chain across files, and the old grouping misses each pair once" with scenarios {
   with_sample(() => {
     write_file("one.csv", "first,second\nB02,B12\nB01,B02\n")
@@ -197,18 +97,6 @@ test "confirmations chain across files, and the old grouping misses each pair on
     expect report.lines()[1].ends_with("in the old grouping, which misses 2 confirmations)")
     expect report.contains("  B01  B02  score 75  kept: confirmed as one person\n")
     expect printed_groups(report).has(["B01", "B02", "B05", "B12"])
-  })
-}
-
-test "confirmations that contradict a mark are refused, with a shortest chain" with scenarios {
-  with_sample(() => {
-    write_file("long.csv", "first,second\nB07,B01\nB01,B02\nB02,B08\n")
-    write_file("short.csv", "first,second\nB08,B09\nB09,B07\n")
-    marked = "B07 and B08 are marked as different people, but confirmed as one:"
-    expect run_command("births.csv --different different.csv --same long.csv")
-      == refusal(1, "{marked} B07 = B01 = B02 = B08")
-    expect run_command("births.csv --different different.csv --same long.csv --same short.csv")
-      == refusal(1, "{marked} B07 = B09 = B08")
   })
 }
 
@@ -872,22 +760,6 @@ test "a confirmation outranks names told apart, but only within its set" with sc
   expect run_on(rows, marks: "B1,B3", same: "B1,B4") == printed(report)
 }
 
-test "twins who are both confirmed with a third entry stop the run" with scenarios {
-  rows = okafors(["Jan", "J.", "Jon"])
-  message = "B1 and B3 are marked as different people, but confirmed as one: B1 = B2 = B3"
-  expect run_on(rows, marks: "B3,B1", same: "B1,B2\nB3,B2") == refusal(1, message)
-}
-
-test "a confirmation of an unknown id stops the run" with scenarios {
-  rows = """
-    B1,Ella,Moss,F,2019-01-24,Northam,Rosa Vidal,Anton Moss
-    B2,Ella,Moss,F,2019-01-24,General Hospital,Rosa Moss,Anton Moss
-    B3,,Moss,F,2019-01-24,Northam,Rosa Vidal,Anton Moss
-    """
-  message = "same.csv: line 3: no entry has the id B9"
-  expect run_on(rows, same: "B1,B2\nB3,B9") == refusal(1, message)
-}
-
 test "many copies don't merge twins against the evidence" with scenarios {
   rows = numbered(copies(3, okafor("Jack")) + copies(7, okafor("J.")) + copies(4, okafor("Jill")))
   report = """
@@ -1086,20 +958,6 @@ test "an empty register has an empty report" with scenarios {
       "== Old mergers: 0 ==",
       "== Entries in a group of their own: 0 ==",
     ]
-  })
-}
-
-test "nothing is printed if the old module's answer is wrong" with scenarios {
-  OldFinder.find.answer_next(:ok(OldAnswer { links: [], labels: [] }))
-  with_sample(() => {
-    expect run_command("births.csv") == refusal(3, "the old module gave no usable answer")
-  })
-}
-
-test "nothing is printed if the old module fails to score a clump" with scenarios {
-  OldFinder.score_all.answer_next(each(:ok([]), :malformed))
-  with_sample(() => {
-    expect run_command("births.csv") == refusal(3, "the old module gave no usable answer")
   })
 }
 
