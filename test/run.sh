@@ -48,6 +48,42 @@ for file in /dev/stdout /dev/stderr /dev/fd/1 /dev/fd/2; do
   echo earlier | cat - "$sample/groups.csv" "$sample/report.txt" | diff - log
 done
 
+# Down a pipe too, the table comes before the report. A simulated /dev/stdout can't show this.
+cat > three.csv <<'END'
+id,given_name,family_name,sex,birth_date,birthplace,mother,father
+B1,Jan,Okafor,M,2021-11-02,Westby,Ada Eze,Chidi Okafor
+B2,Tim,Moss,M,2017-07-09,Northam,Rosa Vidal,Anton Moss
+B3,Jan,Okafor,M,2021-11-02,Westby,Ada Eze,Chidi Okafor
+END
+cat > expected <<'END'
+id,group,status
+B1,B1,review
+B2,B2,alone
+B3,B1,review
+Entries: 3
+Contradicted evidence: 0 (0 in the old grouping)
+
+== Groups to review: 1 ==
+
+Group 1
+  B1  Jan  Okafor  M  2021-11-02  Westby  Ada Eze  Chidi Okafor
+  B3  Jan  Okafor  M  2021-11-02  Westby  Ada Eze  Chidi Okafor
+
+== Close calls: 0 ==
+
+== Settled groups: 0 ==
+
+== Old mergers: 1 ==
+
+Kept: [B1, B3]
+  no weak links
+
+== Entries in a group of their own: 1 ==
+
+  B2  Tim  Moss  M  2017-07-09  Northam  Rosa Vidal  Anton Moss
+END
+{ "$PROGRAM" three.csv --save /dev/stdout || echo failed; } | diff expected -
+
 # A link stays one, and the file that it leads to is replaced.
 echo id,group,status > folder/groups.csv
 ln -s folder/groups.csv latest

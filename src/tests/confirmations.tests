@@ -1,7 +1,7 @@
 // What a confirmation joins, and how the report shows it.
 import server/scenarios { run_command, write_file }
 import ../helpers { printed_groups }
-import ../main { printed, run_on, with_inputs, with_sample }
+import ../main { printed, run_on, with_files, with_inputs, with_sample }
 import ./rows { numbered, okafor, okafors }
 
 test "confirmations chain across files, and the old grouping misses each pair once" with scenarios {
@@ -267,4 +267,94 @@ test "a confirmation outranks names told apart, but only within its set" with sc
       B3  Jon  Okafor  M  2021-11-02  Westby  Ada Eze  -
     """
   expect run_on(rows, marks: "B1,B3", same: "B1,B4") == printed(report)
+}
+
+test "a confirmation can bring a mark into a clump, where it tells two names apart" with scenarios {
+  cousin = okafor("Jon", mother: "Ngozi Obi", father: "Emeka Okafor")
+  rows = numbered([okafor("Jan"), okafor("Jon"), cousin, okafor("J.")])
+  report = """
+    Entries: 4
+    Contradicted evidence: 40 (45 in the old grouping, which breaks 1 mark)
+
+    == Groups to review: 0 ==
+
+    == Close calls: 1 ==
+
+    Close call 1: score 90
+      B2  Jon  Okafor  M  2021-11-02  Westby  Ada Eze  Chidi Okafor
+      B4  J.   Okafor  M  2021-11-02  Westby  Ada Eze  Chidi Okafor
+
+    == Settled groups: 1 ==
+
+      [B3, B4]
+
+    == Old mergers: 1 ==
+
+    Split: [B1] [B2] [B3, B4]
+      B3  B4  score 65  kept: confirmed as one person
+      B1  B3  score 70  cut: marked as different people
+      B2  B3  score 75  cut: not alike enough
+      B1  B4  score 90  cut: outweighed by other scores or a mark
+      B2  B4  score 90  cut: outweighed by other scores or a mark
+      B1  B2  score 95  cut: a mark tells these names apart
+
+    == Entries in a group of their own: 2 ==
+
+      B1  Jan  Okafor  M  2021-11-02  Westby  Ada Eze  Chidi Okafor
+      B2  Jon  Okafor  M  2021-11-02  Westby  Ada Eze  Chidi Okafor
+    """
+  expect run_on(rows, marks: "B1,B3", same: "B3,B4") == printed(report)
+}
+
+test "marks and confirmations add up across files, whatever the files' columns" with scenarios {
+  register = """
+    father,mother,birthplace,witness,witness,birth_date,sex,family_name,given_name,id
+    Anton Moss,Rosa Vidal,Northam,Ida,Per,2019-01-24,F,Moss,Ella,B1
+    Anton Moss,Rosa Moss,General Hospital,Ida,Per,2019-01-24,F,Moss,Ella,B2
+    Anton Moss,Rosa Vidal,Northam,Ida,Per,2019-01-24,F,Moss,,B3
+    Chidi Okafor,Ada Eze,Westby,Ida,Per,2021-11-02,M,Okafor,Jan,B4
+    Chidi Okafor,Ada Eze,Westby,Ida,Per,2021-11-02,M,Okafor,Jon,B5
+    Nils Lund,Eva Holm,Easton,Ida,Per,2018-04-20,M,Lund,Tim,B6
+    Nils Lund,Eva Holm,Easton,Ida,Per,2018-04-20,M,Lund,Tom,B7
+    """
+  report = """
+    Entries: 7
+    Contradicted evidence: 45 (25 in the old grouping, which breaks 2 marks)
+
+    == Groups to review: 0 ==
+
+    == Close calls: 0 ==
+
+    == Settled groups: 1 ==
+
+      [B1, B2, B3]
+
+    == Old mergers: 3 ==
+
+    Kept: [B1, B2, B3]
+      B2  B3  score 65  kept: confirmed as one person
+      B1  B2  score 80  kept: confirmed as one person
+      B1  B3  score 85  kept: confirmed as one person
+
+    Split: [B4] [B5]
+      B4  B5  score 95  cut: marked as different people
+
+    Split: [B6] [B7]
+      B6  B7  score 95  cut: marked as different people
+
+    == Entries in a group of their own: 4 ==
+
+      B4  Jan  Okafor  M  2021-11-02  Westby  Ada Eze   Chidi Okafor
+      B5  Jon  Okafor  M  2021-11-02  Westby  Ada Eze   Chidi Okafor
+      B6  Tim  Lund    M  2018-04-20  Easton  Eva Holm  Nils Lund
+      B7  Tom  Lund    M  2018-04-20  Easton  Eva Holm  Nils Lund
+    """
+  with_files([("births.csv", "\u{feff}" + "{register}\n".replace("\n", "\r\n"))], () => {
+    write_file("may.csv", "first,second\nB4,B5\n")
+    write_file("june.csv", "note,second,first\ntwins,B6,B7\n")
+    write_file("one.csv", "first,second\nB1,B2\n")
+    write_file("two.csv", "first,second\nB3,B2\n")
+    options = "--different may.csv --same one.csv --different june.csv --same two.csv"
+    expect run_command("births.csv {options}") == printed(report)
+  })
 }

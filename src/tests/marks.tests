@@ -2,7 +2,7 @@
 import server/scenarios { run_command, write_file }
 import ../helpers { printed_groups }
 import ../main { printed, run_on, with_inputs, with_sample }
-import ./rows { lund, moss, numbered, okafor, okafors }
+import ./rows { copies, lund, moss, numbered, okafor, okafors }
 
 test "the marks in every file are obeyed" with scenarios {
   with_sample(() => {
@@ -317,4 +317,80 @@ test "marks don't chain, and only those that the clerk wrote are counted" with s
     == Entries in a group of their own: 0 ==
     """
   expect run_on(rows, marks: "B1,B3\nB4,B5\nB2,B4") == printed(report)
+}
+
+test "initials can join unmarked twins, but one that fits marked twins goes with the first"
+    with scenarios {
+  unmarked = [okafor("Jack"), okafor("Jill")] + copies(3, okafor("J."))
+  rows = numbered(unmarked + [moss("Tim"), moss("Tom"), moss("T.")])
+  report = """
+    Entries: 8
+    Contradicted evidence: 25 (10 in the old grouping, which breaks 1 mark)
+
+    == Groups to review: 2 ==
+
+    Group 1
+      B1  Jack  Okafor  M  2021-11-02  Westby  Ada Eze  Chidi Okafor
+      B2  Jill  Okafor  M  2021-11-02  Westby  Ada Eze  Chidi Okafor
+      B3  J.    Okafor  M  2021-11-02  Westby  Ada Eze  Chidi Okafor
+      B4  J.    Okafor  M  2021-11-02  Westby  Ada Eze  Chidi Okafor
+      B5  J.    Okafor  M  2021-11-02  Westby  Ada Eze  Chidi Okafor
+
+    Group 2
+      B6  Tim  Moss  M  2017-07-09  Northam  Rosa Vidal  Anton Moss
+      B8  T.   Moss  M  2017-07-09  Northam  Rosa Vidal  Anton Moss
+
+    == Close calls: 0 ==
+
+    == Settled groups: 0 ==
+
+    == Old mergers: 2 ==
+
+    Kept: [B1, B2, B3, B4, B5]
+      B1  B2  score 75  weak, but other links hold the group together
+
+    Split: [B6, B8] [B7]
+      B7  B8  score 90  cut: outweighed by other scores or a mark
+      B6  B7  score 95  cut: marked as different people
+
+    == Entries in a group of their own: 1 ==
+
+      B7  Tom  Moss  M  2017-07-09  Northam  Rosa Vidal  Anton Moss
+    """
+  expect run_on(rows, marks: "B6,B7") == printed(report)
+}
+
+test "a mark tells apart names that differ only by an accent" with scenarios {
+  rows = numbered([lund("Jörn"), lund("Jorn"), lund("JÖRN"), lund("Jorn"), "Ola, ,,2019-02-31,,,"])
+  report = """
+    Entries: 5
+    Contradicted evidence: 40 (0 in the old grouping, which breaks 1 mark)
+
+    == Groups to review: 2 ==
+
+    Group 1
+      B1  Jörn  Lund  M  2018-04-20  Easton  Eva Holm  Nils Lund
+      B3  JÖRN  Lund  M  2018-04-20  Easton  Eva Holm  Nils Lund
+
+    Group 2
+      B2  Jorn  Lund  M  2018-04-20  Easton  Eva Holm  Nils Lund
+      B4  Jorn  Lund  M  2018-04-20  Easton  Eva Holm  Nils Lund
+
+    == Close calls: 0 ==
+
+    == Settled groups: 0 ==
+
+    == Old mergers: 1 ==
+
+    Split: [B1, B3] [B2, B4]
+      B1  B2  score 95  cut: marked as different people
+      B1  B4  score 95  cut: a mark tells these names apart
+      B2  B3  score 95  cut: a mark tells these names apart
+      B3  B4  score 95  cut: a mark tells these names apart
+
+    == Entries in a group of their own: 1 ==
+
+      B5  Ola  -  -  2019-02-31  -  -  -
+    """
+  expect run_on(rows, marks: "B1,B2") == printed(report)
 }

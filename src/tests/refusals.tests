@@ -59,6 +59,12 @@ test "a confirmation of an unknown id stops the run" with scenarios {
   expect run_on(rows, same: "B1,B2\nB3,B9") == refusal(1, message)
 }
 
+test "an entry that's confirmed with itself stops the run, at its own line" with scenarios {
+  rows = numbered([okafor("Jan"), moss("Tim"), okafor("Jan")])
+  expect run_on(rows, same: "B1,B3\nB2,B2")
+    == refusal(1, "same.csv: line 3: B2 is confirmed as the same as itself")
+}
+
 fn ditto_marks_in(file: Str, line: Int) -> CommandResult {
   refusal(1, "{file}: line {line}: a quote opens a cell that swallows a line, as ditto marks do")
 }
@@ -104,6 +110,12 @@ test "twins who are both confirmed with a third entry stop the run" with scenari
   rows = okafors(["Jan", "J.", "Jon"])
   message = "B1 and B3 are marked as different people, but confirmed as one: B1 = B2 = B3"
   expect run_on(rows, marks: "B3,B1", same: "B1,B2\nB3,B2") == refusal(1, message)
+}
+
+test "of two marks that are contradicted, the message is about the first written" with scenarios {
+  rows = numbered([okafor("Jan"), okafor("Jon"), moss("Tim"), moss("Tom")])
+  expect run_on(rows, marks: "B4,B3\nB1,B2", same: "B1,B2\nB3,B4")
+    == refusal(1, "B3 and B4 are marked as different people, but confirmed as one: B3 = B4")
 }
 
 test "nothing is printed if the old module's answer is wrong" with scenarios {

@@ -10,7 +10,7 @@ import ../main {
   with_sample,
 }
 import ../old_finder { OldFinder }
-import ./rows { okafors }
+import ./rows { moss, numbered, okafor, okafors }
 
 const save_sample: Str = "births.csv --different different.csv --save groups.csv"
 const last_table: Str = "id,group,status\nB01,B01,alone\n"
@@ -149,6 +149,13 @@ test "an empty register's table is the header alone" with scenarios {
   with_files([("births.csv", header)], () => {
     expect run_command("births.csv --save groups.csv") == printed(report)
     expect scenarios.read_file("groups.csv") == "id,group,status\n"
+  })
+}
+
+test "the register isn't replaced when --save spells its path another way" with scenarios {
+  with_inputs(numbered([okafor("Jan"), moss("Tim"), okafor("Jan")]), () => {
+    expect run_command("births.csv --save ./births.csv")
+      == refusal(3, "./births.csv can't be saved: it would replace the input births.csv")
   })
 }
 
