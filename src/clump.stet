@@ -50,14 +50,8 @@ const max_exact_size = 12
 pub fn Clump.divide(self) -> List<Size> {
   claim result.size == @size()
 
-  // **A clump of up to 12 entries gets the best division there is.**
-  claim if @size() <= 12 {
-    every other: List<Size> {
-      if other.size == @size() { @is_as_good(result, other) }
-    }
-  }
-
-  // **Exact copies, however many, never cost a clump its best division.**
+  // **A clump of up to 12 entries gets the best division there is,** and any number of copies count
+  // as one. `small_clump_counts_to_12` shows that this covers a clump that has no copies.
   claim every numbers: List<Size> {
     every other: List<Size> {
       if @counts_to_12(numbers) and other.size == @size() { @is_as_good(result, other) }
@@ -66,16 +60,9 @@ pub fn Clump.divide(self) -> List<Size> {
 
   if @size() <= max_exact_size { return @best_division() }
   searched = @after_trials(@local_search())
-  kinds = @kinds() else return searched
-  merged = @with_copies_as_one(kinds)
-  division = merged.best_division()
-  best = kinds.kind_of.map(kind => division[kind])
-  prove every other: List<Size> {
-    if other.size == @size() { @is_as_good(best, other) }
-  } by {
-    spread_is_best(self, kinds, merged, division, best, other)
-  }
+  best = @best_with_copies_as_one() else return searched
 
-  // If both are as good, the groups that a clerk has already seen stay.
+  // `best` is never worse, but where several divisions are equally good, the two searches may pick
+  // different ones. The local search's wins that tie, so leaving it out would change reports.
   if @rank(best) < @rank(searched) { best } else { searched }
 }

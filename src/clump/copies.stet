@@ -15,6 +15,31 @@ spec fn Clump.counts_to_12(self, numbers: [Size]) -> Bool {
   }
 }
 
+// Returns none if there are too many entries to search in full, even with copies counted as one.
+fn Clump.best_with_copies_as_one(self) -> List<Size>? {
+  claim every numbers: List<Size> {
+    if @counts_to_12(numbers) { result is not none }
+  }
+
+  claim if result is some(best) {
+    best.size == @size() and every other: List<Size> {
+      if other.size == @size() { @is_as_good(best, other) }
+    }
+  }
+
+  kinds = try @kinds()
+  merged = @with_copies_as_one(kinds)
+  division = merged.best_division()
+  spread = kinds.kind_of.map(kind => division[kind])
+  prove every other: List<Size> {
+    if other.size == @size() { @is_as_good(spread, other) }
+  } by {
+    spread_is_best(self, kinds, merged, division, spread, other)
+  }
+
+  some(spread)
+}
+
 // An entry and its copies are of one kind. The best division never parts them, since one of any two
 // would do better by joining the other.
 type Kinds { kind_of: List<Size>, firsts: List<Size> }

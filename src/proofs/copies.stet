@@ -210,6 +210,12 @@ proof fn too_many_kinds(clump: Clump, firsts: [Size]) {
   }
 }
 
+// A clump of up to 12 entries can give each its own number, so the claim on `divide` applies to it.
+pub proof fn small_clump_counts_to_12(clump: Clump) {
+  require clump.size() <= 12
+  claim clump.counts_to_12(range_list(0, clump.size()).map(entry => Size(entry)))
+}
+
 // Whether the only change is this much more evidence between two entries.
 spec fn is_added(before: Clump, after: Clump, a: Int, b: Int, weight: Int) -> Bool {
   every x: Int {
