@@ -36,9 +36,12 @@ fn Clump.set_weight(edit self, a: Size, b: Size, weight: Int) {
 }
 
 // Keeps two entries apart, by outweighing all the evidence that could hold either in a group. So
-// the search, which ends only when no move helps, can't end with them together. No more than
-// `pair_count` scored pairs may be behind the weights of either.
-pub fn Clump.forbid(edit self, a: Size, b: Size, pair_count: Int) {
+// the search, which ends only when no move helps, can't end with them together.
+//
+// Each of the two stands for at most `set_size` of the clump's `member_count` entries in the
+// register. Each of those is scored with the other members, and no pair weighs `max_score`.
+pub fn Clump.forbid(edit self, a: Size, b: Size, set_size: Size, member_count: Size) {
+  pair_count: Int = set_size * member_count
   @set_weight(a, b, -max_score * pair_count)
 }
 

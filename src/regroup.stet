@@ -187,9 +187,12 @@ fn search(evidence: Evidence) -> Grouping {
   for mark in evidence.marks {
     if not connected.joins(mark.first, mark.second) { continue }
     number = connected.group_of[mark.first]
-    larger_set = max(sets.size_of(mark.first), sets.size_of(mark.second))
-    pair_count = larger_set * connected.groups[number].size
-    weighed[number].forbid(places[mark.first], places[mark.second], pair_count)
+    weighed[number].forbid(
+      places[mark.first],
+      places[mark.second],
+      set_size: max(sets.size_of(mark.first), sets.size_of(mark.second)),
+      member_count: connected.groups[number].size,
+    )
   }
 
   // A clump's labels stand for its own members, so no two clumps share one.

@@ -60,7 +60,7 @@ test "the local search never leaves a forbidden pair together" (
 ) {
   pairs = forbidden.filter(((a, b)) => a != b)
   var clump = dense_clump(7, weights)
-  for (a, b) in pairs { clump.forbid(a, b, 7) }
+  for (a, b) in pairs { clump.forbid(a, b, set_size: 1, member_count: 7) }
   labels = clump.local_search()
   expect pairs.all(((a, b)) => labels[a] != labels[b])
 }

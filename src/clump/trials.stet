@@ -1,15 +1,19 @@
 // Gets the local search out of some of the places where it sticks.
 part of clump
 
+// A trial costs by the square of the clump's size, so a larger clump gets fewer: this budget
+// divided by its size, but never fewer than `min_trials`. Changing either can change a large
+// clump's groups.
+const trial_budget = 2000
+const min_trials = 4
+
 // No single step lets an entry into a group that another entry keeps it out of, even where it'd be
 // better for that one to leave. So a trial forces an entry in, and is kept if it ends up better.
 fn Clump.after_trials(self, take labels: List<Size>) -> List<Size> {
   claim result.size == (old labels).size
 
   var rank = @rank(labels), waiting = @blocked_moves(labels)
-
-  // A trial costs by the square of the size, so a larger clump gets fewer.
-  for _ in 0..max(2000 / @size(), 4) {
+  for _ in 0..max(trial_budget / @size(), min_trials) {
     blocked = waiting.pop() else break
     trial = @improved(@forced(labels, blocked))
     trial_rank = @rank(trial)
