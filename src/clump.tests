@@ -1,7 +1,7 @@
 import random
 import ./grouping { Grouping }
 
-fn clump_of(size: Size, weights: [(Size, Size, Int)]) -> Clump {
+fn sparse_clump(size: Size, weights: [(Size, Size, Int)]) -> Clump {
   var clump = Clump.new(size)
   for (a, b, weight) in weights { clump.set_weight(a, b, weight) }
   clump

@@ -92,28 +92,27 @@ spec fn contradicted_of(pair: Pair, grouping: Grouping) -> Int {
 // The part of that which is between the entries of one clump.
 pub spec fn contradicted_in(
   pairs: [Pair],
-  connected: Grouping,
+  clumps: Grouping,
   clump: Int,
   grouping: Grouping,
 ) -> Int {
-  pairs.sum(pair => if is_in(pair, connected, clump) { contradicted_of(pair, grouping) } else { 0 })
+  pairs.sum(pair => if is_in(pair, clumps, clump) { contradicted_of(pair, grouping) } else { 0 })
 }
 
 pub spec fn no_clump_is_worse(
   pairs: [Pair],
-  connected: Grouping,
+  clumps: Grouping,
   grouping: Grouping,
   other: Grouping,
 ) -> Bool {
-  every clump in 0..connected.groups.size {
-    contradicted_in(pairs, connected, clump, grouping)
-      <= contradicted_in(pairs, connected, clump, other)
+  every clump in 0..clumps.groups.size {
+    contradicted_in(pairs, clumps, clump, grouping) <= contradicted_in(pairs, clumps, clump, other)
   }
 }
 
-spec fn is_in(pair: Pair, connected: Grouping, clump: Int) -> Bool {
-  connected.group_of.get(pair.first) is some(a)
-    and connected.group_of.get(pair.second) is some(b)
+spec fn is_in(pair: Pair, clumps: Grouping, clump: Int) -> Bool {
+  clumps.group_of.get(pair.first) is some(a)
+    and clumps.group_of.get(pair.second) is some(b)
     and a == clump
     and b == clump
 }
@@ -131,15 +130,15 @@ pub fn Evidence.cost(self, grouping: Grouping) -> Int {
   total
 }
 
-pub fn Evidence.cost_by_clump(self, connected: Grouping, grouping: Grouping) -> List<Int> {
-  require connected.group_of.size == @entry_count, grouping.group_of.size == @entry_count
-  claim result.size == connected.groups.size
-  claim every clump, cost in result { cost == contradicted_in(@pairs, connected, clump, grouping) }
+pub fn Evidence.cost_by_clump(self, clumps: Grouping, grouping: Grouping) -> List<Int> {
+  require clumps.group_of.size == @entry_count, grouping.group_of.size == @entry_count
+  claim result.size == clumps.groups.size
+  claim every clump, cost in result { cost == contradicted_in(@pairs, clumps, clump, grouping) }
 
-  var costs = List.filled(connected.groups.size, 0)
+  var costs = List.filled(clumps.groups.size, 0)
   for pair in @pairs {
-    if connected.joins(pair.first, pair.second) {
-      costs[connected.group_of[pair.first]] += pair.cost(grouping)
+    if clumps.joins(pair.first, pair.second) {
+      costs[clumps.group_of[pair.first]] += pair.cost(grouping)
     }
   }
 
@@ -157,7 +156,7 @@ pub fn confirmed_sets(entry_count: Size, confirmations: [Confirmation]) -> Group
 
 // A clump is a set of entries that chains of evidence for and of confirmations connect. Joining two
 // clumps can only contradict more evidence, so each can be divided without a look at the others.
-pub fn clumps(entry_count: Size, pairs: [Pair], confirmations: [Confirmation]) -> Grouping {
+pub fn clumps_of(entry_count: Size, pairs: [Pair], confirmations: [Confirmation]) -> Grouping {
   require every pair in pairs { pair.second < entry_count }
   require every confirmed in confirmations { confirmed.second < entry_count }
   claim result.group_of.size == entry_count
@@ -166,19 +165,18 @@ pub fn clumps(entry_count: Size, pairs: [Pair], confirmations: [Confirmation]) -
   chained(entry_count, pairs, break_even + 1, confirmations)
 }
 
-pub fn Evidence.connected(self) -> Grouping { clumps(@entry_count, @pairs, @confirmations) }
+pub fn Evidence.clumps(self) -> Grouping { clumps_of(@entry_count, @pairs, @confirmations) }
 
 // Whether these are the old links and every pair within a clump, each once, and nothing else.
-pub spec fn are_pairs_that_count(pairs: [Pair], links: [Pair], connected: Grouping) -> Bool {
-  clump_of = connected.group_of
+pub spec fn are_pairs_that_count(pairs: [Pair], links: [Pair], clumps: Grouping) -> Bool {
   has_no_repeats(pairs)
     and every link in links { pairs.has(link) }
-    and every second in 0..clump_of.size {
+    and every second in 0..clumps.group_of.size {
       every first in 0..second {
-        clump_of[first] != clump_of[second] or has_pair(pairs, first, second)
+        clumps.group_of[first] != clumps.group_of[second] or has_pair(pairs, first, second)
       }
     }
     and every pair in pairs {
-      links.has(pair) or clump_of.get(pair.first) == clump_of.get(pair.second)
+      links.has(pair) or clumps.group_of.get(pair.first) == clumps.group_of.get(pair.second)
     }
 }

@@ -22,11 +22,11 @@ test "a score at the break-even is evidence for nothing" {
 
 test "a pair connects a clump only if it's evidence for" {
   pairs = [pair(0, 2, 86), pair(2, 4, 100), pair(0, 1, 85), pair(3, 4, 65)]
-  expect clumps(5, pairs, []).groups == [[0, 2, 4], [1], [3]]
+  expect clumps_of(5, pairs, []).groups == [[0, 2, 4], [1], [3]]
 }
 
 test "a confirmation connects a clump, but only confirmations chain a confirmed set" {
   confirmations = [(1, 4), (2, 4)].map(((first, second)) => Confirmation { first, second })
-  expect clumps(5, [pair(0, 2, 86), pair(3, 4, 85)], confirmations).groups == [[0, 1, 2, 4], [3]]
+  expect clumps_of(5, [pair(0, 2, 86), pair(3, 4, 85)], confirmations).groups == [[0, 1, 2, 4], [3]]
   expect confirmed_sets(5, confirmations).groups == [[0], [1, 2, 4], [3]]
 }

@@ -7,7 +7,7 @@ import io
 import system
 import ./contradiction
 import ./evidence {
-  Confirmation, Evidence, Mark, clumps, confirmed_sets, parts_marked, within_old_groups,
+  Confirmation, Evidence, Mark, clumps_of, confirmed_sets, parts_marked, within_old_groups,
 }
 import ./group_table { Row }
 import ./grouping { Grouping }
@@ -76,7 +76,7 @@ fn review(births: Register, marks: [Mark], confirmations: [Confirmation]) -> Fin
   entries = births.entries
   answer = old_finder.find(entries)
   pairs = old_finder.pairs_to_weigh(entries, answer.links, confirmations)
-  told_apart = ToldApart(entries, clumps(entries.size, answer.links, confirmations), marks)
+  told_apart = ToldApart(entries, clumps_of(entries.size, answer.links, confirmations), marks)
   sets = confirmed_sets(entries.size, confirmations)
 
   // A grouping is mended in the order of the marks. The clerks' come first, so that those that are

@@ -296,11 +296,11 @@ test "a clump in which no names are told apart is divided as if none were anywhe
   var unnamed = copy world
   for edit row in unnamed.rows { row[1] = "" }
 
-  clump_of = world.clump_labels()
-  told_in = world.told_apart().map(((a, _)) => clump_of[a])
+  clumps = world.clump_labels()
+  told_in = world.told_apart().map(((a, _)) => clumps[a])
   others = List
-    .filled_by(clump_of.size, entry => Int(entry))
-    .filter(entry => not told_in.has(clump_of[entry]))
+    .filled_by(clumps.size, entry => Int(entry))
+    .filter(entry => not told_in.has(clumps[entry]))
     .map(entry => "E{entry}")
   groups = [world, unnamed].map(each_world => {
     printed_groups(faked_report(each_world)).filter(group => others.has(group[0]))

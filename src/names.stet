@@ -4,7 +4,7 @@ part proofs/names
 import unicode
 import ./chains { is_chained }
 import ./evidence {
-  Evidence, Mark, Pair, are_pairs_that_count, clumps, confirmed_sets, has_pair, is_valid,
+  Evidence, Mark, Pair, are_pairs_that_count, clumps_of, confirmed_sets, has_pair, is_valid,
   parts_marked,
 }
 import ./grouping { Grouping }
@@ -28,21 +28,20 @@ fn is_part_of_name(c: Char) -> Bool {
 // blank.
 spec fn are_told_apart(
   entries: [Entry],
-  connected: Grouping,
+  clumps: Grouping,
   marks: [Mark],
   a: Size,
   b: Size,
 ) -> Bool {
-  clump_of = connected.group_of
   names = (name_of(entries[a]), name_of(entries[b]))
   names.0 != names.1
     and names.0 != ""
     and names.1 != ""
-    and clump_of[a] == clump_of[b]
+    and clumps.group_of[a] == clumps.group_of[b]
     and any mark in marks {
       marked = (name_of(entries[mark.first]), name_of(entries[mark.second]))
-      clump_of[mark.first] == clump_of[a]
-        and clump_of[mark.second] == clump_of[a]
+      clumps.group_of[mark.first] == clumps.group_of[a]
+        and clumps.group_of[mark.second] == clumps.group_of[a]
         and (marked == names or marked == (names.1, names.0))
     }
 }
@@ -50,16 +49,14 @@ spec fn are_told_apart(
 // Whether names that are told apart share a group only within one of these confirmed sets.
 pub spec fn keeps_names_apart(
   entries: [Entry],
-  connected: Grouping,
+  clumps: Grouping,
   marks: [Mark],
   sets: Grouping,
   grouping: Grouping,
 ) -> Bool {
   every b in 0..entries.size {
     every a in 0..b {
-      if are_told_apart(entries, connected, marks, a, b) and grouping.joins(a, b) {
-        sets.joins(a, b)
-      }
+      if are_told_apart(entries, clumps, marks, a, b) and grouping.joins(a, b) { sets.joins(a, b) }
     }
   }
 }
@@ -68,19 +65,18 @@ pub spec fn keeps_names_apart(
 // marks may give one pair of numbers, which is kept once, with the lower first.
 pub type ToldApart { numbers: List<Size>, pairs: Set<(Size, Size)> }
 
-pub fn ToldApart.new(entries: [Entry], connected: Grouping, marks: [Mark]) -> ToldApart {
-  require connected.group_of.size == entries.size,
-    every mark in marks { mark.second < entries.size }
-  claim result.follows_from(entries, connected, marks)
+pub fn ToldApart.new(entries: [Entry], clumps: Grouping, marks: [Mark]) -> ToldApart {
+  require clumps.group_of.size == entries.size, every mark in marks { mark.second < entries.size }
+  claim result.follows_from(entries, clumps, marks)
 
   names = entries.map(entry => name_of(entry))
   numbers =
-    Grouping.of(List.filled_by(entries.size, at => (connected.group_of[at], names[at]))).group_of
+    Grouping.of(List.filled_by(entries.size, at => (clumps.group_of[at], names[at]))).group_of
   var pairs = Set<(Size, Size)>()
   for mark in marks {
     a = mark.first
     b = mark.second
-    if connected.joins(a, b) and numbers[a] != numbers[b] and names[a] != "" and names[b] != "" {
+    if clumps.joins(a, b) and numbers[a] != numbers[b] and names[a] != "" and names[b] != "" {
       pairs.add(lower_first(numbers[a], numbers[b]))
     }
   }
@@ -93,13 +89,11 @@ fn lower_first(a: Size, b: Size) -> (Size, Size) { (min(a, b), max(a, b)) }
 pub spec fn ToldApart.follows_from(
   self,
   entries: [Entry],
-  connected: Grouping,
+  clumps: Grouping,
   marks: [Mark],
 ) -> Bool {
   @numbers.size == entries.size and every b in 0..entries.size {
-    every a in 0..b {
-      @has(a, b) == are_told_apart(entries, connected, marks, a, b)
-    }
+    every a in 0..b { @has(a, b) == are_told_apart(entries, clumps, marks, a, b) }
   }
 }
 

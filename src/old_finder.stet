@@ -1,7 +1,7 @@
 // Calls the old Go module, oldfinder/, through old_finder.go. Nothing is proved about Go code, so
 // each answer is checked here before it's used as positions.
 import ./chains { chained, is_chained }
-import ./evidence { Confirmation, Pair, are_pairs_that_count, clumps, has_no_repeats, has_pair }
+import ./evidence { Confirmation, Pair, are_pairs_that_count, clumps_of, has_no_repeats, has_pair }
 import ./grouping { Grouping }
 import ./register { Entry }
 
@@ -111,17 +111,17 @@ pub fn pairs_to_weigh(
 
   // **The pairs that count are the old links and every pair in a clump, each once.**
   claim if succeeds {
-    are_pairs_that_count(result, links, clumps(entries.size, links, confirmations))
+    are_pairs_that_count(result, links, clumps_of(entries.size, links, confirmations))
   }
 
-  strong = clumps(entries.size, links, confirmations)
-  var pairs = links.filter(link => not strong.joins(link.first, link.second))
-  for clump, members in strong.groups {
+  clumps = clumps_of(entries.size, links, confirmations)
+  var pairs = links.filter(link => not clumps.joins(link.first, link.second))
+  for clump, members in clumps.groups {
     invariant has_no_repeats(pairs)
     invariant every pair in pairs {
       pair.second < entries.size
-        and if strong.joins(pair.first, pair.second) {
-          strong.group_of[pair.first] < clump
+        and if clumps.joins(pair.first, pair.second) {
+          clumps.group_of[pair.first] < clump
         } else {
           links.has(pair)
         }
@@ -129,7 +129,7 @@ pub fn pairs_to_weigh(
 
     invariant every second in 0..entries.size {
       every first in 0..second {
-        if strong.joins(first, second) and strong.group_of[first] < clump {
+        if clumps.joins(first, second) and clumps.group_of[first] < clump {
           has_pair(pairs, first, second)
         }
       }

@@ -29,7 +29,7 @@ pub fn regroup(evidence: Evidence, old_grouping: Grouping) -> Grouping {
   // Nor does a gain in one clump excuse a loss in another.
   claim no_clump_is_worse(
     evidence.pairs,
-    evidence.connected(),
+    evidence.clumps(),
     result,
     made_valid(evidence, old_grouping),
   )
@@ -37,7 +37,7 @@ pub fn regroup(evidence: Evidence, old_grouping: Grouping) -> Grouping {
   // **Entries only share a group if a chain of evidence for and of confirmations connects them.**
   // So twins who have no other entry are never merged unasked, whatever is in the rest of the
   // register.
-  claim is_within(result, evidence.connected())
+  claim is_within(result, evidence.clumps())
 
   choose(evidence, search(evidence), old_grouping)
 }
@@ -49,7 +49,7 @@ fn choose(evidence: Evidence, proposed: Grouping, old_grouping: Grouping) -> Gro
   proved require evidence.is_consistent()
   claim result.group_of.size == evidence.entry_count
   claim is_valid(evidence.marks, evidence.confirmations, result)
-  claim is_within(result, evidence.connected())
+  claim is_within(result, evidence.clumps())
   claim if is_valid(evidence.marks, evidence.confirmations, old_grouping) {
     contradicted(evidence.pairs, result) <= contradicted(evidence.pairs, old_grouping)
   }
@@ -60,40 +60,35 @@ fn choose(evidence: Evidence, proposed: Grouping, old_grouping: Grouping) -> Gro
   // Every clump gets a division that's at least as good as its old one, and as the one proposed.
   claim no_clump_is_worse(
     evidence.pairs,
-    evidence.connected(),
+    evidence.clumps(),
     result,
     made_valid(evidence, old_grouping),
   )
 
-  claim no_clump_is_worse(
-    evidence.pairs,
-    evidence.connected(),
-    result,
-    made_valid(evidence, proposed),
-  )
+  claim no_clump_is_worse(evidence.pairs, evidence.clumps(), result, made_valid(evidence, proposed))
 
   valid_new = made_valid(evidence, proposed)
   valid_old = made_valid(evidence, old_grouping)
-  connected = evidence.connected()
-  new_costs = evidence.cost_by_clump(connected, valid_new)
-  old_costs = evidence.cost_by_clump(connected, valid_old)
+  clumps = evidence.clumps()
+  new_costs = evidence.cost_by_clump(clumps, valid_new)
+  old_costs = evidence.cost_by_clump(clumps, valid_old)
   labels = List.filled_by(evidence.entry_count, entry => {
-    clump = connected.group_of[entry]
+    clump = clumps.group_of[entry]
     better = if new_costs[clump] <= old_costs[clump] { valid_new } else { valid_old }
     (clump, better.group_of[entry])
   })
 
   chosen = Grouping.of(labels)
-  prove every clump in 0..connected.groups.size {
-    contradicted_in(evidence.pairs, connected, clump, chosen)
+  prove every clump in 0..clumps.groups.size {
+    contradicted_in(evidence.pairs, clumps, clump, chosen)
       == min(new_costs[clump], old_costs[clump])
   } by {
     spec better = if new_costs[clump] <= old_costs[clump] { valid_new } else { valid_old }
-    prove contradicted_in(evidence.pairs, connected, clump, chosen)
-      == contradicted_in(evidence.pairs, connected, clump, better)
+    prove contradicted_in(evidence.pairs, clumps, clump, chosen)
+      == contradicted_in(evidence.pairs, clumps, clump, better)
   }
 
-  proof better_in_every_clump(evidence, connected, chosen, valid_old)
+  proof better_in_every_clump(evidence, clumps, chosen, valid_old)
   chosen
 }
 
@@ -162,42 +157,40 @@ spec fn joins_sets_of(grouping: Grouping, sets: Grouping, a: Size, b: Size) -> B
 // Divides each clump by itself. A confirmed set is divided as one entry, with all of its entries'
 // evidence, so that no step can part it.
 fn search(evidence: Evidence) -> Grouping {
-  connected = evidence.connected()
+  clumps = evidence.clumps()
   sets = confirmed_sets(evidence.entry_count, evidence.confirmations)
 
   // the number of each entry's set in its clump
   var places = List.filled(evidence.entry_count, Size(0))
-  var sizes = List.filled(connected.groups.size, Size(0))
+  var sizes = List.filled(clumps.groups.size, Size(0))
   for members in sets.groups {
-    edit size = sizes[connected.group_of[members[0]]]
+    edit size = sizes[clumps.group_of[members[0]]]
     for member in members { places[member] = size }
     size += 1
   }
 
   var weighed = sizes.map(size => Clump.new(size))
   for pair in evidence.pairs {
-    if not connected.joins(pair.first, pair.second) or sets.joins(pair.first, pair.second) {
-      continue
-    }
+    if not clumps.joins(pair.first, pair.second) or sets.joins(pair.first, pair.second) { continue }
 
-    edit clump = weighed[connected.group_of[pair.first]]
+    edit clump = weighed[clumps.group_of[pair.first]]
     clump.add_weight(places[pair.first], places[pair.second], pair.weight())
   }
 
   for mark in evidence.marks {
-    if not connected.joins(mark.first, mark.second) { continue }
-    number = connected.group_of[mark.first]
+    if not clumps.joins(mark.first, mark.second) { continue }
+    number = clumps.group_of[mark.first]
     weighed[number].forbid(
       places[mark.first],
       places[mark.second],
       set_size: max(sets.size_of(mark.first), sets.size_of(mark.second)),
-      member_count: connected.groups[number].size,
+      member_count: clumps.groups[number].size,
     )
   }
 
   // A clump's labels stand for its own members, so no two clumps share one.
   var labels = List.filled(evidence.entry_count, Size(0))
-  for number, members in connected.groups {
+  for number, members in clumps.groups {
     division = weighed[number].divide()
     for member in members { labels[member] = members[division[places[member]]] }
   }

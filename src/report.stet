@@ -4,8 +4,8 @@ import unicode
 import ./chains { is_chained }
 import ./close_calls
 import ./evidence {
-  Evidence, Mark, Pair, are_pairs_that_count, clumps, confirmed_sets, contradicted, has_no_repeats,
-  is_valid, joins_confirmed, parts_marked,
+  Evidence, Mark, Pair, are_pairs_that_count, clumps_of, confirmed_sets, contradicted,
+  has_no_repeats, is_valid, joins_confirmed, parts_marked,
 }
 import ./group_table { Row, Status }
 import ./grouping { Grouping, is_within }
@@ -40,29 +40,17 @@ pub fn Report.text(self) -> Text {
   proved require joins_confirmed(@evidence.confirmations, @new_grouping),
     is_within(@sets, @new_grouping)
 
+  spec clumps = clumps_of(@entries.size, @old_links, @evidence.confirmations)
+
   // **Two entries never share a group if a mark tells their given names apart in their clump,**
   // unless they're in one confirmed set.
-  proved require keeps_names_apart(
-    @entries,
-    clumps(@entries.size, @old_links, @evidence.confirmations),
-    @marks,
-    @sets,
-    @new_grouping,
-  )
+  proved require keeps_names_apart(@entries, clumps, @marks, @sets, @new_grouping)
 
   // A cut link is put down to the names just where they're told apart.
-  proved require @told_apart.follows_from(
-    @entries,
-    clumps(@entries.size, @old_links, @evidence.confirmations),
-    @marks,
-  )
+  proved require @told_apart.follows_from(@entries, clumps, @marks)
 
   // The totals are of the pairs that count.
-  proved require are_pairs_that_count(
-    @evidence.pairs,
-    @old_links,
-    clumps(@entries.size, @old_links, @evidence.confirmations),
-  )
+  proved require are_pairs_that_count(@evidence.pairs, @old_links, clumps)
   proved require if is_valid(@marks, @evidence.confirmations, @old_grouping) {
     contradicted(@evidence.pairs, @new_grouping) <= contradicted(@evidence.pairs, @old_grouping)
   }
@@ -73,10 +61,7 @@ pub fn Report.text(self) -> Text {
     is_within(@new_grouping, @old_grouping)
   }
 
-  proved require is_within(
-    @new_grouping,
-    clumps(@entries.size, @old_links, @evidence.confirmations),
-  )
+  proved require is_within(@new_grouping, clumps)
 
   @summary()
     + @confirmations_to_check(weak_confirmations.find(@evidence.pairs, @evidence.confirmations))

@@ -1,10 +1,10 @@
 // Entries 0 and 1 are surely one person, and so are 2 and 3.
 fn two_couples(between: Int) -> Clump {
-  clump_of(4, [(0, 1, 15), (2, 3, 15), (0, 2, 3), (1, 3, between)])
+  sparse_clump(4, [(0, 1, 15), (2, 3, 15), (0, 2, 3), (1, 3, between)])
 }
 
 test "an entry moves to the twin that it's more like" {
-  clump = clump_of(3, [(0, 1, 6), (1, 2, 10), (0, 2, -15)])
+  clump = sparse_clump(3, [(0, 1, 6), (1, 2, 10), (0, 2, -15)])
   var labels: List<Size> = [0, 0, 2]
   clump.move(edit labels, 1)
   expect groups(labels) == [[0], [1, 2]]
@@ -20,7 +20,7 @@ test "a group is split where no single move would help" {
 
 test "evidence that's evenly balanced leaves entries apart" {
   expect groups(two_couples(-3).improved(each([0, 0, 0, 0], [0, 0, 2, 2]))) == [[0, 1], [2, 3]]
-  expect groups(clump_of(2, []).improved([0, 0])) == [[0], [1]]
+  expect groups(sparse_clump(2, []).improved([0, 0])) == [[0], [1]]
 }
 
 test "every step that changes a label improves the rank" (

@@ -4,30 +4,25 @@ part of evidence
 // in all.
 pub proof fn better_in_every_clump(
   evidence: Evidence,
-  connected: Grouping,
+  clumps: Grouping,
   better: Grouping,
   other: Grouping,
 ) {
-  require connected.group_of.size == evidence.entry_count
-  require joins_all(connected, evidence.pairs, break_even + 1), is_within(better, connected)
-  require no_clump_is_worse(evidence.pairs, connected, better, other)
+  require clumps.group_of.size == evidence.entry_count
+  require joins_all(clumps, evidence.pairs, break_even + 1), is_within(better, clumps)
+  require no_clump_is_worse(evidence.pairs, clumps, better, other)
   claim contradicted(evidence.pairs, better) <= contradicted(evidence.pairs, other)
 
-  spec count = connected.groups.size
-  better_in_first_clumps(evidence.pairs, connected, count, better, other)
+  spec count = clumps.groups.size
+  better_in_first_clumps(evidence.pairs, clumps, count, better, other)
 }
 
 // The contradicted evidence within the first `count` clumps.
-spec fn contradicted_below(
-  pairs: [Pair],
-  connected: Grouping,
-  count: Int,
-  grouping: Grouping,
-) -> Int {
+spec fn contradicted_below(pairs: [Pair], clumps: Grouping, count: Int, grouping: Grouping) -> Int {
   pairs.sum(
-    pair => if connected.group_of.get(pair.first) is some(clump)
+    pair => if clumps.group_of.get(pair.first) is some(clump)
         and clump < count
-        and is_in(pair, connected, clump) {
+        and is_in(pair, clumps, clump) {
       contradicted_of(pair, grouping)
     } else {
       0
@@ -37,28 +32,27 @@ spec fn contradicted_below(
 
 proof fn better_in_first_clumps(
   pairs: [Pair],
-  connected: Grouping,
+  clumps: Grouping,
   count: Int,
   better: Grouping,
   other: Grouping,
 ) {
   require count >= 0
   require every clump in 0..count {
-    contradicted_in(pairs, connected, clump, better)
-      <= contradicted_in(pairs, connected, clump, other)
+    contradicted_in(pairs, clumps, clump, better) <= contradicted_in(pairs, clumps, clump, other)
   }
 
-  claim contradicted_below(pairs, connected, count, better)
-    <= contradicted_below(pairs, connected, count, other)
+  claim contradicted_below(pairs, clumps, count, better)
+    <= contradicted_below(pairs, clumps, count, other)
 
   if count > 0 {
-    better_in_first_clumps(pairs, connected, count - 1, better, other)
-    prove contradicted_below(pairs, connected, count, better)
-      == contradicted_below(pairs, connected, count - 1, better)
-        + contradicted_in(pairs, connected, count - 1, better)
-    prove contradicted_below(pairs, connected, count, other)
-      == contradicted_below(pairs, connected, count - 1, other)
-        + contradicted_in(pairs, connected, count - 1, other)
+    better_in_first_clumps(pairs, clumps, count - 1, better, other)
+    prove contradicted_below(pairs, clumps, count, better)
+      == contradicted_below(pairs, clumps, count - 1, better)
+        + contradicted_in(pairs, clumps, count - 1, better)
+    prove contradicted_below(pairs, clumps, count, other)
+      == contradicted_below(pairs, clumps, count - 1, other)
+        + contradicted_in(pairs, clumps, count - 1, other)
   }
 }
 
@@ -76,10 +70,10 @@ pub proof fn within_old_groups(
   require are_pairs_that_count(
     evidence.pairs,
     links,
-    clumps(evidence.entry_count, links, evidence.confirmations),
+    clumps_of(evidence.entry_count, links, evidence.confirmations),
   )
-  require is_within(grouping, evidence.connected())
-  claim is_within(grouping, clumps(evidence.entry_count, links, evidence.confirmations))
+  require is_within(grouping, evidence.clumps())
+  claim is_within(grouping, clumps_of(evidence.entry_count, links, evidence.confirmations))
   claim if joins_confirmed(evidence.confirmations, old_grouping) {
     is_within(grouping, old_grouping)
   }

@@ -17,16 +17,15 @@ pub proof fn added_marks_keep_the_rules(
   require every link in links { link.second < entries.size }
   require every mark in marks { mark.second < entries.size }
 
-  spec connected = clumps(entries.size, links, evidence.confirmations)
+  spec clumps = clumps_of(entries.size, links, evidence.confirmations)
   spec sets = confirmed_sets(entries.size, evidence.confirmations)
 
-  require told_apart.follows_from(entries, connected, marks)
-  require are_pairs_that_count(evidence.pairs, links, connected)
+  require told_apart.follows_from(entries, clumps, marks)
+  require are_pairs_that_count(evidence.pairs, links, clumps)
   require evidence.marks == marks + told_apart.marks_among(evidence.pairs, sets)
   require parts_marked(evidence.marks, grouping)
 
-  claim parts_marked(marks, grouping)
-    and keeps_names_apart(entries, connected, marks, sets, grouping)
+  claim parts_marked(marks, grouping) and keeps_names_apart(entries, clumps, marks, sets, grouping)
   claim if is_valid(marks, evidence.confirmations, old_grouping) {
     parts_marked(evidence.marks, old_grouping)
   }
