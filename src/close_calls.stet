@@ -6,20 +6,25 @@ import ./names { ToldApart }
 const min_score = 80
 
 // Returns the best link between each two groups that make a close call, with the best first.
-pub fn find(links: [Pair], grouping: Grouping, marks: [Mark], told_apart: ToldApart) -> List<Pair> {
+pub fn find(
+  links: [Pair],
+  grouping: Grouping,
+  written_marks: [Mark],
+  told_apart: ToldApart,
+) -> List<Pair> {
   require told_apart.entry_count() == grouping.group_of.size
   require every link in links { link.second < grouping.group_of.size }
-  require every mark in marks { mark.second < grouping.group_of.size }
+  require every mark in written_marks { mark.second < grouping.group_of.size }
 
   // Nothing is listed but undecided links.
   claim every call in result {
-    links.has(call) and is_undecided(call, grouping, marks, told_apart)
+    links.has(call) and is_undecided(call, grouping, written_marks, told_apart)
   }
 
   // **No close call is hidden:** every undecided link is listed, or a better one between its
   // groups.
   claim every link in links {
-    if is_undecided(link, grouping, marks, told_apart) {
+    if is_undecided(link, grouping, written_marks, told_apart) {
       any call in result {
         runs_between(call, grouping, link.first, link.second) and not is_better(link, call)
       }
@@ -34,7 +39,7 @@ pub fn find(links: [Pair], grouping: Grouping, marks: [Mark], told_apart: ToldAp
     }
   }
 
-  marked = Set.of(marks.map(mark => groups_of(grouping, mark.first, mark.second)))
+  marked = Set.of(written_marks.map(mark => groups_of(grouping, mark.first, mark.second)))
   undecided = links.filter(link => {
     link.score >= min_score
       and not grouping.joins(link.first, link.second)
@@ -75,11 +80,16 @@ fn groups_of(grouping: Grouping, a: Size, b: Size) -> (Size, Size) {
   (min(grouping.group_of[a], grouping.group_of[b]), max(grouping.group_of[a], grouping.group_of[b]))
 }
 
-spec fn is_undecided(link: Pair, grouping: Grouping, marks: [Mark], told_apart: ToldApart) -> Bool {
+spec fn is_undecided(
+  link: Pair,
+  grouping: Grouping,
+  written_marks: [Mark],
+  told_apart: ToldApart,
+) -> Bool {
   link.score >= 80
     and not grouping.joins(link.first, link.second)
     and not told_apart.has(link.first, link.second)
-    and every mark in marks { not runs_between(link, grouping, mark.first, mark.second) }
+    and every mark in written_marks { not runs_between(link, grouping, mark.first, mark.second) }
 }
 
 // Whether a link has one end in the group of each of these entries.

@@ -39,11 +39,11 @@ pub data Confirmation { first: Size, second: Size } where first < second
 pub data Evidence {
   entry_count: Size,
   pairs: List<Pair>,
-  marks: List<Mark> = [],
+  all_marks: List<Mark> = [],  // those that the clerks wrote, and then those for names told apart
   confirmations: List<Confirmation> = [],
 }
   where every pair in pairs { pair.second < entry_count },
-    every mark in marks { mark.second < entry_count },
+    every mark in all_marks { mark.second < entry_count },
     every confirmed in confirmations { confirmed.second < entry_count }
 
 // Whether no group lists both entries of a mark.
@@ -65,15 +65,15 @@ pub spec fn is_valid(marks: [Mark], confirmations: [Confirmation], grouping: Gro
 
 pub fn Evidence.allows(self, grouping: Grouping) -> Bool {
   require grouping.group_of.size == @entry_count
-  claim result == is_valid(@marks, @confirmations, grouping)
+  claim result == is_valid(@all_marks, @confirmations, grouping)
 
-  @marks.all(mark => not grouping.joins(mark.first, mark.second))
+  @all_marks.all(mark => not grouping.joins(mark.first, mark.second))
     and @confirmations.all(confirmed => grouping.joins(confirmed.first, confirmed.second))
 }
 
 // Whether there's a valid grouping at all.
 pub spec fn Evidence.is_consistent(self) -> Bool {
-  parts_marked(@marks, confirmed_sets(@entry_count, @confirmations))
+  parts_marked(@all_marks, confirmed_sets(@entry_count, @confirmations))
 }
 
 // The evidence against the pairs that are joined, and the evidence for those that aren't.

@@ -70,28 +70,29 @@ fn contradicted_by(chain: [Int], births: Register) -> Failure {
 
 data Findings { report: Text, rows: List<Row> }
 
-fn review(births: Register, marks: [Mark], confirmations: [Confirmation]) -> Findings {
-  proved require parts_marked(marks, confirmed_sets(births.entries.size, confirmations))
+fn review(births: Register, written_marks: [Mark], confirmations: [Confirmation]) -> Findings {
+  proved require parts_marked(written_marks, confirmed_sets(births.entries.size, confirmations))
 
   entries = births.entries
   answer = old_finder.find(entries)
   pairs = old_finder.pairs_to_weigh(entries, answer.links, confirmations)
-  told_apart = ToldApart(entries, clumps_of(entries.size, answer.links, confirmations), marks)
+  told_apart =
+    ToldApart(entries, clumps_of(entries.size, answer.links, confirmations), written_marks)
   sets = confirmed_sets(entries.size, confirmations)
 
   // A grouping is mended in the order of the marks. The clerks' come first, so that those that are
   // added for one clump can't change how another is divided.
-  all_marks = marks + told_apart.marks_among(pairs, sets)
-  evidence = Evidence { entry_count: entries.size, pairs, marks: all_marks, confirmations }
+  all_marks = written_marks + told_apart.marks_among(pairs, sets)
+  evidence = Evidence { entry_count: entries.size, pairs, all_marks, confirmations }
   old_grouping = Grouping.of(answer.labels)
   new_grouping = regroup(evidence, old_grouping)
   proof within_old_groups(evidence, answer.links, old_grouping, new_grouping)
   proof added_marks_keep_the_rules(
-    told_apart, entries, answer.links, marks, evidence, old_grouping, new_grouping,
+    told_apart, entries, answer.links, written_marks, evidence, old_grouping, new_grouping,
   )
   report = Report {
     entries,
-    marks,
+    written_marks,
     told_apart,
     sets,
     evidence,

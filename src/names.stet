@@ -29,7 +29,7 @@ fn is_part_of_name(c: Char) -> Bool {
 spec fn are_told_apart(
   entries: [Entry],
   clumps: Grouping,
-  marks: [Mark],
+  written_marks: [Mark],
   a: Size,
   b: Size,
 ) -> Bool {
@@ -38,7 +38,7 @@ spec fn are_told_apart(
     and names.0 != ""
     and names.1 != ""
     and clumps.group_of[a] == clumps.group_of[b]
-    and any mark in marks {
+    and any mark in written_marks {
       marked = (name_of(entries[mark.first]), name_of(entries[mark.second]))
       clumps.group_of[mark.first] == clumps.group_of[a]
         and clumps.group_of[mark.second] == clumps.group_of[a]
@@ -50,13 +50,15 @@ spec fn are_told_apart(
 pub spec fn keeps_names_apart(
   entries: [Entry],
   clumps: Grouping,
-  marks: [Mark],
+  written_marks: [Mark],
   sets: Grouping,
   grouping: Grouping,
 ) -> Bool {
   every b in 0..entries.size {
     every a in 0..b {
-      if are_told_apart(entries, clumps, marks, a, b) and grouping.joins(a, b) { sets.joins(a, b) }
+      if are_told_apart(entries, clumps, written_marks, a, b) and grouping.joins(a, b) {
+        sets.joins(a, b)
+      }
     }
   }
 }
@@ -65,15 +67,16 @@ pub spec fn keeps_names_apart(
 // marks may give one pair of numbers, which is kept once, with the lower first.
 pub type ToldApart { numbers: List<Size>, pairs: Set<(Size, Size)> }
 
-pub fn ToldApart.new(entries: [Entry], clumps: Grouping, marks: [Mark]) -> ToldApart {
-  require clumps.group_of.size == entries.size, every mark in marks { mark.second < entries.size }
-  claim result.follows_from(entries, clumps, marks)
+pub fn ToldApart.new(entries: [Entry], clumps: Grouping, written_marks: [Mark]) -> ToldApart {
+  require clumps.group_of.size == entries.size,
+    every mark in written_marks { mark.second < entries.size }
+  claim result.follows_from(entries, clumps, written_marks)
 
   names = entries.map(entry => name_of(entry))
   numbers =
     Grouping.of(List.filled_by(entries.size, at => (clumps.group_of[at], names[at]))).group_of
   var pairs = Set<(Size, Size)>()
-  for mark in marks {
+  for mark in written_marks {
     a = mark.first
     b = mark.second
     if clumps.joins(a, b) and numbers[a] != numbers[b] and names[a] != "" and names[b] != "" {
@@ -90,10 +93,12 @@ pub spec fn ToldApart.follows_from(
   self,
   entries: [Entry],
   clumps: Grouping,
-  marks: [Mark],
+  written_marks: [Mark],
 ) -> Bool {
   @numbers.size == entries.size and every b in 0..entries.size {
-    every a in 0..b { @has(a, b) == are_told_apart(entries, clumps, marks, a, b) }
+    every a in 0..b {
+      @has(a, b) == are_told_apart(entries, clumps, written_marks, a, b)
+    }
   }
 }
 

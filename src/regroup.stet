@@ -12,13 +12,13 @@ pub fn regroup(evidence: Evidence, old_grouping: Grouping) -> Grouping {
   claim result.group_of.size == evidence.entry_count
 
   // **Entries marked as different people never share a group.**
-  claim parts_marked(evidence.marks, result)
+  claim parts_marked(evidence.all_marks, result)
 
   // **Entries confirmed as one person always share a group.**
   claim joins_confirmed(evidence.confirmations, result)
 
   // **The contradicted evidence never outweighs that of a valid old grouping.**
-  claim if is_valid(evidence.marks, evidence.confirmations, old_grouping) {
+  claim if is_valid(evidence.all_marks, evidence.confirmations, old_grouping) {
     contradicted(evidence.pairs, result) <= contradicted(evidence.pairs, old_grouping)
   }
 
@@ -48,9 +48,9 @@ fn choose(evidence: Evidence, proposed: Grouping, old_grouping: Grouping) -> Gro
   require old_grouping.group_of.size == evidence.entry_count
   proved require evidence.is_consistent()
   claim result.group_of.size == evidence.entry_count
-  claim is_valid(evidence.marks, evidence.confirmations, result)
+  claim is_valid(evidence.all_marks, evidence.confirmations, result)
   claim is_within(result, evidence.clumps())
-  claim if is_valid(evidence.marks, evidence.confirmations, old_grouping) {
+  claim if is_valid(evidence.all_marks, evidence.confirmations, old_grouping) {
     contradicted(evidence.pairs, result) <= contradicted(evidence.pairs, old_grouping)
   }
 
@@ -98,29 +98,29 @@ fn made_valid(evidence: Evidence, grouping: Grouping) -> Grouping {
   require grouping.group_of.size == evidence.entry_count
   proved require evidence.is_consistent()
   claim result.group_of.size == evidence.entry_count
-  claim is_valid(evidence.marks, evidence.confirmations, result)
-  claim if is_valid(evidence.marks, evidence.confirmations, grouping) {
+  claim is_valid(evidence.all_marks, evidence.confirmations, result)
+  claim if is_valid(evidence.all_marks, evidence.confirmations, grouping) {
     identical(result, grouping)
   }
 
   claim if confirmed_sets(evidence.entry_count, evidence.confirmations) returns sets {
-    is_mended(result, grouping, sets, evidence.marks)
+    is_mended(result, grouping, sets, evidence.all_marks)
   }
 
   if evidence.allows(grouping) { return grouping }
   sets = confirmed_sets(evidence.entry_count, evidence.confirmations)
   var labels = sets.groups.map(members => grouping.group_of[members[0]])  // one for each set
-  for at, mark in evidence.marks {
+  for at, mark in evidence.all_marks {
     invariant labels.size == sets.groups.size
     invariant every set, label in labels {
       label == grouping.group_of[sets.groups[set][0]]
-        or (label == grouping.groups.size + set and any done in evidence.marks {
+        or (label == grouping.groups.size + set and any done in evidence.all_marks {
           sets.group_of[done.second] == set
             and joins_sets_of(grouping, sets, done.first, done.second)
         })
     }
 
-    invariant every done in evidence.marks[..at] {
+    invariant every done in evidence.all_marks[..at] {
       labels[sets.group_of[done.first]] != labels[sets.group_of[done.second]]
     }
 
@@ -177,7 +177,7 @@ fn search(evidence: Evidence) -> Grouping {
     clump.add_weight(places[pair.first], places[pair.second], pair.weight())
   }
 
-  for mark in evidence.marks {
+  for mark in evidence.all_marks {
     if not clumps.joins(mark.first, mark.second) { continue }
     number = clumps.group_of[mark.first]
     weighed[number].forbid(

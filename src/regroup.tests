@@ -53,20 +53,20 @@ test "the search never does worse than keeping everything together" (scores: [Ne
 }
 
 test "marked twins aren't joined through a third entry that's just like both" {
-  evidence = Evidence { ..evidence_of(3, [95, 100, 99]), marks: [Mark { first: 0, second: 1 }] }
+  evidence = Evidence { ..evidence_of(3, [95, 100, 99]), all_marks: [Mark { first: 0, second: 1 }] }
   expect regrouped(evidence) == [[0, 2], [1]]
 }
 
 test "a mark holds against any amount of evidence" {
   identical_entries = evidence_of(60, List.filled(60 * 59 / 2, NearScore(100)))
-  evidence = Evidence { ..identical_entries, marks: [Mark { first: 3, second: 40 }] }
+  evidence = Evidence { ..identical_entries, all_marks: [Mark { first: 3, second: 40 }] }
   grouping = search(evidence)
   expect evidence.allows(grouping) and grouping.groups.size == 2
   expect evidence.cost(grouping) == 59 * 15
 }
 
 test "a proposal that breaks a mark is mended" {
-  evidence = Evidence { ..evidence_of(3, [95, 100, 99]), marks: [Mark { first: 0, second: 1 }] }
+  evidence = Evidence { ..evidence_of(3, [95, 100, 99]), all_marks: [Mark { first: 0, second: 1 }] }
   expect choose(evidence, all_together(3), Grouping.of([0, 1, 2])).groups == [[0, 2], [1]]
 }
 
@@ -75,7 +75,7 @@ type Position = Int where 0 <= it < 7
 fn with_marks(evidence: Evidence, marked: [(Position, Position)]) -> Evidence {
   marks =
     marked.filter(((a, b)) => a != b).map(((a, b)) => Mark { first: min(a, b), second: max(a, b) })
-  Evidence { ..evidence, marks }
+  Evidence { ..evidence, all_marks: marks }
 }
 
 test "the search obeys every mark by itself" (
@@ -108,7 +108,7 @@ fn model_cost(evidence: Evidence, labels: [Size]) -> Int {
 // Expects the least cost of any valid division, and the most groups that that cost allows.
 fn expect_best(evidence: Evidence) {
   best = all_divisions(evidence.entry_count)
-    .filter(labels => evidence.marks.all(mark => labels[mark.first] != labels[mark.second]))
+    .filter(labels => evidence.all_marks.all(mark => labels[mark.first] != labels[mark.second]))
     .filter(labels => evidence.confirmations.all(same => labels[same.first] == labels[same.second]))
     .map(labels => (model_cost(evidence, labels), -Set.of(labels).size))
     .min()
@@ -136,7 +136,7 @@ fn best_by_subsets(evidence: Evidence) -> (Int, Int) {
   size = evidence.entry_count
   var scores = List.filled(size, List.filled(size, 0))
   for pair in evidence.pairs { scores[pair.first][pair.second] = pair.score }
-  marks = evidence.marks.map(mark => (Int(mark.first), Int(mark.second)))
+  marks = evidence.all_marks.map(mark => (Int(mark.first), Int(mark.second)))
   (gain, group_count) = World { rows: [], scores, links: [], marks }.best_merit(
     List.filled_by(size, entry => Int(entry))
   )
@@ -165,7 +165,7 @@ fn balanced_evidence(edit rng: random.Rng, size: Size) -> Evidence {
     List.filled_by(size * (size - 1) / 2, _ => NearScore(85 - spread + rng.below(2 * spread + 1)))
   mark_count = rng.below(4)
   marks = drawn_marks(edit rng, size, mark_count)
-  Evidence { ..evidence_of(size, scores), marks }
+  Evidence { ..evidence_of(size, scores), all_marks: marks }
 }
 
 test "the model that lists every division agrees with the one that goes by subsets" (seed: u64) {
@@ -195,8 +195,8 @@ test "12 entries with a copy or two get the best of all valid groupings" {
       NearScore(pair?.score else with_copy)
     })
 
-    marks = balanced.marks.filter(mark => mark.second < 8)
-    expect_best_by_subsets(Evidence { ..evidence_of(originals.size, scores), marks })
+    marks = balanced.all_marks.filter(mark => mark.second < 8)
+    expect_best_by_subsets(Evidence { ..evidence_of(originals.size, scores), all_marks: marks })
   }
 }
 
@@ -217,7 +217,7 @@ fn count_missed(children: Size, max_loss: Size) -> Int {
   for round in 0..100 {
     size = 13 + round % 2
     marks = drawn_marks(edit rng, size, 1 + round % 8)
-    evidence = Evidence { ..copies(edit rng, size, children, max_loss), marks }
+    evidence = Evidence { ..copies(edit rng, size, children, max_loss), all_marks: marks }
     grouping = regroup(evidence, all_together(size))
     if model_cost(evidence, grouping.group_of) != best_by_subsets(evidence).0 { missed += 1 }
   }
@@ -247,7 +247,7 @@ test "in a clump of any size, the few entries that the marks share are the ones 
       marks.push(Mark { first: min(leaving[at / 2], other), second: max(leaving[at / 2], other) })
     }
 
-    evidence = Evidence { ..copies(edit rng, size, 1, 0), marks }
+    evidence = Evidence { ..copies(edit rng, size, 1, 0), all_marks: marks }
     expected = Grouping.of(List.filled_by(size, entry => leaving.has(entry)))
     expect regrouped(evidence) == expected.groups
   }
@@ -259,8 +259,8 @@ fn with_confirmations(evidence: Evidence, confirmed: [(Int, Int)]) -> Evidence {
     .filter(((a, b)) => a != b)
     .map(((a, b)) => Confirmation { first: min(a, b), second: max(a, b) })
   sets = chain_labels(evidence.entry_count, confirmed)
-  marks = evidence.marks.filter(mark => sets[mark.first] != sets[mark.second])
-  Evidence { ..evidence, marks, confirmations }
+  marks = evidence.all_marks.filter(mark => sets[mark.first] != sets[mark.second])
+  Evidence { ..evidence, all_marks: marks, confirmations }
 }
 
 test "confirmed entries share a group whatever they score, even through a third" {
@@ -302,6 +302,7 @@ test "the search of a large clump obeys marks and confirmations by itself" (seed
   size = 13 + rng.below(40)
   marks = drawn_marks(edit rng, size, 8)
   confirmed = List.filled_by(rng.below(size), _ => (Int(rng.below(size)), Int(rng.below(size))))
-  evidence = with_confirmations(Evidence { ..copies(edit rng, size, 2, 8), marks }, confirmed)
+  evidence =
+    with_confirmations(Evidence { ..copies(edit rng, size, 2, 8), all_marks: marks }, confirmed)
   expect evidence.allows(search(evidence))
 }

@@ -16,7 +16,7 @@ import ./weak_links
 
 pub data Report {
   entries: [Entry],
-  marks: [Mark],  // only those that the clerks wrote
+  written_marks: [Mark],
   told_apart: ToldApart,
   sets: Grouping,  // the confirmed sets, with every other entry in a set of its own
   evidence: Evidence,
@@ -32,8 +32,8 @@ pub fn Report.text(self) -> Text {
     @new_grouping.group_of.size == @entries.size
   proved require every link in @old_links { link.second < @entries.size }
   proved require has_no_repeats(@old_links), is_chained(@old_grouping, @old_links, 0, [])
-  proved require every mark in @marks { mark.second < @entries.size }
-  proved require parts_marked(@marks, @new_grouping)
+  proved require every mark in @written_marks { mark.second < @entries.size }
+  proved require parts_marked(@written_marks, @new_grouping)
 
   // **Entries confirmed as one person always share a group, even through a third entry.**
   proved require identical(@sets, confirmed_sets(@entries.size, @evidence.confirmations))
@@ -44,14 +44,14 @@ pub fn Report.text(self) -> Text {
 
   // **Two entries never share a group if a mark tells their given names apart in their clump,**
   // unless they're in one confirmed set.
-  proved require keeps_names_apart(@entries, clumps, @marks, @sets, @new_grouping)
+  proved require keeps_names_apart(@entries, clumps, @written_marks, @sets, @new_grouping)
 
   // A cut link is put down to the names just where they're told apart.
-  proved require @told_apart.follows_from(@entries, clumps, @marks)
+  proved require @told_apart.follows_from(@entries, clumps, @written_marks)
 
   // The totals are of the pairs that count.
   proved require are_pairs_that_count(@evidence.pairs, @old_links, clumps)
-  proved require if is_valid(@marks, @evidence.confirmations, @old_grouping) {
+  proved require if is_valid(@written_marks, @evidence.confirmations, @old_grouping) {
     contradicted(@evidence.pairs, @new_grouping) <= contradicted(@evidence.pairs, @old_grouping)
   }
 
@@ -123,7 +123,7 @@ fn Report.status(self, members: [Size]) -> Status {
 }
 
 fn Report.summary(self) -> Text {
-  broken = Set.of(@marks).count(mark => @old_grouping.joins(mark.first, mark.second))
+  broken = Set.of(@written_marks).count(mark => @old_grouping.joins(mark.first, mark.second))
   missed = Set.of(@evidence.confirmations)
     .count(confirmed => not @old_grouping.joins(confirmed.first, confirmed.second))
   var faults = List<Text>()
@@ -167,7 +167,7 @@ fn Report.is_settled(self, members: [Size]) -> Bool {
 }
 
 fn Report.close_calls(self) -> Text {
-  calls = close_calls.find(@old_links, @new_grouping, @marks, @told_apart)
+  calls = close_calls.find(@old_links, @new_grouping, @written_marks, @told_apart)
   "\n== Close calls: {calls.size} ==\n" + @scored_pairs("Close call", calls)
 }
 
@@ -198,7 +198,7 @@ fn Report.lone_entries(self) -> Text {
 }
 
 fn Report.old_mergers(self) -> Text {
-  marks = Set.of(@marks)
+  written_marks = Set.of(@written_marks)
   weak = weak_links.by_old_group(@old_links, @old_grouping, @new_grouping)
   var text = "\n== Old mergers: {@old_grouping.groups.count(members => members.size > 1)} ==\n"
   for group, members in @old_grouping.groups {
@@ -209,7 +209,7 @@ fn Report.old_mergers(self) -> Text {
 
     links = weak[group]
     if links.is_empty() { text.add("  no weak links\n") }
-    text.add(indented_table(links, link => @link_cells(link, marks)))
+    text.add(indented_table(links, link => @link_cells(link, written_marks)))
   }
 
   text
@@ -219,11 +219,11 @@ fn Report.id_list(self, members: [Size]) -> Text {
   "[{members.map(member => printf.replace_control_chars(@entries[member].id)).join(", ")}]"
 }
 
-fn Report.link_cells(self, link: Pair, marks: Set<Mark>) -> List<Text> {
+fn Report.link_cells(self, link: Pair, written_marks: Set<Mark>) -> List<Text> {
   outcome = link_outcome(
     @sets.joins(link.first, link.second),
     @new_grouping.joins(link.first, link.second),
-    marks.has(Mark { first: link.first, second: link.second }),
+    written_marks.has(Mark { first: link.first, second: link.second }),
     @told_apart.has(link.first, link.second),
     link.weight() > 0,
   )

@@ -7,7 +7,7 @@ pub proof fn added_marks_keep_the_rules(
   told_apart: ToldApart,
   entries: [Entry],
   links: [Pair],
-  marks: [Mark],
+  written_marks: [Mark],
   evidence: Evidence,
   old_grouping: Grouping,
   grouping: Grouping,
@@ -15,18 +15,19 @@ pub proof fn added_marks_keep_the_rules(
   require evidence.entry_count == entries.size, grouping.group_of.size == entries.size
   require old_grouping.group_of.size == entries.size, is_chained(old_grouping, links, 0, [])
   require every link in links { link.second < entries.size }
-  require every mark in marks { mark.second < entries.size }
+  require every mark in written_marks { mark.second < entries.size }
 
   spec clumps = clumps_of(entries.size, links, evidence.confirmations)
   spec sets = confirmed_sets(entries.size, evidence.confirmations)
 
-  require told_apart.follows_from(entries, clumps, marks)
+  require told_apart.follows_from(entries, clumps, written_marks)
   require are_pairs_that_count(evidence.pairs, links, clumps)
-  require evidence.marks == marks + told_apart.marks_among(evidence.pairs, sets)
-  require parts_marked(evidence.marks, grouping)
+  require evidence.all_marks == written_marks + told_apart.marks_among(evidence.pairs, sets)
+  require parts_marked(evidence.all_marks, grouping)
 
-  claim parts_marked(marks, grouping) and keeps_names_apart(entries, clumps, marks, sets, grouping)
-  claim if is_valid(marks, evidence.confirmations, old_grouping) {
-    parts_marked(evidence.marks, old_grouping)
+  claim parts_marked(written_marks, grouping)
+    and keeps_names_apart(entries, clumps, written_marks, sets, grouping)
+  claim if is_valid(written_marks, evidence.confirmations, old_grouping) {
+    parts_marked(evidence.all_marks, old_grouping)
   }
 }
