@@ -50,10 +50,10 @@ pub Mistake is Shown {
 }
 
 // The rows under a header. csv.named_reader would refuse two extra columns of the same name.
-type Table { reader: csv.Reader, header: List<Text> }
+type InputRows { reader: csv.Reader, header: List<Text> }
 
 // The header is checked first, so that a wrong file is refused even if it has no other row.
-fn Table.open(text: Str, columns: [Text]) -> Table {
+fn InputRows.open(text: Str, columns: [Text]) -> InputRows {
   if find_ditto_marks(text) is some(line) { fail Mistake.ditto_marks(line) }
   var reader = csv.reader(text, ',')
   header: List<Text> = if reader.next() { copy reader.row } else { [] }
@@ -65,7 +65,7 @@ fn Table.open(text: Str, columns: [Text]) -> Table {
     }
   }
 
-  Table { reader, header }
+  InputRows { reader, header }
 }
 
 // To CSV, all that's between two ditto marks is one quoted cell. This returns the line on which the
@@ -102,7 +102,7 @@ fn is_between_ditto_marks(cell: Str) -> Bool {
   first_line.is_empty() or first_line.starts_with(",")
 }
 
-fn Table.next(edit self) -> Bool {
+fn InputRows.next(edit self) -> Bool {
   if not @reader.next() { return false }
   if @reader.row.size != @header.size {
     fail csv.ParseError { line: @line(), kind: :wrong_cell_count }
@@ -111,16 +111,16 @@ fn Table.next(edit self) -> Bool {
   true
 }
 
-fn Table.line(self) -> Size { @reader.line }
+fn InputRows.line(self) -> Size { @reader.line }
 
-fn Table.cell(self, column: Str) -> Text {
+fn InputRows.cell(self, column: Str) -> Text {
   at = @header.find_where(heading => heading == column) else panic("open checked for this column")
   @reader.row[at]
 }
 
 pub fn Register.parse(text: Str) -> Register {
   var entries = List<Entry>(), positions = Map<Text, Size>()
-  var rows = Table.open(text, csv.column_names<Entry>())
+  var rows = InputRows.open(text, csv.column_names<Entry>())
   while rows.next() {
     entry = Entry {
       id: rows.cell("id"),
@@ -145,7 +145,7 @@ pub fn Register.parse(text: Str) -> Register {
 // A mark that can't be obeyed is refused and not skipped, since that could merge two people.
 pub fn Register.parse_marks(self, text: Str) -> List<Mark> {
   var marks = List<Mark>()
-  var rows = Table.open(text, ["first", "second"])
+  var rows = InputRows.open(text, ["first", "second"])
   while rows.next() {
     first = rows.cell("first")
     second = rows.cell("second")

@@ -147,7 +147,7 @@ fn Report.groups_to_review(self) -> Text {
   groups = @new_grouping.groups.filter(members => @status(members) is :review)
   var text = "\n== Groups to review: {groups.size} ==\n"
   for index, members in groups {
-    text.add("\nGroup {index + 1}\n{@entry_table(members)}")
+    text.add("\nGroup {index + 1}\n{@entry_lines(members)}")
     for _, set in members.group_by(member => @sets.group_of[member]) {
       if set.size > 1 { text.add("  confirmed: {@id_list(set)}\n") }
     }
@@ -175,7 +175,7 @@ fn Report.scored_pairs(self, heading: Str, pairs: [Pair]) -> Text {
   var text = ""
   for index, pair in pairs {
     text.add("\n{heading} {index + 1}: score {pair.score}\n")
-    text.add(@entry_table([pair.first, pair.second]))
+    text.add(@entry_lines([pair.first, pair.second]))
   }
 
   text
@@ -193,7 +193,7 @@ fn Report.lone_entries(self) -> Text {
   alone =
     @new_grouping.groups.filter(members => @status(members) is :alone).map(members => members[0])
   var text = "\n== Entries in a group of their own: {alone.size} ==\n"
-  if not alone.is_empty() { text.add("\n{@entry_table(alone)}") }
+  if not alone.is_empty() { text.add("\n{@entry_lines(alone)}") }
   text
 }
 
@@ -209,7 +209,7 @@ fn Report.old_mergers(self) -> Text {
 
     links = weak[group]
     if links.is_empty() { text.add("  no weak links\n") }
-    text.add(indented_table(links, link => @link_cells(link, written_marks)))
+    text.add(aligned_lines(links, link => @link_cells(link, written_marks)))
   }
 
   text
@@ -245,8 +245,8 @@ table link_outcome(
   false | false | false | false | false => "cut: not alike enough"
 }
 
-fn Report.entry_table(self, members: [Size]) -> Text {
-  indented_table(members, member => cells(@entries[member]))
+fn Report.entry_lines(self, members: [Size]) -> Text {
+  aligned_lines(members, member => cells(@entries[member]))
 }
 
 fn cells(entry: Entry) -> List<Text> {
@@ -263,11 +263,11 @@ fn cells(entry: Entry) -> List<Text> {
   written.map(cell => if cell.is_blank() { "-" } else { cell })
 }
 
-// A long table is aligned a page at a time, so that one very wide cell doesn't pad every row.
+// A long list is aligned a page at a time, so that one very wide cell doesn't pad every row.
 const page_rows = 50
 
 // format_table replaces control characters, so no cell can forge a line or command the terminal.
-fn indented_table<T>(rows: [T], cells_of: fn(T) -> List<Text>) -> Text {
+fn aligned_lines<T>(rows: [T], cells_of: fn(T) -> List<Text>) -> Text {
   var text = ""
   for page in rows.chunks(page_rows) {
     for line in unicode.format_table(page.map(cells_of), []).lines() { text.add("  {line}\n") }
