@@ -142,27 +142,40 @@ pub fn Register.parse(text: Str) -> Register {
   Register { entries, positions }
 }
 
-// A mark that can't be obeyed is refused and not skipped, since that could merge two people.
 pub fn Register.parse_marks(self, text: Str) -> List<Mark> {
-  var marks = List<Mark>()
+  @parse_pairs(
+    text,
+    pair_of: (first, second) => Mark { first, second },
+    named_twice: (line, id) => Mistake.marked_against_itself(line, id),
+  )
+}
+
+pub fn Register.parse_confirmations(self, text: Str) -> List<Confirmation> {
+  @parse_pairs(
+    text,
+    pair_of: (first, second) => Confirmation { first, second },
+    named_twice: (line, id) => Mistake.confirmed_with_itself(line, id),
+  )
+}
+
+// Reads rows that each name two entries, and gives `pair_of` their positions, the earlier first. A
+// row that can't be obeyed is refused and not skipped, since a lost mark could merge two people.
+fn Register.parse_pairs<T>(
+  self,
+  text: Str,
+  pair_of: fn(Size, Size) -> T,
+  named_twice: fn(Size, Str) -> Mistake,
+) -> List<T> {
+  var pairs = List<T>()
   var rows = InputRows.open(text, ["first", "second"])
   while rows.next() {
     first = rows.cell("first")
     second = rows.cell("second")
     a = @positions.get(first) else fail Mistake.unknown_id(rows.line(), first)
     b = @positions.get(second) else fail Mistake.unknown_id(rows.line(), second)
-    if a == b { fail Mistake.marked_against_itself(rows.line(), first) }
-    marks.push(Mark { first: min(a, b), second: max(a, b) })
+    if a == b { fail named_twice(rows.line(), first) }
+    pairs.push(pair_of(min(a, b), max(a, b)))
   }
 
-  marks
-}
-
-// Confirmations are written, read and refused as marks are.
-pub fn Register.parse_confirmations(self, text: Str) -> List<Confirmation> {
-  rows = @parse_marks(text) catch Mistake.marked_against_itself(line, id) {
-    fail Mistake.confirmed_with_itself(line, id)
-  }
-
-  rows.map(row => Confirmation { first: row.first, second: row.second })
+  pairs
 }
