@@ -6,16 +6,10 @@ import cli
 import io
 import system
 import ./contradiction
-import ./evidence {
-  Confirmation, Evidence, Mark, clumps_of, confirmed_sets, parts_marked, within_old_groups,
-}
+import ./evidence { Confirmation, Mark }
 import ./group_table { Row }
-import ./grouping { Grouping }
-import ./names { ToldApart, added_marks_keep_the_rules }
-import ./old_finder
+import ./pipeline
 import ./register { Register }
-import ./regroup { regroup }
-import ./report { Report }
 
 // Groups likely duplicate birth entries for a clerk to review.
 data Options {
@@ -66,42 +60,6 @@ fn contradicted_by(chain: [Int], births: Register) -> Failure {
   reason = "{ids[0]} and {ids[ids.size - 1]} are marked as different people,"
     + " but confirmed as one: {ids.join(" = ")}"
   Failure { exit_code: bad_input, message: system.unquoted_line(reason) }
-}
-
-data Findings { report: Text, rows: List<Row> }
-
-fn review(births: Register, written_marks: [Mark], confirmations: [Confirmation]) -> Findings {
-  proved require parts_marked(written_marks, confirmed_sets(births.entries.size, confirmations))
-
-  entries = births.entries
-  answer = old_finder.find(entries)
-  pairs = old_finder.pairs_to_weigh(entries, answer.links, confirmations)
-  told_apart =
-    ToldApart(entries, clumps_of(entries.size, answer.links, confirmations), written_marks)
-  sets = confirmed_sets(entries.size, confirmations)
-
-  // A grouping is mended in the order of the marks. The clerks' come first, so that those that are
-  // added for one clump can't change how another is divided.
-  all_marks = written_marks + told_apart.marks_among(pairs, sets)
-  evidence = Evidence { entry_count: entries.size, pairs, all_marks, confirmations }
-  old_grouping = Grouping.of(answer.labels)
-  new_grouping = regroup(evidence, old_grouping)
-  proof within_old_groups(evidence, answer.links, old_grouping, new_grouping)
-  proof added_marks_keep_the_rules(
-    told_apart, entries, answer.links, written_marks, evidence, old_grouping, new_grouping,
-  )
-  report = Report {
-    entries,
-    written_marks,
-    told_apart,
-    sets,
-    evidence,
-    old_links: answer.links,
-    old_grouping,
-    new_grouping,
-  }
-
-  Findings { report: report.text(), rows: report.rows() }
 }
 
 fn unsaved(file: cli.File, reason: LogLine) -> Failure {
@@ -185,7 +143,9 @@ fn run(options: Options) {
     options.save is some(file)
       and is_durable
       and path == file.path()
-      and any review(_, _, _) returned found { saved == group_table.text(found.rows).bytes }
+      and any pipeline.find_duplicates(_, _, _) returned found {
+        saved == group_table.text(found.rows).bytes
+      }
   }
 
   // **No report is printed unless the table that was asked for has been saved.**
@@ -198,7 +158,7 @@ fn run(options: Options) {
     fail contradicted_by(chain, births)
   }
 
-  findings = review(births, marks, confirmations) catch _ {
+  findings = pipeline.find_duplicates(births, marks, confirmations) catch _ {
     fail Failure { exit_code: unfinished, message: "the old module gave no usable answer" }
   }
 

@@ -2,10 +2,11 @@
 // for each topic.
 import random
 import server/scenarios { CommandResult, run_command, write_file }
-import ./evidence { Pair }
+import ./evidence { Confirmation, Mark, Pair }
 import ./helpers { header, one_of, printed_groups }
 import ./model { World, all_pairs, chain_labels, plain_words }
 import ./old_finder { OldAnswer, OldFinder }
+import ./pipeline { find_duplicates }
 import ./register { Entry }
 import ./tests/rows { okafor }
 
@@ -265,7 +266,10 @@ fn faked_report(world: World) -> Text {
   marks = world.marks.map(((first, second)) => Mark { first, second })
   confirmations = world.confirmations.map(((first, second)) => Confirmation { first, second })
   register = Register.parse(register_text(world.rows))
-  findings = with OldFinder = FakeFinder { world } { review(register, marks, confirmations) }
+  findings = with OldFinder = FakeFinder { world } {
+    find_duplicates(register, marks, confirmations)
+  }
+
   expect group_table.text(findings.rows) == world.table_for(findings.report)
   findings.report
 }
