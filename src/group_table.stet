@@ -9,18 +9,7 @@ pub data Row {
   status: Status,
 }
 
-const header = "id,group,status"
-
-// The most bytes that a table's first line can take, with a byte-order mark and CR LF.
-pub const max_header_size = 3 + header.size + 2
-
-// Whether a file that starts with these bytes has a table's first line, which a spreadsheet may
-// have saved again. That takes `max_header_size` bytes, or all of a shorter file.
-pub fn has_header(start: [u8]) -> Bool {
-  line = start.strip_prefix("\u{feff}") else start
-  rest = line.strip_prefix(header) else return false
-  rest.is_empty() or rest.starts_with("\n") or rest.starts_with("\r\n")
-}
+pub const header = "id,group,status"
 
 // Other systems look the ids up, so they aren't altered to suit a spreadsheet.
 pub fn text(rows: [Row]) -> Text {

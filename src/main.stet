@@ -7,9 +7,10 @@ import io
 import system
 import ./contradiction
 import ./evidence { Confirmation, Mark }
-import ./group_table { Row }
+import ./group_table
 import ./pipeline
 import ./register { Register }
+import ./saving { is_known_apart, is_known_safe }
 
 // Groups likely duplicate birth entries for a clerk to review.
 data Options {
@@ -62,71 +63,6 @@ fn contradicted_by(chain: [Int], births: Register) -> Failure {
   Failure { exit_code: bad_input, message: system.unquoted_line(reason) }
 }
 
-fn unsaved(file: cli.File, reason: LogLine) -> Failure {
-  Failure { exit_code: unfinished, message: "{file} can't be saved: {reason}" }
-}
-
-fn save_table(file: cli.File, rows: [Row], inputs: [cli.File]) {
-  {
-    for at, input in inputs {
-      invariant every done in inputs[..at] { is_known_apart(file.path(), done) }
-
-      if io.is_same_file(file.path(), input.path()) {
-        fail unsaved(file, "it would replace the input {input}")
-      }
-    }
-
-    text = group_table.text(rows)
-    check_replaceable(file)
-    io.save(file.path(), text)
-  } catch io.Error(e) {
-    fail unsaved(file, "{e.reason}")
-  }
-}
-
-// io.save adds to these, even if they've been sent to a file. Any other name under /dev that leads
-// to a file, such as /dev/stdin, replaces it.
-const own_outputs: List<Text> = ["/dev/stdout", "/dev/stderr", "/dev/fd/1", "/dev/fd/2"]
-
-// Fails if saving would replace a file that's neither empty nor a table. What isn't a file is left
-// to io.save, which writes to a device and refuses the rest.
-fn check_replaceable(file: cli.File) {
-  path = file.path()
-  if own_outputs.has(path.display()) or io.stat(path)?.kind is not some(:file) { return }
-
-  var start = List.filled(group_table.max_header_size, u8(0))
-  size = io.open(path).read_at(0, edit start) catch e {
-    fail unsaved(file, "the file that's there can't be read: {e.reason}")
-  }
-
-  if size > 0 and not group_table.has_header(start[..size]) {
-    fail unsaved(file, "it would replace a file whose first line isn't id,group,status")
-  }
-}
-
-// Whether `path` has been compared with this input, and was found to be another file.
-spec fn is_known_apart(path: Path, input: cli.File) -> Bool {
-  io.is_same_file(path, input.path()) returned false
-}
-
-// Whether all that was seen at `path` shows that saving there loses nothing but an earlier table.
-spec fn is_known_safe(path: Path) -> Bool {
-  path.display() is "/dev/stdout" | "/dev/stderr" | "/dev/fd/1" | "/dev/fd/2"
-    or any io.stat(looked_at) returned found {
-      looked_at == path and found?.kind is not some(:file)
-    }
-    or every contents: List<u8> {
-      if io.holds(path.display(), contents) { contents.is_empty() or begins_as_table(contents) }
-    }
-}
-
-spec fn begins_as_table(contents: [u8]) -> Bool {
-  text = contents.strip_prefix("\u{feff}") else contents
-  text == "id,group,status".bytes
-    or text.starts_with("id,group,status\n")
-    or text.starts_with("id,group,status\r\n")
-}
-
 fn run(options: Options) {
   // **No original is changed.**
   claim before io.save(path, _, _) {
@@ -163,7 +99,10 @@ fn run(options: Options) {
   }
 
   if options.save is some(file) {
-    save_table(file, findings.rows, inputs: [options.births] + options.different + options.same)
+    inputs = [options.births] + options.different + options.same
+    saving.save_table(file, findings.rows, inputs) catch e {
+      fail Failure { exit_code: unfinished, message: "{file} can't be saved: {e.reason}" }
+    }
   }
 
   io.with_stdout(add => add(findings.report)) catch e {
