@@ -3,13 +3,13 @@
 // Reads a register of births, and prints groups of likely duplicates for a clerk to review, and the
 // weak links behind each of the old module's mergers. It can also save the groups as a table.
 import cli
+import csv
 import io
 import system
 import ./contradiction
-import ./evidence { Confirmation, Mark }
 import ./group_table
 import ./pipeline
-import ./register { Register }
+import ./register { Mistake, Register }
 import ./saving { is_known_apart, is_known_safe }
 
 // Groups likely duplicate birth entries for a clerk to review.
@@ -33,27 +33,14 @@ const unfinished: u8 = 3
 
 type Failure { exit_code: u8, message: LogLine }
 
-fn read_file(file: cli.File) -> Text {
-  io.read_text(file.path()) catch e { fail Failure { exit_code: unreadable, message: "{e}" } }
-}
+fn read_input<T: Owned>(file: cli.File, parse: fn(Str) -> T fails Mistake | csv.ParseError) -> T {
+  text = io.read_text(file.path()) catch e {
+    fail Failure { exit_code: unreadable, message: "{e}" }
+  }
 
-fn mistake_in(file: cli.File, reason: Str) -> Failure {
-  Failure { exit_code: bad_input, message: "{file}: {system.unquoted_line(reason)}" }
-}
-
-fn read_register(file: cli.File) -> Register {
-  text = read_file(file)
-  Register.parse(text) catch e { fail mistake_in(file, "{e}") }
-}
-
-fn read_marks(file: cli.File, births: Register) -> List<Mark> {
-  text = read_file(file)
-  births.parse_marks(text) catch e { fail mistake_in(file, "{e}") }
-}
-
-fn read_confirmations(file: cli.File, births: Register) -> List<Confirmation> {
-  text = read_file(file)
-  births.parse_confirmations(text) catch e { fail mistake_in(file, "{e}") }
+  parse(text) catch e {
+    fail Failure { exit_code: bad_input, message: "{file}: {system.unquoted_line("{e}")}" }
+  }
 }
 
 fn contradicted_by(chain: [Int], births: Register) -> Failure {
@@ -87,9 +74,10 @@ fn run(options: Options) {
   // **No report is printed unless the table that was asked for has been saved.**
   claim before io.with_stdout(_) { options.save is none or io.save returned _ }
 
-  births = read_register(options.births)
-  marks = options.different.flat_map(file => read_marks(file, births))
-  confirmations = options.same.flat_map(file => read_confirmations(file, births))
+  births = read_input(options.births, text => Register.parse(text))
+  marks = options.different.flat_map(file => read_input(file, text => births.parse_marks(text)))
+  confirmations =
+    options.same.flat_map(file => read_input(file, text => births.parse_confirmations(text)))
   if contradiction.find(births.entries.size, marks, confirmations) is some(chain) {
     fail contradicted_by(chain, births)
   }
