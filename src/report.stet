@@ -5,7 +5,7 @@ import ./chains { is_chained }
 import ./close_calls
 import ./evidence {
   Evidence, Mark, Pair, are_pairs_that_count, clumps_of, confirmed_sets, contradicted,
-  has_no_repeats, is_valid, joins_confirmed, parts_marked,
+  has_no_repeats, has_pair, is_valid, joins_confirmed, parts_marked,
 }
 import ./group_table { Row, Status }
 import ./grouping { Grouping, is_within }
@@ -64,7 +64,7 @@ pub fn Report.text(self) -> Text {
   proved require is_within(@new_grouping, clumps)
 
   @summary()
-    + @confirmations_to_check(weak_confirmations.find(@evidence.pairs, @evidence.confirmations))
+    + @confirmations_to_check()
     + @groups_to_review()
     + @close_calls()
     + @settled_groups()
@@ -119,7 +119,22 @@ pub fn Report.rows(self) -> List<Row> {
 
 // This decides a group's section in the report too, so that the table can't disagree with it.
 fn Report.status(self, members: [Size]) -> Status {
-  if members.size == 1 { :alone } else if @is_settled(members) { :settled } else { :review }
+  if members.size == 1 {
+    :alone
+  } else if @is_one_confirmed_set(members) {
+    :settled
+  } else {
+    :review
+  }
+}
+
+fn Report.is_one_confirmed_set(self, members: [Size]) -> Bool {
+  // **No entry escapes review unless it's confirmed with the rest of its group.**
+  claim if result {
+    every member in members { @sets.joins(members[0], member) }
+  }
+
+  members == @sets.groups[@sets.group_of[members[0]]]
 }
 
 fn Report.summary(self) -> Text {
@@ -138,7 +153,14 @@ fn Report.summary(self) -> Text {
     + " ({@evidence.cost(@old_grouping)} in the old grouping{remark})\n"
 }
 
-fn Report.confirmations_to_check(self, pairs: [Pair]) -> Text {
+fn Report.confirmations_to_check(self) -> Text {
+  // The proof that no weak confirmation is missed needs each to have been scored, and only once.
+  proved require has_no_repeats(@evidence.pairs)
+  proved require every confirmed in @evidence.confirmations {
+    has_pair(@evidence.pairs, confirmed.first, confirmed.second)
+  }
+
+  pairs = weak_confirmations.find(@evidence.pairs, @evidence.confirmations)
   if pairs.is_empty() { return "" }
   "\n== Confirmations to check: {pairs.size} ==\n" + @scored_pairs("Confirmation", pairs)
 }
@@ -154,16 +176,6 @@ fn Report.groups_to_review(self) -> Text {
   }
 
   text
-}
-
-// Whether a group is exactly one confirmed set.
-fn Report.is_settled(self, members: [Size]) -> Bool {
-  // **No entry escapes review unless it's confirmed with the rest of its group.**
-  claim if result {
-    every member in members { @sets.joins(members[0], member) }
-  }
-
-  members.size > 1 and members == @sets.groups[@sets.group_of[members[0]]]
 }
 
 fn Report.close_calls(self) -> Text {
