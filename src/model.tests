@@ -10,6 +10,8 @@ pub data World {
   confirmations: List<(Int, Int)> = [],
 }
 
+pub fn all_entries(size: Size) -> List<Int> { List.filled_by(size, entry => Int(entry)) }
+
 pub fn all_pairs(size: Int) -> List<(Int, Int)> {
   var pairs = List<(Int, Int)>()
   for b in 0..size {
@@ -21,7 +23,7 @@ pub fn all_pairs(size: Int) -> List<(Int, Int)> {
 
 // For each entry, the first entry that a chain of these links joins it to.
 pub fn chain_labels(size: Size, links: [(Int, Int)]) -> List<Int> {
-  var labels = List.filled_by(size, entry => Int(entry))
+  var labels = all_entries(size)
   while links.first_where(((a, b)) => labels[a] != labels[b]) is some((a, b)) {
     lower = min(labels[a], labels[b])
     labels[a] = lower
@@ -32,7 +34,7 @@ pub fn chain_labels(size: Size, links: [(Int, Int)]) -> List<Int> {
 }
 
 fn groups_of(labels: [Int]) -> List<List<Int>> {
-  List.filled_by(labels.size, entry => Int(entry)).group_by(entry => labels[entry]).values()
+  all_entries(labels.size).group_by(entry => labels[entry]).values()
 }
 
 fn World.old_labels(self) -> List<Int> { chain_labels(@rows.size, @links) }
@@ -60,7 +62,7 @@ pub fn World.told_apart(self) -> List<(Int, Int)> {
       continue
     }
 
-    members = List.filled_by(@rows.size, entry => Int(entry)).filter(x => clumps[x] == clumps[a])
+    members = all_entries(@rows.size).filter(x => clumps[x] == clumps[a])
     for x in members.filter(member => names[member] == names[a]) {
       for y in members.filter(member => names[member] == names[b]) {
         pairs.push((min(x, y), max(x, y)))
@@ -101,16 +103,21 @@ fn World.merit(self, members: [Int], labels: [Int]) -> (Int, Int) {
 // The highest merit of a division that obeys the marks and the confirmations. There are too many
 // divisions of 12 to list, so this finds the best for each subset, as one group and the best for
 // the rest. A subset is a number with a bit for each member.
-pub fn World.best_merit(self, members: [Int]) -> (Int, Int) {
+pub fn best_merit(
+  members: [Int],
+  scores: [List<Int>],
+  marks: [(Int, Int)],
+  confirmations: [(Int, Int)] = [],
+) -> (Int, Int) {
   pairs = all_pairs(members.size)
-  confirmed = pairs.filter(((a, b)) => @confirmations.has((members[a], members[b])))
+  confirmed = pairs.filter(((a, b)) => confirmations.has((members[a], members[b])))
   as_one_group: List<Int?> = List.filled_by(1 << members.size, subset => {
     if confirmed.any(((a, b)) => ((subset >> a) & 1) != ((subset >> b) & 1)) { return none }
     var gain = 0
     for (a, b) in pairs {
       if ((subset >> a) & (subset >> b) & 1) == 0 { continue }
-      if @marks.has((members[a], members[b])) { return none }
-      gain += @scores[members[a]][members[b]] - 85
+      if marks.has((members[a], members[b])) { return none }
+      gain += scores[members[a]][members[b]] - 85
     }
 
     some(gain)
@@ -144,7 +151,7 @@ fn World.are_copies(self, a: Int, b: Int) -> Bool {
     and @scores[a][b] > 85
     and not named.has(a)
     and not named.has(b)
-    and List.filled_by(@rows.size, entry => Int(entry)).all(other => {
+    and all_entries(@rows.size).all(other => {
       other == a
         or other == b
         or @scores[min(a, other)][max(a, other)] == @scores[min(b, other)][max(b, other)]
@@ -161,8 +168,7 @@ fn World.best_merit_of_units(self, units: [List<Int>]) -> (Int, Int) {
   }
 
   inside = units.sum(unit => all_pairs(unit.size).sum(((a, b)) => @scores[unit[a]][unit[b]] - 85))
-  (gain, group_count) =
-    World { rows: [], scores, links: [], marks }.best_merit(List.filled_by(units.size, x => Int(x)))
+  (gain, group_count) = best_merit(all_entries(units.size), scores, marks)
   (inside + gain, group_count)
 }
 
@@ -325,7 +331,8 @@ pub fn World.expect_report(self, report: Str) {
   for members in groups_of(clumps) {
     units = members.group_by(member => unit_of[member]).values()
     if members.size <= 12 {
-      expect @merit(members, labels) == fully_marked.best_merit(members)
+      expect @merit(members, labels)
+        == best_merit(members, @scores, fully_marked.marks, @confirmations)
     } else if units.size <= 12 {
       expect @merit(members, labels) == fully_marked.best_merit_of_units(units)
     }

@@ -1,6 +1,6 @@
 import random
 import ./evidence { Confirmation, Pair }
-import ./model { World, all_pairs, chain_labels }
+import ./model { all_entries, all_pairs, best_merit, chain_labels }
 
 type NearScore = Int where 60 <= it <= 100
 
@@ -137,10 +137,7 @@ fn best_by_subsets(evidence: Evidence) -> (Int, Int) {
   var scores = List.filled(size, List.filled(size, 0))
   for pair in evidence.pairs { scores[pair.first][pair.second] = pair.score }
   marks = evidence.all_marks.map(mark => (Int(mark.first), Int(mark.second)))
-  (gain, group_count) = World { rows: [], scores, links: [], marks }.best_merit(
-    List.filled_by(size, entry => Int(entry))
-  )
-
+  (gain, group_count) = best_merit(all_entries(size), scores, marks)
   all_apart = List.filled_by(size, entry => Size(entry))
   (model_cost(evidence, all_apart) - gain, group_count)
 }

@@ -6,7 +6,7 @@ import ../evidence { Confirmation, Mark, Pair }
 import ../group_table
 import ../helpers { header, one_of, printed_groups }
 import ../main { with_files }
-import ../model { World, all_pairs, chain_labels, plain_words }
+import ../model { World, all_entries, all_pairs, chain_labels, plain_words }
 import ../old_finder { OldAnswer, OldFinder }
 import ../pipeline { find_duplicates }
 import ../register { Entry, Register }
@@ -256,8 +256,7 @@ test "a clump in which no names are told apart is divided as if none were anywhe
 
   clumps = world.clump_labels()
   told_in = world.told_apart().map(((a, _)) => clumps[a])
-  others = List
-    .filled_by(clumps.size, entry => Int(entry))
+  others = all_entries(clumps.size)
     .filter(entry => not told_in.has(clumps[entry]))
     .map(entry => "E{entry}")
   groups = [world, unnamed].map(each_world => {
