@@ -197,9 +197,9 @@ test "12 entries with a copy or two get the best of all valid groupings" {
   }
 }
 
-// Copies of a few children whose names are nearly the same. Each copy has lost some points to slips
+// Entries for a few children whose names are nearly the same. Each has lost some points to slips
 // and blanks of its own, which may be none.
-fn copies(edit rng: random.Rng, size: Size, children: Size, max_loss: Size) -> Evidence {
+fn drawn_children(edit rng: random.Rng, size: Size, children: Size, max_loss: Size) -> Evidence {
   drawn = List.filled_by(size, _ => (rng.below(children), rng.below(max_loss + 1)))
   scores = all_pairs(size).map(((a, b)) => {
     NearScore((if drawn[a].0 == drawn[b].0 { 100 } else { 95 }) - drawn[a].1 - drawn[b].1)
@@ -208,13 +208,13 @@ fn copies(edit rng: random.Rng, size: Size, children: Size, max_loss: Size) -> E
   evidence_of(size, scores)
 }
 
-// The search of a larger clump can miss the best, so the seeds here are fixed.
+// How many of 100 clumps of 13 or 14, with one to eight marks, miss the best grouping.
 fn count_missed(children: Size, max_loss: Size) -> Int {
   var rng = random.new(1), missed = 0
   for round in 0..100 {
     size = 13 + round % 2
     marks = drawn_marks(edit rng, size, 1 + round % 8)
-    evidence = Evidence { ..copies(edit rng, size, children, max_loss), all_marks: marks }
+    evidence = Evidence { ..drawn_children(edit rng, size, children, max_loss), all_marks: marks }
     grouping = regroup(evidence, all_together(size))
     if model_cost(evidence, grouping.group_of) != best_by_subsets(evidence).0 { missed += 1 }
   }
@@ -222,10 +222,13 @@ fn count_missed(children: Size, max_loss: Size) -> Int {
   missed
 }
 
-test "13 or 14 identical entries get the best grouping that their marks allow" {
+// Entries that have the same marks, or none, are copies. So these clumps all get the full search.
+test "13 or 14 identical entries count as fewer, and get the best grouping that their marks allow" {
   expect count_missed(children: 1, max_loss: 0) == 0
 }
 
+// Slips leave fewer copies, so about a third of these clumps are still over 12. The local search
+// can miss the best for those, which is why the seed is fixed.
 test "13 or 14 entries for twins, with slips and marks, nearly always get the best grouping" {
   expect count_missed(children: 2, max_loss: 5) <= 3
 }
@@ -244,7 +247,7 @@ test "in a clump of any size, the few entries that the marks share are the ones 
       marks.push(Mark { first: min(leaving[at / 2], other), second: max(leaving[at / 2], other) })
     }
 
-    evidence = Evidence { ..copies(edit rng, size, 1, 0), all_marks: marks }
+    evidence = Evidence { ..drawn_children(edit rng, size, 1, 0), all_marks: marks }
     expected = Grouping.of(List.filled_by(size, entry => leaving.has(entry)))
     expect regrouped(evidence) == expected.groups
   }
@@ -299,7 +302,9 @@ test "the search of a large clump obeys marks and confirmations by itself" (seed
   size = 13 + rng.below(40)
   marks = drawn_marks(edit rng, size, 8)
   confirmed = List.filled_by(rng.below(size), _ => (Int(rng.below(size)), Int(rng.below(size))))
-  evidence =
-    with_confirmations(Evidence { ..copies(edit rng, size, 2, 8), all_marks: marks }, confirmed)
+  evidence = with_confirmations(
+    Evidence { ..drawn_children(edit rng, size, 2, 8), all_marks: marks },
+    confirmed,
+  )
   expect evidence.allows(search(evidence))
 }
