@@ -153,14 +153,40 @@ fn plain_rows(edit rng: random.Rng) -> List<List<Text>> {
   })
 }
 
-test "no ditto mark, in any cell, lets a row go missing" (seed: u64) {
-  var rng = random.new(seed)
+fn drawn_ditto_mark(edit rng: random.Rng) -> Text {
+  spaces = if rng.below(3) == 0 { one_of(edit rng, [" ", "\t", "\u{a0}"]) } else { "" }
+  "\"{spaces}"
+}
+
+// Has up to four ditto marks, which are mostly in one column.
+fn rows_with_ditto_marks(edit rng: random.Rng) -> List<List<Text>> {
   var rows = plain_rows(edit rng)
   var column = free_column(edit rng)
   for _ in 0..1 + rng.below(4) {
     if rng.below(4) == 0 { column = free_column(edit rng) }
-    spaces = if rng.below(3) == 0 { one_of(edit rng, [" ", "\t", "\u{a0}"]) } else { "" }
-    rows[rng.below(rows.size)][column] = "\"{spaces}"
+    rows[rng.below(rows.size)][column] = drawn_ditto_mark(edit rng)
+  }
+
+  rows
+}
+
+// Has two ditto marks on every line, which the rows above hardly ever have by chance.
+fn rows_with_paired_ditto_marks(edit rng: random.Rng) -> List<List<Text>> {
+  var rows = plain_rows(edit rng)
+  for edit cells in rows {
+    cells[4] = drawn_ditto_mark(edit rng)
+    cells[11] = "\""
+  }
+
+  rows
+}
+
+test "no ditto mark, in any cell, lets a row go missing" (seed: u64) {
+  var rng = random.new(seed)
+  rows = if each(false, true) {
+    rows_with_paired_ditto_marks(edit rng)
+  } else {
+    rows_with_ditto_marks(edit rng)
   }
 
   (text, _) = laid_out(edit rng, rows)
