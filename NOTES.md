@@ -27,20 +27,8 @@ None.
 10. Every written confirmation that scores under 65 is shown with both its entries in full.
 
 ## Other rules
-- Within the 12, a tie parts, since merging two people is the greater harm. So if an entry has two
-  copies that misspell its given name in different places, they score as twins do, and one is left
-  out. The report shows that as a close call with a high score.
 - Copies are found by their scores and marks, and not by their cells. So entries that the evidence
   can't tell apart, such as Jack and JACK, count as one toward the 12 as well.
-- Many vague copies may outweigh a clear difference. Twins Jack and Jill, with the same sex and
-  three entries for "J.", become one group. The clerk sees the weak link, and can mark it.
-- An entry that fits two marked twins equally goes with one of them, by the register's order. Only
-  its cut link shows that it was a toss-up.
-- Only links and the pairs within a clump are scored. So two entries that would score 90, but that
-  the old module joined only through weak links to a third, are parted, and neither total counts it.
-- Every old merger is listed, even one that's kept.
-- The stand-in module only links entries that share a birth date, or two of given name, family name
-  and mother. A duplicate that it misses is no close call, and stays missed until it's confirmed.
 - For a mark, an accent counts, but not whether it's encoded as one character or two. ß is ss. I and
   İ are both capitals of i, and ı is another letter, so "ALİ" is Ali but "AYDIN" isn't Aydın.
 - Unicode decides what's a letter, a numeral or an accent. So ʻ and ʼ (U+02BB and U+02BC) are
@@ -51,7 +39,7 @@ None.
   control character as U+FFFD.
 - Ids are compared exactly. A blank or repeated id, a needed column that's missing or repeated, or a
   mark or a confirmation that names an unknown id or the same id twice, stops the run before
-  anything is printed.
+  anything is printed. Extra columns are ignored.
 - Ditto marks are reported before any other mistake in their file but an earlier stray quote, and
   even if there's only one. Any white space may follow one, and a lone CR counts as a line break.
 - If confirmations contradict several marks, the message is about the first that was written.
@@ -59,8 +47,6 @@ None.
   apart in all of that clump, so a confirmation can also split a group.
 - Names are told apart only within a clump. So a link from a Jan to a Jon of another clump can still
   be a close call.
-- No other cell is checked, so an impossible date is compared as it's written. Extra columns are
-  ignored.
 - The old module may give its pairs in any order.
 - A run whose report can't be written has still saved the table. A run that's refused for the old
   module's answer saves nothing.
