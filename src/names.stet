@@ -12,6 +12,9 @@ import ./register { Entry }
 
 // A given name as it's compared. A blank one is empty. name_key turns the Turkish capital İ into an
 // i and a separate dot, which would make ALİ and Ali two names.
+//
+// The claims read this function too, and a loop in it kept the proof in `find_duplicates` from
+// finishing. That's why it uses `filter`.
 fn name_of(entry: Entry) -> Text {
   kept = unicode.nfc(entry.given_name).char_list().filter(c => is_part_of_name(c))
   unicode.name_key(Text.from_chars(kept)).replace("i\u{307}", "i")
